@@ -1,5 +1,7 @@
 // A checked table of block sizes, and of the ways in which they split.
 
+part schemes
+
 // A block of size `whole` may be cut into `left`, at the lower offset, and `right`.
 pub data Split { whole: Int, left: Int, right: Int }
 
@@ -50,14 +52,17 @@ fn check_sizes(sizes: [Int]) -> List<Size> fails LadderError {
 
   var rising = List<Size>()
   for size in sizes.sorted() {
-    if not 1 <= size <= Size.largest() { fail :size_out_of_range(size) }
-
     // This is most likely a slip for another size, which would be missed without a word.
     if rising.last() == size { fail :repeated_size(size) }
-    rising.push(size)
+    rising.push(check_size(size))
   }
 
   rising
+}
+
+fn check_size(size: Int) -> Size fails LadderError {
+  if not 1 <= size <= Size.largest() { fail :size_out_of_range(size) }
+  size
 }
 
 fn check_split(sizes: [Size], split: Split) -> Way fails LadderError {

@@ -39,6 +39,51 @@ test "the depth is the longest chain of splits" {
   expect Ladder([1, 2, 3, 4], splits).depth() == 3
 }
 
+test "a binary ladder halves" {
+  ladder = Ladder.binary(24, up_to: 100)
+  expect ladder.sizes == [24, 48, 96]
+  expect splits_of(ladder) == "48=24+24 96=48+48"
+}
+
+test "a Fibonacci ladder splits each size into the two before it" {
+  ladder = Ladder.fibonacci(8, 13, up_to: 55)
+  expect ladder.sizes == [8, 13, 21, 34, 55]
+  expect splits_of(ladder) == "21=13+8 34=21+13 55=34+21"
+
+  expect splits_of(Ladder.fibonacci(8, 8, up_to: 40)) == "16=8+8 24=16+8 40=24+16"
+  expect splits_of(Ladder.fibonacci(2, 1, up_to: 7)) == "3=1+2 4=3+1 7=4+3"
+  expect Ladder.fibonacci(8, 13, up_to: 12).sizes == [8]
+}
+
+test "a weighted ladder splits unevenly or in half" {
+  ladder = Ladder.weighted(1, up_to: 11)
+  expect ladder.sizes == [1, 2, 3, 4, 6, 8]
+  expect splits_of(ladder) == "2=1+1 3=2+1 4=3+1 4=2+2 6=3+3 6=4+2 8=6+2 8=4+4"
+}
+
+test "the classic ladders reach the largest size" {
+  expect Ladder.binary(1, up_to: 1 << 56).depth() == 56
+  expect Ladder.weighted(1, up_to: 1 << 56).sizes.size == 112
+  expect Ladder.fibonacci(1, 2, up_to: 1 << 56).sizes.last() == 61_305_790_721_611_591
+}
+
+test "the classic ladders refuse bad sizes" {
+  bad = each(0, -1, Int.max_value())
+  expect Ladder.binary(bad, 64) fails :size_out_of_range(_)
+  expect Ladder.binary(8, bad) fails :size_out_of_range(_)
+  expect Ladder.weighted(bad, 64) fails :size_out_of_range(_)
+  expect Ladder.weighted(8, bad) fails :size_out_of_range(_)
+  expect Ladder.fibonacci(bad, 8, 64) fails :size_out_of_range(_)
+  expect Ladder.fibonacci(8, bad, 64) fails :size_out_of_range(_)
+  expect Ladder.fibonacci(8, 8, bad) fails :size_out_of_range(_)
+  expect Ladder.binary(16, up_to: 15) fails :no_sizes
+}
+
+fn splits_of(ladder: Ladder) -> Text {
+  sizes = ladder.sizes
+  ladder.ways.map(way => "{sizes[way.whole]}={sizes[way.left]}+{sizes[way.right]}").join(" ")
+}
+
 fn refusal(sizes: [Int], splits: [Split]) -> Text? {
   _ = Ladder(sizes, splits) catch error { return "{error}" }
   none
