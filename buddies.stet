@@ -1,9 +1,132 @@
-// A buddy allocator whose blocks may split unevenly, by a table that its user supplies.
+// A buddy allocator whose blocks may split unevenly, by a table that its user supplies. It hands
+// out offsets in an arena that it never touches, so a size can count bytes, pages or any other
+// unit.
 
 pub module
 
+import ./free_index { FreeIndex }
 import ./ladder as ladders
+import ./ladder { Rung, find_rung }
+import ./plan { Plan }
+import ./routes { Step }
+import ./tags { State, Tags }
 
 pub type Ladder = ladders.Ladder
 pub type LadderError = ladders.LadderError
 pub type Split = ladders.Split
+
+// The block that a request was given. `waste` is how much larger it is than the request, and
+// `splits` is how many splits it took to make.
+pub data Allocation { offset: Size, size: Size, waste: Size, splits: Size }
+
+pub data Block { offset: Size, size: Size, is_free: Bool }
+
+pub type ArenaError = not_on_ladder(Int) | too_large
+
+ArenaError is Shown {
+  fn text(self) -> Text {
+    match self {
+      :not_on_ladder(size) => "a top-level block has the size {size}, which isn't on the ladder"
+      :too_large => "the top-level blocks add up to more than 2^56"
+    }
+  }
+}
+
+// Each case holds the request. Only `no_room` can be cured by freeing blocks.
+pub type AllocateError = no_room(Int) | out_of_range(Int)
+
+AllocateError is Shown {
+  fn text(self) -> Text {
+    match self {
+      :no_room(request) => "no free block can hold {request}"
+      :out_of_range(request) => "a request for {request} is negative, or above the ladder's sizes"
+    }
+  }
+}
+
+pub type Allocator {
+  pub readonly ladder: Ladder,
+  pub readonly capacity: Size,  // The total size of the top-level blocks.
+  plans: List<Plan>,            // One for each rung that a request can need.
+  tags: Tags,
+  free_index: FreeIndex,
+}
+
+type Piece { offset: Size, rung: Rung }
+
+// Makes an arena from top-level blocks of the given sizes, laid end to end from offset 0. They
+// never merge with each other.
+pub fn Allocator.new(take ladder: Ladder, top_level: [Int]) -> Allocator fails ArenaError {
+  var pieces = List<Piece>(), capacity: Size = 0
+  for size in top_level {
+    rung = find_rung(ladder.sizes, size) else fail :not_on_ladder(size)
+    pieces.push(Piece { offset: capacity, rung })
+    capacity = Size.of(capacity + size) else fail :too_large
+  }
+
+  var tags = Tags(ladder, capacity), free_index = FreeIndex(ladder.sizes.size, tags)
+  for piece in pieces {
+    tags.add(piece.offset, State { rung: piece.rung, is_free: true }, cut: none)
+    free_index.add(tags, piece.rung, piece.offset)
+  }
+
+  plans = List.filled_by(ladder.sizes.size, need => Plan(ladder, need))
+  Allocator { ladder, capacity, plans, tags, free_index }
+}
+
+// Returns the smallest block that holds the request and can be made from a free one, by the fewest
+// splits. A request for 0 gets a block too.
+pub fn Allocator.allocate(edit self, request: Int) -> Allocation fails AllocateError {
+  need = @ladder.sizes.partition_point(size => size < request)
+  if request < 0 or need == @ladder.sizes.size { fail :out_of_range(request) }
+
+  rung = @plans[need].best_start(@free_index.rungs) else fail :no_room(request)
+  offset = @free_index.first(@tags, rung) else panic("a rung that's marked free has a free block")
+  @tags.set_state(offset, State { rung, is_free: false })
+  @free_index.remove(@tags, rung, offset)
+
+  var piece = Piece { offset, rung }, splits = 0
+  while @plans[need].step_from(piece.rung) is some(step) {
+    piece = @split(piece.offset, step)
+    splits += 1
+  }
+
+  size = @ladder.sizes[piece.rung]
+  Allocation { offset: piece.offset, size, waste: size - request, splits }
+}
+
+// Splits a block that's in use, frees one piece and returns the other.
+fn Allocator.split(edit self, offset: Size, step: Step) -> Piece {
+  way = @ladder.ways[step.way]
+  left = Piece { offset, rung: way.left }
+  right = Piece { offset: offset + @ladder.sizes[way.left], rung: way.right }
+  keeps_left = step.kept is :left
+  @tags.set_state(left.offset, State { rung: left.rung, is_free: not keeps_left })
+  @tags.add(right.offset, State { rung: right.rung, is_free: keeps_left }, cut: step.way)
+
+  (kept, spare) = if keeps_left { (left, right) } else { (right, left) }
+  @free_index.add(@tags, spare.rung, spare.offset)
+  kept
+}
+
+// Returns the block that starts exactly at this offset, if there is one.
+pub fn Allocator.block_at(self, offset: Int) -> Block? {
+  state = try @state_at(offset)
+  Block { offset, size: @ladder.sizes[state.rung], is_free: state.is_free }
+}
+
+// Lists every block, free or not, in order. It takes a step for each.
+pub fn Allocator.blocks(self) -> List<Block> {
+  var blocks = List<Block>(), offset = 0
+  while offset < @capacity {
+    block = @block_at(offset) else panic("each block starts where the last one ended")
+    blocks.push(block)
+    offset += block.size
+  }
+
+  blocks
+}
+
+fn Allocator.state_at(self, offset: Int) -> State? {
+  if 0 <= offset < @capacity { @tags.state_at(offset) } else { none }
+}

@@ -1,0 +1,55 @@
+// Shows the blocks' sizes in order, with brackets around those in use.
+fn Allocator.picture(self) -> Text {
+  @blocks().map(block => if block.is_free { "{block.size}" } else { "[{block.size}]" }).join(" ")
+}
+
+fn fibonacci_arena(top_level: [Int]) -> Allocator {
+  Allocator(Ladder.fibonacci(8, 13, up_to: 144), top_level)
+}
+
+test "a request gets the next size up, and the rest stays free" {
+  var arena = fibonacci_arena([144])
+  expect arena.allocate(20) == Allocation { offset: 123, size: 21, waste: 1, splits: 2 }
+  expect arena.picture() == "89 34 [21]"
+  expect arena.allocate(34) == Allocation { offset: 89, size: 34, waste: 0, splits: 0 }
+  expect arena.block_at(89) == Block { offset: 89, size: 34, is_free: false }
+  expect arena.block_at(each(-1, 88, 90, 144)) is none
+}
+
+test "a request for nothing gets a block of its own" {
+  var arena = fibonacci_arena([8, 8])
+  expect arena.allocate(0) == Allocation { offset: 0, size: 8, waste: 8, splits: 0 }
+  expect arena.allocate(0).offset == 8
+}
+
+test "a larger block is split if that takes fewer splits" {
+  ladder = Ladder([1, 2, 4, 8, 9], [Split(2, 1, 1), Split(4, 2, 2), Split(9, 8, 1)])
+  var arena = Allocator(ladder, [4, 9])
+  expect arena.allocate(1).splits == 1
+  expect arena.picture() == "4 8 [1]"
+}
+
+test "a block that can't be split is handed out whole, if nothing fits better" {
+  var arena = fibonacci_arena([13, 21])
+  expect arena.allocate(5).size == 8
+  expect arena.allocate(5) == Allocation { offset: 0, size: 13, waste: 8, splits: 0 }
+}
+
+test "a request that can't be met changes nothing" {
+  var arena = fibonacci_arena([55, 34])
+  expect arena.allocate(56) fails :no_room(56)
+  expect arena.allocate(144) fails :no_room(144)
+  expect arena.allocate(each(-1, 145, Int.min_value(), Int.max_value())) fails :out_of_range(_)
+  expect arena.picture() == "55 34"
+}
+
+test "an arena may be empty" {
+  var arena = fibonacci_arena([])
+  expect arena.blocks() == []
+  expect arena.allocate(0) fails :no_room(0)
+}
+
+test "the top-level blocks are checked" {
+  expect fibonacci_arena([55, 56]) fails :not_on_ladder(56)
+  expect Allocator(Ladder([1, 1 << 56], []), [1 << 56, 1]) fails :too_large
+}
