@@ -44,6 +44,13 @@ AllocateError is Shown {
   }
 }
 
+// No block that's in use starts at this offset.
+pub data NotAllocated { offset: Int }
+
+NotAllocated is Shown {
+  fn text(self) -> Text { "no block that's in use starts at {@offset}" }
+}
+
 pub type Allocator {
   pub readonly ladder: Ladder,
   pub readonly capacity: Size,  // The total size of the top-level blocks.
@@ -53,6 +60,9 @@ pub type Allocator {
 }
 
 type Piece { offset: Size, rung: Rung }
+
+// The block that a piece was split from, and the other piece of that split.
+type Family { parent: Piece, buddy: Piece }
 
 // Makes an arena from top-level blocks of the given sizes, laid end to end from offset 0. They
 // never merge with each other.
@@ -107,6 +117,53 @@ fn Allocator.split(edit self, offset: Size, step: Step) -> Piece {
   (kept, spare) = if keeps_left { (left, right) } else { (right, left) }
   @free_index.add(@tags, spare.rung, spare.offset)
   kept
+}
+
+// Frees the block that starts at this offset, and returns its size. It merges with its buddy if
+// that's free and whole, and so on upward.
+pub fn Allocator.free(edit self, offset: Int) -> ignorable Size fails NotAllocated {
+  state = @state_at(offset) else fail NotAllocated { offset }
+  if state.is_free { fail NotAllocated { offset } }
+
+  // The piece is only marked free at the end, since the index takes any free tag for one of its
+  // own.
+  var piece = Piece { offset, rung: state.rung }
+  while @family_of(piece) is some(family) and @is_free(family.buddy) {
+    @tags.set_state(family.parent.offset, State { rung: family.parent.rung, is_free: false })
+    @tags.remove(max(piece.offset, family.buddy.offset))
+    @free_index.remove(@tags, family.buddy.rung, family.buddy.offset)
+    piece = family.parent
+  }
+
+  @tags.set_state(piece.offset, State { rung: piece.rung, is_free: true })
+  @free_index.add(@tags, piece.rung, piece.offset)
+  @ladder.sizes[state.rung]
+}
+
+// Returns none for a top-level block. Any other was made by the cut at one of its ends. That's the
+// cut at its start if it's all of that split's right piece. If it's smaller, then it's a left piece
+// from further down, and was made by the cut at its end.
+fn Allocator.family_of(self, piece: Piece) -> Family? {
+  if @tags.cut_at(piece.offset) is some(cut) and @ladder.ways[cut].right == piece.rung {
+    way = @ladder.ways[cut]
+    offset = piece.offset - @ladder.sizes[way.left]
+    return Family {
+      parent: Piece { offset, rung: way.whole },
+      buddy: Piece { offset, rung: way.left },
+    }
+  }
+
+  end = piece.offset + @ladder.sizes[piece.rung]
+  way = @ladder.ways[try @tags.cut_at(end)]
+  Family {
+    parent: Piece { offset: piece.offset, rung: way.whole },
+    buddy: Piece { offset: end, rung: way.right },
+  }
+}
+
+// A piece that has been split has a lower rung at its offset, so it doesn't count.
+fn Allocator.is_free(self, piece: Piece) -> Bool {
+  @tags.state_at(piece.offset) == State { rung: piece.rung, is_free: true }
 }
 
 // Returns the block that starts exactly at this offset, if there is one.

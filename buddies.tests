@@ -53,3 +53,46 @@ test "the top-level blocks are checked" {
   expect fibonacci_arena([55, 56]) fails :not_on_ladder(56)
   expect Allocator(Ladder([1, 1 << 56], []), [1 << 56, 1]) fails :too_large
 }
+
+test "a freed block merges all the way up" {
+  var arena = fibonacci_arena([144])
+  expect arena.free(arena.allocate(1).offset) == 8
+  expect arena.picture() == "144"
+}
+
+test "neighbors from different splits stay apart, though their sizes match a split" {
+  var arena = Allocator(Ladder.binary(1, 4), [4])
+  for offset in 0..4 { expect arena.allocate(1).offset == offset }
+  arena.free(1)
+  arena.free(2)
+  expect arena.picture() == "[1] 1 1 [1]"
+  expect arena.allocate(2) fails :no_room(2)
+}
+
+test "a block doesn't merge with just a part of its buddy" {
+  var arena = fibonacci_arena([55])
+  large = arena.allocate(34)
+  small = arena.allocate(8)
+  arena.free(large.offset)
+  expect arena.picture() == "34 13 [8]"
+  arena.free(small.offset)
+  expect arena.picture() == "55"
+}
+
+test "top-level blocks never merge" {
+  var arena = fibonacci_arena([13, 8])
+  arena.free(arena.allocate(each(8, 13)).offset)
+  expect arena.picture() == "13 8"
+}
+
+test "only the start of a block that's in use can be freed" {
+  var arena = fibonacci_arena([55])
+  _ = arena.allocate(21)
+  for offset in [Int.min_value(), Int.max_value()] + List.filled_by(60, n => n - 2) {
+    if offset != 34 { expect arena.free(offset) fails NotAllocated { .. } }
+  }
+
+  expect arena.picture() == "34 [21]"
+  arena.free(34)
+  expect arena.free(34) fails NotAllocated { offset: 34 }
+}
