@@ -1,0 +1,97 @@
+// Runs the allocator beside the model, on random ladders and random calls.
+import buddies { Allocation, Allocator, Block, Ladder, NotAllocated, Split }
+import random { Rng }
+import ./model { Model }
+
+type Trial { arena: Allocator, model: Model, held: List<Allocation> = [] }
+
+test "small ladders with many ways to split" (seed: u32) {
+  var rng = random.new(seed)
+  unit = [1, 1, 8, 1500, (1 << 40) + 1][rng.below(5)]
+  sizes = rng.sample(List.filled_by(24, n => (n + 1) * unit), 1 + rng.below(16))
+  run_trial(edit rng, sizes, every_split(sizes).filter(_ => rng.chance(0.4)), calls: 100)
+}
+
+test "ladders with more than 64 sizes" (seed: u32) {
+  var rng = random.new(seed), splits = List<Split>()
+  for whole in 2..=70 {
+    left = 1 + rng.below(whole - 1)
+    splits.push(Split(whole, left, whole - left))
+  }
+
+  run_trial(edit rng, List.filled_by(70, n => n + 1), splits, calls: 60)
+}
+
+test "long runs on the classic ladders" {
+  ladder =
+    each(Ladder.binary(2, 1 << 14), Ladder.fibonacci(2, 3, 1 << 14), Ladder.weighted(3, 1 << 14))
+
+  var rng = random.new(1)
+  sizes = ladder.sizes.map(size => Int(size))
+  run_trial(edit rng, sizes, every_split(sizes), calls: 1500)
+}
+
+fn every_split(sizes: [Int]) -> List<Split> {
+  sums = sizes.flat_map(left => sizes.map(right => Split(left + right, left, right)))
+  sums.filter(split => sizes.has(split.whole))
+}
+
+fn run_trial(edit rng: Rng, sizes: [Int], splits: [Split], calls: Int) {
+  rising = sizes.sorted()
+  var top_level = List.filled_by(rng.below(6), _ => sizes[rng.below(sizes.size)])
+  top_level.insert(rng.below(top_level.size + 1), rising[rising.size - 1])
+  var trial = Trial {
+    arena: Allocator(Ladder(sizes, splits), top_level),
+    model: Model(sizes, splits, top_level),
+  }
+
+  original = trial.model.blocks()
+  for _ in 0..calls {
+    match rng.below(10) {
+      0 => trial.free(rng.below(top_level.sum() + 2) - 1)
+      1..=3 => if rng.choice(trial.held) is some(block) { trial.free(block.offset) }
+      4 => trial.allocate(sizes[rng.below(sizes.size)])
+      else => trial.allocate(rng.below(rising[rng.below(rising.size.ceil_div(2))] + 1))
+    }
+
+    trial.compare()
+  }
+
+  var offsets = trial.held.map(block => block.offset)
+  rng.shuffle(edit offsets)
+  for offset in offsets { trial.free(offset) }
+  trial.compare()
+  expect trial.arena.blocks() == original
+
+  // The restored blocks can be used, and nothing else is left in the arena.
+  for size in top_level { expect trial.arena.allocate(size).splits == 0 }
+  expect trial.arena.allocate(0) fails :no_room(0)
+}
+
+fn Trial.compare(self) { expect @arena.blocks() == @model.blocks() }
+
+fn Trial.allocate(edit self, request: Int) {
+  expected = @model.allocate(request) else {
+    expect @arena.allocate(request) fails :no_room(_)
+    expect not @arena.blocks().any(block => block.is_free and block.size >= request)
+    return
+  }
+
+  block = @arena.allocate(request)
+  expect block == expected
+
+  // These hold whatever the model says.
+  end = block.offset + block.size
+  expect request <= block.size and end <= @arena.capacity
+  expect @held.all(other => end <= other.offset or other.offset + other.size <= block.offset)
+  expect block.splits <= @arena.ladder.depth()
+  @held.push(block)
+}
+
+fn Trial.free(edit self, offset: Int) {
+  blocks_before = @arena.blocks().size
+  if @model.free(offset) is some(size) { expect @arena.free(offset) == size }
+  expect @arena.free(offset) fails NotAllocated { .. }
+  expect blocks_before - @arena.blocks().size <= @arena.ladder.depth()
+  @held.retain(block => block.offset != offset)
+}
