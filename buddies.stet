@@ -21,13 +21,13 @@ pub data Allocation { offset: Size, size: Size, waste: Size, splits: Size }
 
 pub data Block { offset: Size, size: Size, is_free: Bool }
 
-pub type ArenaError = not_on_ladder(Int) | too_large
+pub type ArenaError = not_on_ladder(Int) | capacity_out_of_range
 
 ArenaError is Shown {
   fn text(self) -> Text {
     match self {
       :not_on_ladder(size) => "a top-level block has the size {size}, which isn't on the ladder"
-      :too_large => "the top-level blocks add up to more than 2^56"
+      :capacity_out_of_range => "an arena's size has to be between 0 and 2^56"
     }
   }
 }
@@ -71,7 +71,7 @@ pub fn Allocator.new(take ladder: Ladder, top_level: [Int]) -> Allocator fails A
   for size in top_level {
     rung = find_rung(ladder.sizes, size) else fail :not_on_ladder(size)
     pieces.push(Piece { offset: capacity, rung })
-    capacity = Size.of(capacity + size) else fail :too_large
+    capacity = Size.of(capacity + size) else fail :capacity_out_of_range
   }
 
   var tags = Tags(ladder, capacity), free_index = FreeIndex(ladder.sizes.size, tags)
@@ -82,6 +82,18 @@ pub fn Allocator.new(take ladder: Ladder, top_level: [Int]) -> Allocator fails A
 
   plans = List.filled_by(ladder.sizes.size, need => Plan(ladder, need))
   Allocator { ladder, capacity, plans, tags, free_index }
+}
+
+// Makes an arena of at most `room`, in which each top-level block is the largest that still fits.
+// What's left over is less than the smallest size, and `capacity` leaves it out.
+pub fn Allocator.fitting(take ladder: Ladder, room: Int) -> Allocator fails ArenaError {
+  var top_level = List<Int>(), remaining = Size.of(room) else fail :capacity_out_of_range
+  for size in reverse ladder.sizes {
+    top_level.grow_by(remaining / size, size)
+    remaining %= size
+  }
+
+  Allocator(ladder, top_level)
 }
 
 // Returns the smallest block that holds the request and can be made from a free one, by the fewest

@@ -51,7 +51,16 @@ test "an arena may be empty" {
 
 test "the top-level blocks are checked" {
   expect fibonacci_arena([55, 56]) fails :not_on_ladder(56)
-  expect Allocator(Ladder([1, 1 << 56], []), [1 << 56, 1]) fails :too_large
+  expect Allocator(Ladder([1, 1 << 56], []), [1 << 56, 1]) fails :capacity_out_of_range
+}
+
+test "an arena of any size is carved into the largest blocks that fit" {
+  ladder = Ladder.fibonacci(8, 13, up_to: 144)
+  expect Allocator.fitting(ladder, 400).picture() == "144 144 89 21"
+  expect Allocator.fitting(ladder, each(-1, (1 << 56) + 1)) fails :capacity_out_of_range
+  for room in 0..400 {
+    expect room - 8 < Allocator.fitting(ladder, room).capacity <= room
+  }
 }
 
 test "a freed block merges all the way up" {
