@@ -21,6 +21,22 @@ pub data Allocation { offset: Size, size: Size, waste: Size, splits: Size }
 
 pub data Block { offset: Size, size: Size, is_free: Bool }
 
+// The two totals cover every allocation since the arena was made, including those that have been
+// freed.
+pub data Usage {
+  used: Size,
+  free: Size,
+  largest_free: Size,
+  total_requested: i128,
+  total_waste: i128,
+}
+
+// The share of all the space that was handed out that nobody asked for, from 0 to 1.
+pub fn Usage.waste_share(self) -> F64 {
+  granted = @total_requested + @total_waste
+  if granted == 0 { 0.0 } else { F64(@total_waste) / F64(granted) }
+}
+
 pub type ArenaError = not_on_ladder(Int) | capacity_out_of_range
 
 ArenaError is Shown {
@@ -57,6 +73,9 @@ pub type Allocator {
   plans: List<Plan>,            // One for each rung that a request can need.
   tags: Tags,
   free_index: FreeIndex,
+  used: Size = 0,
+  total_requested: i128 = 0,
+  total_waste: i128 = 0,
 }
 
 type Piece { offset: Size, rung: Rung }
@@ -114,6 +133,9 @@ pub fn Allocator.allocate(edit self, request: Int) -> Allocation fails AllocateE
   }
 
   size = @ladder.sizes[piece.rung]
+  @used += size
+  @total_requested += request
+  @total_waste += size - request
   Allocation { offset: piece.offset, size, waste: size - request, splits }
 }
 
@@ -149,7 +171,10 @@ pub fn Allocator.free(edit self, offset: Int) -> ignorable Size fails NotAllocat
 
   @tags.set_state(piece.offset, State { rung: piece.rung, is_free: true })
   @free_index.add(@tags, piece.rung, piece.offset)
-  @ladder.sizes[state.rung]
+
+  size = @ladder.sizes[state.rung]
+  @used -= size
+  size
 }
 
 // Returns none for a top-level block. Any other was made by the cut at one of its ends. That's the
@@ -176,6 +201,17 @@ fn Allocator.family_of(self, piece: Piece) -> Family? {
 // A piece that has been split has a lower rung at its offset, so it doesn't count.
 fn Allocator.is_free(self, piece: Piece) -> Bool {
   @tags.state_at(piece.offset) == State { rung: piece.rung, is_free: true }
+}
+
+// A request succeeds if it's no larger than `largest_free`, unless that's 0 and so nothing is free.
+pub fn Allocator.usage(self) -> Usage {
+  Usage {
+    used: @used,
+    free: @capacity - @used,
+    largest_free: if @free_index.highest_rung() is some(rung) { @ladder.sizes[rung] } else { 0 },
+    total_requested: @total_requested,
+    total_waste: @total_waste,
+  }
 }
 
 // Returns the block that starts exactly at this offset, if there is one.

@@ -105,3 +105,21 @@ test "only the start of a block that's in use can be freed" {
   arena.free(34)
   expect arena.free(34) fails NotAllocated { offset: 34 }
 }
+
+test "the totals count freed blocks, but not refused requests" {
+  var arena = fibonacci_arena([144])
+  expect arena.usage().waste_share() == 0.0
+  _ = arena.allocate(40)
+  arena.free(arena.allocate(17).offset)
+  expect arena.allocate(90) fails :no_room(90)
+
+  usage = arena.usage()
+  expect (usage.used, usage.free, usage.largest_free) == (55, 89, 89)
+  expect usage.total_requested == 57 and usage.total_waste == 19 and usage.waste_share() == 0.25
+}
+
+test "the totals outgrow an Int in the largest arena" {
+  var arena = Allocator.fitting(Ladder.binary(1 << 50, 1 << 56), 1 << 56)
+  for _ in 0..1000 { arena.free(arena.allocate(1 << 56).offset) }
+  expect arena.usage().total_requested == i128(1 << 56) * 1000
+}

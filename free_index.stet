@@ -21,6 +21,11 @@ internal fn FreeIndex.first(self, tags: Tags, rung: Rung) -> Size? {
   tags.first_free_in(try @groups[rung].lowest(), rung)
 }
 
+internal fn FreeIndex.highest_rung(self) -> Rung? {
+  word = try @rungs.find_last_where(bits => bits != 0)
+  word * 64 + @rungs[word].bit_width() - 1
+}
+
 internal fn FreeIndex.add(edit self, tags: Tags, rung: Rung, offset: Size) {
   @groups[rung].add(tags.group_of(offset))
   @rungs[rung / 64] |= u64(1) << (rung % 64)

@@ -68,7 +68,15 @@ fn run_trial(edit rng: Rng, sizes: [Int], splits: [Split], calls: Int) {
   expect trial.arena.allocate(0) fails :no_room(0)
 }
 
-fn Trial.compare(self) { expect @arena.blocks() == @model.blocks() }
+fn Trial.compare(self) {
+  blocks = @model.blocks()
+  expect @arena.blocks() == blocks
+
+  usage = @arena.usage()
+  free_sizes = blocks.filter(block => block.is_free).map(block => block.size)
+  expect usage.used == @held.sum(block => block.size)
+  expect usage.free == free_sizes.sum() and usage.largest_free == (free_sizes.max() else 0)
+}
 
 fn Trial.allocate(edit self, request: Int) {
   expected = @model.allocate(request) else {
