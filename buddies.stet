@@ -9,7 +9,7 @@ import ./ladder as ladders
 import ./ladder { Rung, find_rung }
 import ./plan { Plan }
 import ./routes { Step }
-import ./tags { State, Tags }
+import ./tags { Tags }
 
 pub type Ladder = ladders.Ladder
 pub type LadderError = ladders.LadderError
@@ -95,8 +95,8 @@ pub fn Allocator.new(take ladder: Ladder, top_level: [Int]) -> Allocator fails A
 
   var tags = Tags(ladder, capacity), free_index = FreeIndex(ladder.sizes.size, tags)
   for piece in pieces {
-    tags.add(piece.offset, State { rung: piece.rung, is_free: true }, cut: none)
-    free_index.add(tags, piece.rung, piece.offset)
+    tags.add(piece.offset, piece.rung, cut: none)
+    free_index.add(edit tags, piece.rung, piece.offset)
   }
 
   plans = List.filled_by(ladder.sizes.size, need => Plan(ladder, need))
@@ -122,11 +122,7 @@ pub fn Allocator.allocate(edit self, request: Int) -> Allocation fails AllocateE
   if request < 0 or need == @ladder.sizes.size { fail :out_of_range(request) }
 
   rung = @plans[need].best_start(@free_index.rungs) else fail :no_room(request)
-  offset = @free_index.first(@tags, rung) else panic("a rung that's marked free has a free block")
-  @tags.set_state(offset, State { rung, is_free: false })
-  @free_index.remove(@tags, rung, offset)
-
-  var piece = Piece { offset, rung }, splits = 0
+  var piece = Piece { offset: @free_index.take_first(edit @tags, rung), rung }, splits = 0
   while @plans[need].step_from(piece.rung) is some(step) {
     piece = @split(piece.offset, step)
     splits += 1
@@ -144,35 +140,31 @@ fn Allocator.split(edit self, offset: Size, step: Step) -> Piece {
   way = @ladder.ways[step.way]
   left = Piece { offset, rung: way.left }
   right = Piece { offset: offset + @ladder.sizes[way.left], rung: way.right }
-  keeps_left = step.kept is :left
-  @tags.set_state(left.offset, State { rung: left.rung, is_free: not keeps_left })
-  @tags.add(right.offset, State { rung: right.rung, is_free: keeps_left }, cut: step.way)
+  @tags.set_rung(left.offset, left.rung)
+  @tags.add(right.offset, right.rung, cut: step.way)
 
-  (kept, spare) = if keeps_left { (left, right) } else { (right, left) }
-  @free_index.add(@tags, spare.rung, spare.offset)
+  (kept, spare) = if step.kept is :left { (left, right) } else { (right, left) }
+  @free_index.add(edit @tags, spare.rung, spare.offset)
   kept
 }
 
 // Frees the block that starts at this offset, and returns its size. It merges with its buddy if
 // that's free and whole, and so on upward.
 pub fn Allocator.free(edit self, offset: Int) -> ignorable Size fails NotAllocated {
-  state = @state_at(offset) else fail NotAllocated { offset }
-  if state.is_free { fail NotAllocated { offset } }
+  rung = @rung_at(offset) else fail NotAllocated { offset }
+  var piece = Piece { offset, rung }
+  if @is_free(piece) { fail NotAllocated { offset } }
 
-  // The piece is only marked free at the end, since the index takes any free tag for one of its
-  // own.
-  var piece = Piece { offset, rung: state.rung }
   while @family_of(piece) is some(family) and @is_free(family.buddy) {
-    @tags.set_state(family.parent.offset, State { rung: family.parent.rung, is_free: false })
+    @free_index.remove(edit @tags, family.buddy.rung, family.buddy.offset)
     @tags.remove(max(piece.offset, family.buddy.offset))
-    @free_index.remove(@tags, family.buddy.rung, family.buddy.offset)
     piece = family.parent
   }
 
-  @tags.set_state(piece.offset, State { rung: piece.rung, is_free: true })
-  @free_index.add(@tags, piece.rung, piece.offset)
+  @tags.set_rung(piece.offset, piece.rung)
+  @free_index.add(edit @tags, piece.rung, piece.offset)
 
-  size = @ladder.sizes[state.rung]
+  size = @ladder.sizes[rung]
   @used -= size
   size
 }
@@ -200,7 +192,7 @@ fn Allocator.family_of(self, piece: Piece) -> Family? {
 
 // A piece that has been split has a lower rung at its offset, so it doesn't count.
 fn Allocator.is_free(self, piece: Piece) -> Bool {
-  @tags.state_at(piece.offset) == State { rung: piece.rung, is_free: true }
+  @free_index.has(@tags, piece.rung, piece.offset)
 }
 
 // A request succeeds if it's no larger than `largest_free`, unless that's 0 and so nothing is free.
@@ -216,8 +208,8 @@ pub fn Allocator.usage(self) -> Usage {
 
 // Returns the block that starts exactly at this offset, if there is one.
 pub fn Allocator.block_at(self, offset: Int) -> Block? {
-  state = try @state_at(offset)
-  Block { offset, size: @ladder.sizes[state.rung], is_free: state.is_free }
+  rung = try @rung_at(offset)
+  Block { offset, size: @ladder.sizes[rung], is_free: @is_free(Piece { offset, rung }) }
 }
 
 // Lists every block, free or not, in order. It takes a step for each.
@@ -232,6 +224,6 @@ pub fn Allocator.blocks(self) -> List<Block> {
   blocks
 }
 
-fn Allocator.state_at(self, offset: Int) -> State? {
-  if 0 <= offset < @capacity { @tags.state_at(offset) } else { none }
+fn Allocator.rung_at(self, offset: Int) -> Rung? {
+  if 0 <= offset < @capacity { @tags.rung_at(offset) } else { none }
 }

@@ -4,7 +4,8 @@
 // block's, so at most one block starts in each. A slot's tag is zero if none does. Otherwise it has
 // these fields, from the lowest bit up, each as wide as the ladder needs:
 //
-//   state  Whether the block is free, and its rung plus one.
+//   mark   One bit that the free index sets, to find the block again.
+//   rung   The block's rung, plus one.
 //   cut    The way of the split that made a boundary here, plus one. It's zero where a top-level
 //          block starts.
 //   phase  Where in the slot the block starts, without the low bits that are zero in every size.
@@ -16,8 +17,6 @@ const group_words = 8
 
 type Shift = Int where 0 <= it < 64
 
-internal data State { rung: Rung, is_free: Bool }
-
 internal type Tags {
   words: List<u64>,
   slot_shift: Shift,   // A slot covers 2^slot_shift offsets.
@@ -25,7 +24,7 @@ internal type Tags {
   width_shift: Shift,  // A tag has 2^width_shift bits, so it never straddles two words.
   cut_shift: Shift,
   phase_shift: Shift,
-  state_mask: u64,
+  state_mask: u64,  // The mark and the rung.
   cut_mask: u64,
   tag_mask: u64,
   low_bits: u64,   // The lowest bit of each tag in a word.
@@ -66,11 +65,11 @@ internal fn Tags.new(ladder: Ladder, capacity: Size) -> Tags {
   }
 }
 
-// Returns the state of the block that starts exactly at this offset in the arena, if one does.
-internal fn Tags.state_at(self, offset: Size) -> State? {
+// Returns the rung of the block that starts exactly at this offset in the arena, if one does.
+internal fn Tags.rung_at(self, offset: Size) -> Rung? {
   tag = @load(offset)
-  if tag == 0 or @start_of(offset >> @slot_shift, tag) != offset { return none }
-  State { rung: Int((tag & @state_mask) >> 1) - 1, is_free: (tag & 1) == 1 }
+  if tag == 0 or @phase_of(tag) != @place_in_slot(offset) { return none }
+  Int((tag & @state_mask) >> 1) - 1
 }
 
 // Given a boundary between blocks, or an end of the arena, returns the way of the split that made
@@ -81,15 +80,24 @@ internal fn Tags.cut_at(self, offset: Size) -> Size? {
 }
 
 // Starts a block at this offset.
-internal fn Tags.add(edit self, offset: Size, state: State, cut: Size?) {
+internal fn Tags.add(edit self, offset: Size, rung: Rung, cut: Size?) {
   cut_field = if cut is some(way) { u64(way + 1) << @cut_shift } else { 0 }
-  phase = u64(offset & ((1 << @slot_shift) - 1)) >> @align_shift
-  @store(offset, @tag_mask, state.bits() | cut_field | (phase << @phase_shift))
+  phase = @place_in_slot(offset) >> @align_shift
+  @store(offset, @tag_mask, unmarked(rung) | cut_field | (phase << @phase_shift))
 }
 
-// Changes the block that starts at this offset, and keeps its cut.
-internal fn Tags.set_state(edit self, offset: Size, state: State) {
-  @store(offset, @state_mask, state.bits())
+// Resizes the unmarked block that starts at this offset, and keeps its cut.
+internal fn Tags.set_rung(edit self, offset: Size, rung: Rung) {
+  @store(offset, @state_mask, unmarked(rung))
+}
+
+internal fn Tags.set_mark(edit self, offset: Size, is_marked: Bool) {
+  @store(offset, 1, u64(is_marked))
+}
+
+// Whether the block that starts at this offset is marked, and of this rung.
+internal fn Tags.is_marked(self, offset: Size, rung: Rung) -> Bool {
+  (@load(offset) & @state_mask) == marked(rung)
 }
 
 internal fn Tags.remove(edit self, offset: Size) { @store(offset, @tag_mask, 0) }
@@ -98,9 +106,9 @@ internal fn Tags.group_count(self) -> Size { @words.size / group_words }
 
 internal fn Tags.group_of(self, offset: Size) -> Size { @first_bit(offset) / (64 * group_words) }
 
-// Returns the offset of a group's first free block of this rung.
-internal fn Tags.first_free_in(self, group: Size, rung: Rung) -> Size? {
-  wanted = State { rung, is_free: true }.bits() * @low_bits
+// Returns the offset of a group's first marked block of this rung.
+internal fn Tags.first_marked_in(self, group: Size, rung: Rung) -> Size? {
+  wanted = marked(rung) * @low_bits
   states = @state_mask * @low_bits
   for at in group * group_words..(group + 1) * group_words {
     // This tests all of a word's tags at once. The first that's zero is the first that borrows.
@@ -108,19 +116,19 @@ internal fn Tags.first_free_in(self, group: Size, rung: Rung) -> Size? {
     matches = (differences -% @low_bits) & ~differences & @high_bits
     if matches != 0 {
       slot = (at * 64 + matches.trailing_zeros()) >> @width_shift
-      return @start_of(slot, @load(slot << @slot_shift))
+      slot_start = slot << @slot_shift
+      return slot_start + Int(@phase_of(@load(slot_start)))
     }
   }
 
   none
 }
 
-fn State.bits(self) -> u64 { u64(2 * (@rung + 1) + Int(@is_free)) }
+fn unmarked(rung: Rung) -> u64 { u64(rung + 1) << 1 }
+fn marked(rung: Rung) -> u64 { unmarked(rung) | 1 }
 
-fn Tags.start_of(self, slot: Size, tag: u64) -> Size {
-  (slot << @slot_shift) + Int((tag >> @phase_shift) << @align_shift)
-}
-
+fn Tags.phase_of(self, tag: u64) -> u64 { (tag >> @phase_shift) << @align_shift }
+fn Tags.place_in_slot(self, offset: Size) -> u64 { u64(offset) & ((u64(1) << @slot_shift) - 1) }
 fn Tags.first_bit(self, offset: Size) -> Size { (offset >> @slot_shift) << @width_shift }
 
 fn Tags.load(self, offset: Size) -> u64 {

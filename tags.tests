@@ -14,27 +14,29 @@ fn ladder_of_each_width() -> Ladder {
 test "each tag reads back, and leaves its neighbors alone" {
   ladder = ladder_of_each_width()
   size = ladder.sizes[0]
-  top = State { rung: ladder.sizes.size - 1, is_free: true }
+  top = ladder.sizes.size - 1
   last_way = Size.of(ladder.ways.size - 1)
 
   var tags = Tags(ladder, 20 * size)
   for n in 0..20 { tags.add(n * size, top, last_way) }
-  tags.set_state(5 * size, State { rung: 0, is_free: false })
+  tags.set_mark(3 * size, true)
+  tags.set_rung(5 * size, 0)
   tags.remove(7 * size)
 
   for n in 0..=20 {
     is_gone = n == 7 or n == 20
-    state = if n == 5 { State { rung: 0, is_free: false } } else { top }
-    expect tags.state_at(n * size) == if is_gone { none } else { some(state) }
+    rung = if n == 5 { 0 } else { top }
+    expect tags.rung_at(n * size) == if is_gone { none } else { some(rung) }
+    expect tags.is_marked(n * size, top) == (n == 3)
     expect tags.cut_at(n * size) == if is_gone { none } else { last_way }
   }
 
   for n in 1..20 {
-    expect tags.state_at(n * size - 1) is none and tags.state_at(n * size + 1) is none
+    expect tags.rung_at(n * size - 1) is none and tags.rung_at(n * size + 1) is none
   }
 }
 
-test "a search finds the first free block of just the rung that it's given" {
+test "a search finds the first marked block of just the rung that it's given" {
   ladder = ladder_of_each_width()
   size = ladder.sizes[0]
   count = min(300, Size.largest() / size)
@@ -42,12 +44,14 @@ test "a search finds the first free block of just the rung that it's given" {
   var tags = Tags(ladder, count * size)
   for n in 0..count {
     rung = n % ladder.sizes.size
-    tags.add(n * size, State { rung, is_free: rung != 0 }, none)
+    tags.add(n * size, rung, none)
+    tags.set_mark(n * size, rung != 0)
   }
 
-  for group in 0..tags.group_count() { expect tags.first_free_in(group, 0) is none }
+  for group in 0..tags.group_count() { expect tags.first_marked_in(group, 0) is none }
   for n in reverse 0..count {
-    tags.set_state(n * size, State { rung: 0, is_free: true })
-    expect tags.first_free_in(tags.group_of(n * size), 0) == n * size
+    tags.set_rung(n * size, 0)
+    tags.set_mark(n * size, true)
+    expect tags.first_marked_in(tags.group_of(n * size), 0) == n * size
   }
 }
