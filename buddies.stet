@@ -8,6 +8,7 @@ import ./free_index { FreeIndex }
 import ./ladder as ladders
 import ./ladder { Rung, find_rung }
 import ./plan { Plan }
+import ./rounding { Rounding }
 import ./routes { Step }
 import ./tags { Tags }
 
@@ -70,7 +71,8 @@ NotAllocated is Shown {
 pub type Allocator {
   pub readonly ladder: Ladder,
   pub readonly capacity: Size,  // The total size of the top-level blocks.
-  plans: List<Plan>,            // One for each rung that a request can need.
+  rounding: Rounding,
+  plans: List<Plan>,  // One for each rung that a request can need.
   tags: Tags,
   free_index: FreeIndex,
   used: Size = 0,
@@ -100,7 +102,8 @@ pub fn Allocator.new(take ladder: Ladder, top_level: [Int]) -> Allocator fails A
   }
 
   plans = List.filled_by(ladder.sizes.size, need => Plan(ladder, need))
-  Allocator { ladder, capacity, plans, tags, free_index }
+  rounding = Rounding(ladder.sizes)
+  Allocator { ladder, capacity, rounding, plans, tags, free_index }
 }
 
 // Makes an arena of at most `room`, in which each top-level block is the largest that still fits.
@@ -118,9 +121,7 @@ pub fn Allocator.fitting(take ladder: Ladder, room: Int) -> Allocator fails Aren
 // Returns the smallest block that holds the request and can be made from a free one, by the fewest
 // splits. A request for 0 gets a block too.
 pub fn Allocator.allocate(edit self, request: Int) -> Allocation fails AllocateError {
-  need = @ladder.sizes.partition_point(size => size < request)
-  if request < 0 or need == @ladder.sizes.size { fail :out_of_range(request) }
-
+  need = @rounding.rung_for(@ladder.sizes, request) else fail :out_of_range(request)
   rung = @plans[need].best_start(@free_index.rungs) else fail :no_room(request)
   var piece = Piece { offset: @free_index.take_first(edit @tags, rung), rung }, splits = 0
   while @plans[need].step_from(piece.rung) is some(step) {
