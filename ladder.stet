@@ -34,12 +34,33 @@ internal type Rung = Size
 // A Split, with rungs in place of sizes.
 internal data Way { whole: Rung, left: Rung, right: Rung }
 
-// The sizes rise, and the ways are in order of the rung that they split.
 pub type Ladder { pub readonly sizes: List<Size>, internal readonly ways: List<Way> }
+  claim @sizes.size > 0 and is_rising(@sizes)
+  claim every way in @ways { is_sound(@sizes, way) }
+  claim every j in 0..@ways.size {
+    every i in 0..j { @ways[i].whole <= @ways[j].whole }
+  }
 
 // Checks a table, whose sizes and splits may come in any order. A size may have several splits, or
 // none.
 pub fn Ladder.new(sizes: [Int], splits: [Split]) -> Ladder fails LadderError {
+  claim succeeds
+    == (are_valid_sizes(sizes) and every split in splits { is_valid_split(sizes, split) })
+
+  // The ladder has just the sizes and splits that it was given.
+  claim if succeeds { is_permutation(result.sizes, sizes) }
+  claim if succeeds {
+    every split in splits {
+      any way in result.ways { stands_for(result.sizes, way, split) }
+    }
+  }
+
+  claim if succeeds {
+    every way in result.ways {
+      any split in splits { stands_for(result.sizes, way, split) }
+    }
+  }
+
   rising = check_sizes(sizes)
   var ways = List<Way>()
   for split in splits { ways.push(check_split(rising, split)) }
@@ -48,15 +69,23 @@ pub fn Ladder.new(sizes: [Int], splits: [Split]) -> Ladder fails LadderError {
 }
 
 fn check_sizes(sizes: [Int]) -> List<Size> fails LadderError {
+  claim succeeds == are_valid_sizes(sizes)
+  claim if succeeds { is_rising(result) and is_permutation(result, sizes) }
+
   if sizes.is_empty() { fail :no_sizes }
 
+  sorted = sizes.sorted()
+  proof permutation_distinct(sorted, sizes, size => size)
   var rising = List<Size>()
-  for size in sizes.sorted() {
+  for done, size in sorted {
+    invariant rising == sorted[..done] and is_rising(rising)
+
     // This is most likely a slip for another size, which would be missed without a word.
     if rising.last() == size { fail :repeated_size(size) }
     rising.push(check_size(size))
   }
 
+  prove sorted.all_distinct(size => size)
   rising
 }
 
@@ -66,6 +95,10 @@ fn check_size(size: Int) -> Size fails LadderError {
 }
 
 fn check_split(sizes: [Size], split: Split) -> Way fails LadderError {
+  proved require is_rising(sizes)
+  claim succeeds == is_valid_split(sizes, split)
+  claim if succeeds { is_sound(sizes, result) and stands_for(sizes, result, split) }
+
   whole = find_rung(sizes, split.whole) else fail :unknown_size(split)
   left = find_rung(sizes, split.left) else fail :unknown_size(split)
   right = find_rung(sizes, split.right) else fail :unknown_size(split)
@@ -87,4 +120,35 @@ pub fn Ladder.depth(self) -> Size {
   }
 
   deepest
+}
+
+spec fn are_valid_sizes(sizes: [Int]) -> Bool {
+  sizes.size > 0
+    and sizes.all_distinct(size => size)
+    and every size in sizes { 1 <= size <= 1 << 56 }
+}
+
+spec fn is_valid_split(sizes: [Int], split: Split) -> Bool {
+  sizes.has(split.whole)
+    and sizes.has(split.left)
+    and sizes.has(split.right)
+    and split.whole == split.left + split.right
+}
+
+spec fn is_rising(sizes: [Int]) -> Bool {
+  every j in 0..sizes.size {
+    sizes[j] > 0 and every i in 0..j { sizes[i] < sizes[j] }
+  }
+}
+
+// The pieces are smaller than the block, and neither lose nor invent space.
+spec fn is_sound(sizes: [Int], way: Way) -> Bool {
+  max(way.left, way.right) < way.whole < sizes.size
+    and sizes[way.left] + sizes[way.right] == sizes[way.whole]
+}
+
+spec fn stands_for(sizes: [Int], way: Way, split: Split) -> Bool {
+  sizes.get(way.whole) == split.whole
+    and sizes.get(way.left) == split.left
+    and sizes.get(way.right) == split.right
 }
