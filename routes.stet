@@ -1,6 +1,6 @@
 // Finds the best way to split a block of each size, for a request that needs a given size.
 
-import ./ladder { Ladder, Rung }
+import ./ladder { Ladder, Rung, Way }
 
 internal type Side = left | right
 
@@ -16,11 +16,26 @@ internal data Route { end: Rung, splits: Size, first: Step? }
 // `need`, by the fewest splits. Of equal routes, it's the one that leaves the largest piece free,
 // and then the first that the ladder lists.
 internal fn best_routes(ladder: Ladder, need: Rung) -> List<Route> {
+  claim never panics
+  claim result.size == ladder.sizes.size
+  claim every rung in 0..result.size { is_real(ladder.ways, need, result, rung) }
+  claim every rung, route in result { is_as_good(route, rung, 0) }
+  claim every way in ladder.ways { offers_no_shortcut(way, need, result) }
+
   var routes =
     List.filled_by(ladder.sizes.size, rung => Route { end: rung, splits: 0, first: none })
 
   // The ways are sorted, so a piece's route is final before any larger rung builds on it.
   for at, way in ladder.ways {
+    invariant routes.size == ladder.sizes.size
+    invariant every rung in 0..routes.size { is_real(ladder.ways, need, routes, rung) }
+    invariant every route in routes {
+      if route.first is some(step) { step.way < at }
+    }
+
+    invariant every rung, route in routes { is_as_good(route, rung, 0) and route.splits <= rung }
+    invariant every done in 0..at { offers_no_shortcut(ladder.ways[done], need, routes) }
+
     for kept in [Side.left, :right] {
       piece = if kept is :left { way.left } else { way.right }
       if piece < need { continue }
@@ -39,4 +54,54 @@ fn cost(ladder: Ladder, route: Route) -> (Int, Int, Int) {
   way = ladder.ways[step.way]
   spare = if step.kept is :left { way.right } else { way.left }
   (route.end, route.splits, -spare)
+}
+
+// No list of steps ends nearer to the needed rung than the best route does, or as near in fewer
+// splits.
+pub proof fn no_route_is_better(ladder: Ladder, need: Rung, from: Rung, steps: [Step]) {
+  require from < ladder.sizes.size
+  claim if follow(ladder.ways, from, steps) is some(end) and end >= need {
+    end <= from and is_as_good(best_routes(ladder, need)[from], end, steps.size)
+  }
+
+  if steps.first() is some(step) and ladder.ways.get(step.way) is some(way) {
+    no_route_is_better(ladder, need, piece_of(way, step.kept), steps[1..])
+  }
+}
+
+// Returns the rung where the steps end, or none if one of them isn't a way to split the block in
+// hand.
+spec fn follow(ways: [Way], from: Int, steps: [Step]) -> Int? {
+  step = steps.first() else return from
+  way = try ways.get(step.way)
+  if way.whole == from { follow(ways, piece_of(way, step.kept), steps[1..]) } else { none }
+}
+
+spec fn piece_of(way: Way, side: Side) -> Rung {
+  match side {
+    :left => way.left
+    :right => way.right
+  }
+}
+
+spec fn is_as_good(route: Route, end: Int, splits: Int) -> Bool {
+  route.end < end or (route.end == end and route.splits <= splits)
+}
+
+// A rung's route can be followed, stays large enough, and has the end and the length that it says.
+spec fn is_real(ways: [Way], need: Int, routes: [Route], rung: Int) -> Bool {
+  route = routes.get(rung) else return false
+  step = route.first else return route.end == rung and route.splits == 0
+  way = ways.get(step.way) else return false
+  piece = piece_of(way, step.kept)
+  rest = routes.get(piece) else return false
+  way.whole == rung and piece >= need and route.end == rest.end and route.splits == rest.splits + 1
+}
+
+spec fn offers_no_shortcut(way: Way, need: Int, routes: [Route]) -> Bool {
+  route = routes.get(way.whole) else return false
+  left = routes.get(way.left) else return false
+  right = routes.get(way.right) else return false
+  (way.left < need or is_as_good(route, left.end, left.splits + 1))
+    and (way.right < need or is_as_good(route, right.end, right.splits + 1))
 }
