@@ -121,6 +121,18 @@ pub fn Allocator.fitting(take ladder: Ladder, room: Int) -> Allocator fails Aren
 // Returns the smallest block that holds the request and can be made from a free one, by the fewest
 // splits. A request for 0 gets a block too.
 pub fn Allocator.allocate(edit self, request: Int) -> Allocation fails AllocateError {
+  claim never allocates
+  claim if fails { identical(self, old self) }
+  claim if succeeds {
+    @ladder.sizes.has(result.size) and result.size == request + result.waste
+  }
+
+  claim if succeeds {
+    @used == old @used + result.size
+      and @total_requested == old @total_requested + request
+      and @total_waste == old @total_waste + result.waste
+  }
+
   need = @rounding.rung_for(@ladder.sizes, request) else fail :out_of_range(request)
   rung = @plans[need].best_start(@free_index.rungs) else fail :no_room(request)
   var piece = Piece { offset: @free_index.take_first(edit @tags, rung), rung }, splits = 0
@@ -152,6 +164,13 @@ fn Allocator.split(edit self, offset: Size, step: Step) -> Piece {
 // Frees the block that starts at this offset, and returns its size. It merges with its buddy if
 // that's free and whole, and so on upward.
 pub fn Allocator.free(edit self, offset: Int) -> ignorable Size fails NotAllocated {
+  claim never allocates
+  claim succeeds == ((old self).block_at(offset) is some(block) and not block.is_free)
+  claim if fails { identical(self, old self) }
+  claim if succeeds {
+    (old self).block_at(offset)?.size == result and @used == old @used - result
+  }
+
   rung = @rung_at(offset) else fail NotAllocated { offset }
   var piece = Piece { offset, rung }
   if @is_free(piece) { fail NotAllocated { offset } }
