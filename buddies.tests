@@ -123,3 +123,12 @@ test "the totals outgrow an Int in the largest arena" {
   for _ in 0..1000 { arena.free(arena.allocate(1 << 56).offset) }
   expect arena.usage().total_requested == i128(1 << 56) * 1000
 }
+
+test "a failure's message says what was wrong" {
+  expect "{ArenaError.not_on_ladder(56)}"
+    == "a top-level block has the size 56, which isn't on the ladder"
+  expect "{AllocateError.no_room(56)}" == "no free block can hold 56"
+  expect "{AllocateError.out_of_range(-1)}"
+    == "a request for -1 is negative, or above the ladder's sizes"
+  expect "{NotAllocated { offset: 34 }}" == "no block that's in use starts at 34"
+}
