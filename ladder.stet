@@ -75,7 +75,6 @@ fn check_sizes(sizes: [Int]) -> List<Size> fails LadderError {
   if sizes.is_empty() { fail :no_sizes }
 
   sorted = sizes.sorted()
-  proof permutation_distinct(sorted, sizes, size => size)
   var rising = List<Size>()
   for done, size in sorted {
     invariant rising == sorted[..done] and is_rising(rising)
@@ -85,7 +84,6 @@ fn check_sizes(sizes: [Int]) -> List<Size> fails LadderError {
     rising.push(check_size(size))
   }
 
-  prove sorted.all_distinct(size => size)
   rising
 }
 

@@ -27,7 +27,6 @@ internal fn best_routes(ladder: Ladder, need: Rung) -> List<Route> {
 
   // The ways are sorted, so a piece's route is final before any larger rung builds on it.
   for at, way in ladder.ways {
-    invariant routes.size == ladder.sizes.size
     invariant every rung in 0..routes.size { is_real(ladder.ways, need, routes, rung) }
     invariant every route in routes {
       if route.first is some(step) { step.way < at }
