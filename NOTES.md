@@ -14,3 +14,12 @@
 5. A call that's refused, such as freeing a block twice, changes nothing.
 6. A ladder whose splits would lose or invent space is never accepted.
 7. No call splits or merges more times than the ladder is deep.
+
+## Other rules
+- Of free blocks with equally good routes, the smallest is taken, and then the one at the lowest offset.
+- Of equally short routes, each split leaves the largest piece free that it can. Then the split that was listed first wins, and then its left piece.
+- A split's left piece has the lower offset.
+- A request for 0 gets a block, as a request for 1 would. One that's negative, or above every size on the ladder, is out of range.
+- Sizes and splits may come in any order. A repeated split is harmless, but a repeated size is refused as a likely slip.
+- An arena may be empty, and can't be larger than 2^56, which is the range of an offset.
+- Top-level blocks never merge with each other.
