@@ -4,13 +4,16 @@
 
 pub module
 
+import hint
 import ./free_index { FreeIndex }
+import ./kinds { Kind, KindNumbers, list_kinds }
 import ./ladder as ladders
 import ./ladder { Rung, find_rung }
 import ./plan { Plan }
 import ./rounding { Rounding }
-import ./routes { Step }
-import ./tags { Tags }
+import ./shape { Shape, ShapeClass, large_shape, small_shape }
+import ./tags { Piece, Place, Tags }
+import ./tally { Tally }
 
 pub type Ladder = ladders.Ladder
 pub type LadderError = ladders.LadderError
@@ -73,37 +76,55 @@ pub type Allocator {
   pub readonly capacity: Size,  // The total size of the top-level blocks.
   rounding: Rounding,
   plans: List<Plan>,  // One for each rung that a request can need.
+  kinds: List<Kind>,
+  shape_class: ShapeClass,
   tags: Tags,
   free_index: FreeIndex,
-  used: Size = 0,
-  total_requested: i128 = 0,
-  total_waste: i128 = 0,
+  used: Int = 0,
+  total_requested: Tally = Tally(),
+  total_waste: Tally = Tally(),
 }
 
-type Piece { offset: Size, rung: Rung }
-
-// The block that a piece was split from, and the other piece of that split.
-type Family { parent: Piece, buddy: Piece }
+// The block at the end of a route.
+type Carved { place: Place, size: Size, splits: u32 }
 
 // Makes an arena from top-level blocks of the given sizes, laid end to end from offset 0. They
 // never merge with each other.
 pub fn Allocator.new(take ladder: Ladder, top_level: [Int]) -> Allocator fails ArenaError {
-  var pieces = List<Piece>(), capacity: Size = 0
+  var capacity: Size = 0
   for size in top_level {
-    rung = find_rung(ladder.sizes, size) else fail :not_on_ladder(size)
-    pieces.push(Piece { offset: capacity, rung })
+    if find_rung(ladder.sizes, size) is none { fail :not_on_ladder(size) }
     capacity = Size.of(capacity + size) else fail :capacity_out_of_range
   }
 
-  var tags = Tags(ladder, capacity), free_index = FreeIndex(ladder.sizes.size, tags)
-  for piece in pieces {
-    tags.add(piece.offset, piece.rung, cut: none)
-    free_index.add(edit tags, piece.rung, piece.offset)
+  numbers = KindNumbers(ladder)
+  var tags = Tags(ladder.sizes, capacity, kinds: numbers.count, roles: numbers.most_roles)
+  var free_index = FreeIndex(ladder.sizes, tags), offset = 0
+  kinds = list_kinds(ladder, numbers, tags, free_index)
+  shape = shape_of(tags, free_index)
+  for size in top_level {
+    rung = find_rung(ladder.sizes, size) else panic("the sizes have been checked")
+    kind = kinds[numbers.top_level[rung]]
+    free_index.add(shape, edit tags, kind.shelf, tags.place_of(offset), kind.state)
+    offset += size
   }
 
-  plans = List.filled_by(ladder.sizes.size, need => Plan(ladder, need))
+  plans = List.filled_by(ladder.sizes.size, need => Plan(ladder, need, numbers, free_index))
   rounding = Rounding(ladder.sizes)
-  Allocator { ladder, capacity, rounding, plans, tags, free_index }
+  Allocator {
+    ladder,
+    capacity,
+    rounding,
+    plans,
+    kinds,
+    shape_class: shape.class(),
+    tags,
+    free_index,
+  }
+}
+
+fn shape_of(tags: Tags, free_index: FreeIndex) -> Shape {
+  Shape { is_narrow: tags.is_narrow, height: free_index.height }
 }
 
 // Makes an arena of at most `room`, in which each top-level block is the largest that still fits.
@@ -120,99 +141,106 @@ pub fn Allocator.fitting(take ladder: Ladder, room: Int) -> Allocator fails Aren
 
 // Returns the smallest block that holds the request and can be made from a free one, by the fewest
 // splits. A request for 0 gets a block too.
-pub fn Allocator.allocate(edit self, request: Int) -> Allocation fails AllocateError {
+pub simd fn Allocator.allocate(edit self, request: Int) -> Allocation fails AllocateError {
   claim never allocates
-  claim if fails { identical(self, old self) }
-  claim if succeeds {
+  tested claim if fails { identical(self, old self) }
+  tested claim if succeeds {
     @ladder.sizes.has(result.size) and result.size == request + result.waste
   }
 
-  claim if succeeds {
+  tested claim if succeeds {
     @used == old @used + result.size
-      and @total_requested == old @total_requested + request
-      and @total_waste == old @total_waste + result.waste
+      and @total_requested.total() == (old @total_requested).total() + request
+      and @total_waste.total() == (old @total_waste).total() + result.waste
   }
 
   need = @rounding.rung_for(@ladder.sizes, request) else fail :out_of_range(request)
-  rung = @plans[need].best_start(@free_index.rungs) else fail :no_room(request)
-  var piece = Piece { offset: @free_index.take_first(edit @tags, rung), rung }, splits = 0
-  while @plans[need].step_from(piece.rung) is some(step) {
-    piece = @split(piece.offset, step)
-    splits += 1
+  found = match @shape_class {
+    :small => @carve(small_shape, need)
+    :large => @carve(large_shape, need)
+    :other => @carve_in_any_shape(need)
   }
 
-  size = @ladder.sizes[piece.rung]
+  Carved { place, size, splits } = found else fail :no_room(request)
+  waste: Size = size - request
   @used += size
-  @total_requested += request
-  @total_waste += size - request
-  Allocation { offset: piece.offset, size, waste: size - request, splits }
+  @total_requested.add(request)
+  @total_waste.add(waste)
+  Allocation { offset: @tags.offset_of(place), size, waste, splits }
 }
 
-// Splits a block that's in use, frees one piece and returns the other.
-fn Allocator.split(edit self, offset: Size, step: Step) -> Piece {
-  way = @ladder.ways[step.way]
-  left = Piece { offset, rung: way.left }
-  right = Piece { offset: offset + @ladder.sizes[way.left], rung: way.right }
-  @tags.set_rung(left.offset, left.rung)
-  @tags.add(right.offset, right.rung, cut: step.way)
+simd fn Allocator.carve_in_any_shape(edit self, need: Rung) -> Carved? {
+  hint.no_inline()
+  @carve(shape_of(@tags, @free_index), need)
+}
 
-  (kept, spare) = if step.kept is :left { (left, right) } else { (right, left) }
-  @free_index.add(edit @tags, spare.rung, spare.offset)
-  kept
+// Takes the best free block, and follows its route. Each split frees one piece.
+inline fn Allocator.carve(edit self, shape: Shape, need: Rung) -> Carved? {
+  plan = @plans[need]
+  root = try plan.best_start(@free_index.words)
+  rung = @free_index.roots[root].rung
+  start = @tags.occupy(shape, @free_index.take_first(shape, @tags, root))
+  var kind = plan.step_from(rung)
+    else return Carved { place: start.place, size: @ladder.sizes[rung], splits: 0 }
+
+  var place = start.place, role = @kinds[start.kind].role, splits: u32 = 1
+  loop {
+    kept = @kinds[kind]
+    right = @tags.cut(shape, place, after: kept.to_buddy.abs(), role)
+    spare = if kept.to_buddy > 0 { right } else { place }
+    place = if kept.to_buddy > 0 { place } else { right }
+    @free_index.add(shape, edit @tags, kept.buddy_shelf, spare, kept.buddy_state)
+    kind = plan.step_from(kept.rung) else {
+      @tags.set_used(shape, place, kept.state)
+      return Carved { place, size: @ladder.sizes[kept.rung], splits }
+    }
+
+    role = kept.role
+    splits += 1
+  }
 }
 
 // Frees the block that starts at this offset, and returns its size. It merges with its buddy if
 // that's free and whole, and so on upward.
-pub fn Allocator.free(edit self, offset: Int) -> ignorable Size fails NotAllocated {
+pub simd fn Allocator.free(edit self, offset: Int) -> ignorable Size fails NotAllocated {
   claim never allocates
-  claim succeeds == ((old self).block_at(offset) is some(block) and not block.is_free)
-  claim if fails { identical(self, old self) }
-  claim if succeeds {
+  tested claim succeeds == ((old self).block_at(offset) is some(block) and not block.is_free)
+  tested claim if fails { identical(self, old self) }
+  tested claim if succeeds {
     (old self).block_at(offset)?.size == result and @used == old @used - result
   }
 
-  rung = @rung_at(offset) else fail NotAllocated { offset }
-  var piece = Piece { offset, rung }
-  if @is_free(piece) { fail NotAllocated { offset } }
-
-  while @family_of(piece) is some(family) and @is_free(family.buddy) {
-    @free_index.remove(edit @tags, family.buddy.rung, family.buddy.offset)
-    @tags.remove(max(piece.offset, family.buddy.offset))
-    piece = family.parent
+  piece = @tags.used_at(offset) else fail NotAllocated { offset }
+  size = @kinds[piece.kind].size
+  @used -= size
+  match @shape_class {
+    :small => @release(small_shape, piece)
+    :large => @release(large_shape, piece)
+    :other => @release_in_any_shape(piece)
   }
 
-  @tags.set_rung(piece.offset, piece.rung)
-  @free_index.add(edit @tags, piece.rung, piece.offset)
-
-  size = @ladder.sizes[rung]
-  @used -= size
   size
 }
 
-// Returns none for a top-level block. Any other was made by the cut at one of its ends. That's the
-// cut at its start if it's all of that split's right piece. If it's smaller, then it's a left piece
-// from further down, and was made by the cut at its end.
-fn Allocator.family_of(self, piece: Piece) -> Family? {
-  if @tags.cut_at(piece.offset) is some(cut) and @ladder.ways[cut].right == piece.rung {
-    way = @ladder.ways[cut]
-    offset = piece.offset - @ladder.sizes[way.left]
-    return Family {
-      parent: Piece { offset, rung: way.whole },
-      buddy: Piece { offset, rung: way.left },
-    }
-  }
-
-  end = piece.offset + @ladder.sizes[piece.rung]
-  way = @ladder.ways[try @tags.cut_at(end)]
-  Family {
-    parent: Piece { offset: piece.offset, rung: way.whole },
-    buddy: Piece { offset: end, rung: way.right },
-  }
+simd fn Allocator.release_in_any_shape(edit self, freed: Piece) {
+  hint.no_inline()
+  @release(shape_of(@tags, @free_index), freed)
 }
 
-// A piece that has been split has a lower rung at its offset, so it doesn't count.
-fn Allocator.is_free(self, piece: Piece) -> Bool {
-  @free_index.has(@tags, piece.rung, piece.offset)
+inline fn Allocator.release(edit self, shape: Shape, freed: Piece) {
+  var piece = freed
+  loop {
+    // A buddy that has been split has another kind at its place, so it isn't found.
+    kind = @kinds[piece.kind]
+    buddy = @tags.find_free(shape, piece.place + kind.to_buddy, kind.buddy_state) else {
+      @free_index.add(shape, edit @tags, kind.shelf, piece.place, kind.state)
+      return
+    }
+
+    @free_index.remove(shape, kind.buddy_shelf, @tags.slot_of(buddy))
+    role = @tags.join(shape, max(piece.place, buddy))
+    piece = Piece { place: min(piece.place, buddy), kind: kind.first_parent + role }
+  }
 }
 
 // A request succeeds if it's no larger than `largest_free`, unless that's 0 and so nothing is free.
@@ -221,15 +249,16 @@ pub fn Allocator.usage(self) -> Usage {
     used: @used,
     free: @capacity - @used,
     largest_free: if @free_index.highest_rung() is some(rung) { @ladder.sizes[rung] } else { 0 },
-    total_requested: @total_requested,
-    total_waste: @total_waste,
+    total_requested: @total_requested.total(),
+    total_waste: @total_waste.total(),
   }
 }
 
 // Returns the block that starts exactly at this offset, if there is one.
 pub fn Allocator.block_at(self, offset: Int) -> Block? {
-  rung = try @rung_at(offset)
-  Block { offset, size: @ladder.sizes[rung], is_free: @is_free(Piece { offset, rung }) }
+  used = @tags.used_at(offset)
+  piece = try (used else @tags.free_at(offset))
+  Block { offset, size: @kinds[piece.kind].size, is_free: used is none }
 }
 
 // Lists every block, free or not, in order. It takes a step for each.
@@ -242,8 +271,4 @@ pub fn Allocator.blocks(self) -> List<Block> {
   }
 
   blocks
-}
-
-fn Allocator.rung_at(self, offset: Int) -> Rung? {
-  if 0 <= offset < @capacity { @tags.rung_at(offset) } else { none }
 }

@@ -132,3 +132,13 @@ test "a failure's message says what was wrong" {
     == "a request for -1 is negative, or above the ladder's sizes"
   expect "{NotAllocated { offset: 34 }}" == "no block that's in use starts at 34"
 }
+
+test "a block at the very end of the arena is found, whatever the arena's size" {
+  // At 259, the last block's anchor is the first of a new leaf.
+  for first in 240..270 {
+    var arena = Allocator(Ladder([1, 5, first], []), [first, 5])
+    expect arena.allocate(5).offset == first
+    expect arena.allocate(5).offset == 0
+    expect arena.allocate(5) fails :no_room(5)
+  }
+}

@@ -1,106 +1,144 @@
 // Knows which blocks are free, and finds the first of each rung. The arena isn't ours to write in,
-// and links kept beside it would be far larger than the tags. So a free block has a mark in its
-// tag, and each rung has a bit for every group of tags.
+// and links kept beside it would be far larger than the tags, so this uses trees of bits.
 //
-// The first few free blocks of a rung are the ones that come and go most. Those aren't marked, and
-// are kept in a short array instead, so that most calls search no tags.
+// Each rung has anchors, which are evenly spaced slots, so close together that every block of that
+// rung covers one. A free block sets the bit of its first anchor, and leaves a signpost there.
+//
+// The words of those bits are the leaves. Above them are `height` levels of words, up to a root,
+// and a rung with many anchors has several roots in a row. Apart from the leaves, bit n of `words`
+// says that word n isn't zero. So the first few words have a bit for each root, and the lowest of
+// those under a mask picks both a rung and the part of the arena where its first block is.
+//
+// A change rewrites every level. That's faster than stopping early, at a branch that can't be
+// predicted.
 
-import ./bit_tree { BitTree }
 import ./ladder { Rung }
-import ./tags { Tags }
+import ./shape { Shape }
+import ./tags { Place, State, Tags, signpost_bits }
 
-const front_size = 4
-const no_offset = Int.max_value()
+// More would spare some arenas a level, but push the common rungs' roots out of the first word.
+const max_roots_per_rung = 32
 
-// The free blocks of one rung. Those in `front` are below `border`, and the marked ones aren't.
-type Shelf {
-  // Offsets in rising order, and then no_offset.
-  front: [Int; front_size] = [no_offset; front_size],
-  border: Int = no_offset,  // It's no_offset exactly when no block is marked.
-  marked_groups: BitTree,
+type AnchorShift = u8 where it <= signpost_bits
+type Gap = Int where -(1 << 56) <= it <= 1 << 56
+
+// Where one rung's leaves are.
+internal type Shelf {
+  anchor_shift: AnchorShift,  // Its anchors are 2^anchor_shift slots apart.
+  anchor_mask: u8,  // 2^anchor_shift - 1
+  bias: Size,  // Adding this to a slot and shifting it gives the bit of its first anchor.
+  // The leaves are packed at the end of `words`, since most roots have room for far more than they
+  // need. This leads from where a leaf is to the number that the level above knows it by.
+  gap: Gap,
 }
+
+internal data Root { rung: u32, shelf: Shelf }
 
 internal type FreeIndex {
-  shelves: List<Shelf>,
-  internal readonly rungs: List<u64>,  // A bit for each rung that has a free block.
+  internal readonly words: List<u64>,
+  internal readonly height: Size,
+  first_root: Size,                     // The words before it are those with a bit for each root.
+  internal readonly roots: List<Root>,  // Indexed as `words` is, so the first few are unused.
 }
 
-internal fn FreeIndex.new(rung_count: Size, tags: Tags) -> FreeIndex {
-  FreeIndex {
-    shelves: List.filled_by(rung_count, _ => Shelf { marked_groups: BitTree(tags.group_count()) }),
-    rungs: List.filled(rung_count.ceil_div(64), u64(0)),
+internal fn FreeIndex.new(sizes: [Size], tags: Tags) -> FreeIndex {
+  shifts = sizes.map(size => min((size >> tags.slot_shift).bit_width() - 1, signpost_bits))
+  leaves = shifts.map(shift => max(tags.slot_count.ceil_div(64 << shift), 1))
+  var height = 1, leaves_per_root = 64
+  while leaves[0] > max_roots_per_rung * leaves_per_root {
+    height += 1
+    leaves_per_root *= 64
   }
+
+  // The first words have unused bits for themselves too.
+  root_counts = leaves.map(count => count.ceil_div(leaves_per_root))
+  first_root = root_counts.sum().ceil_div(63)
+  var roots = List<Root>()
+  var word_count = (first_root + root_counts.sum()) * leaves_per_root / 64
+  for rung, anchor_shift in shifts {
+    anchor_mask = (1 << anchor_shift) - 1
+    bias = ((word_count * 64) << anchor_shift) + anchor_mask
+    root = max(roots.size, first_root)
+    gap = root * leaves_per_root - word_count
+    shelf = Shelf { anchor_shift: u8(anchor_shift), anchor_mask: u8(anchor_mask), bias, gap }
+    roots.grow_to(root + root_counts[rung], Root { rung: u32(rung), shelf })
+    word_count += leaves[rung]
+  }
+
+  FreeIndex { words: List.filled(word_count, u64(0)), height, first_root, roots }
 }
 
-// Whether the block that starts at this offset is free, and of this rung.
-internal fn FreeIndex.has(self, tags: Tags, rung: Rung, offset: Size) -> Bool {
-  var is_found = tags.is_marked(offset, rung)
-  for other in @shelves[rung].front { is_found |= other == offset }
-  is_found
+internal fn FreeIndex.first_root_of(self, rung: Rung) -> Size {
+  max(@roots.partition_point(root => root.rung < rung), @first_root)
 }
 
 internal fn FreeIndex.highest_rung(self) -> Rung? {
-  word = try @rungs.find_last_where(bits => bits != 0)
-  word * 64 + @rungs[word].bit_width() - 1
+  word = try @words[..@first_root].find_last_where(bits => bits != 0)
+  Int(@roots[word * 64 + @words[word].bit_width() - 1].rung)
 }
 
-internal fn FreeIndex.add(edit self, edit tags: Tags, rung: Rung, offset: Size) {
-  @rungs[rung / 64] |= u64(1) << (rung % 64)
+// Adds a block, and tags it as free.
+internal inline fn FreeIndex.add(
+  edit self,
+  shape: Shape,
+  edit tags: Tags,
+  shelf: Shelf,
+  place: Place,
+  state: State,
+) {
+  slot = tags.slot_of(place)
+  tags.set_free(shape, place, state, signpost: ~u8.wrap(slot + shelf.bias) & shelf.anchor_mask)
 
-  edit shelf = @shelves[rung]
-  var spilled: Int = offset
-  if offset < shelf.border {
-    for edit place in shelf.front {
-      (place, spilled) = (min(place, spilled), max(place, spilled))
-    }
+  anchor = shelf.anchor_bit(slot)
+  @words[anchor >> 6] |= u64(1) << (anchor & 63)
+  var bit = (anchor >> 6) + shelf.gap
+  @words[bit >> 6] |= u64(1) << (bit & 63)
+  for _ in 0..shape.height {
+    bit >>= 6
+    @words[bit >> 6] |= u64(1) << (bit & 63)
+  }
+}
 
-    if spilled == no_offset { return }
-    shelf.border = spilled
+// Removes the free block that starts in this slot, and leaves its tag to the caller.
+internal inline fn FreeIndex.remove(edit self, shape: Shape, shelf: Shelf, slot: Int) {
+  anchor = shelf.anchor_bit(slot)
+  var rest = @words[anchor >> 6] & ~(u64(1) << (anchor & 63))
+  @words[anchor >> 6] = rest
+
+  var bit = (anchor >> 6) + shelf.gap
+  for _ in 0..shape.height + 1 {
+    rest = @words[bit >> 6] ^ (u64(rest == 0) << (bit & 63))
+    @words[bit >> 6] = rest
+    bit >>= 6
+  }
+}
+
+// Removes the first free block under a root that has one, and returns its slot.
+internal inline fn FreeIndex.take_first(edit self, shape: Shape, tags: Tags, root: Size) -> Int {
+  var bit: Int = root
+  for _ in 0..shape.height { bit = @words[bit].trailing_zeros() + bit * 64 }
+
+  shelf = @roots[root].shelf
+  leaf = bit - shelf.gap
+  anchors = @words[leaf]
+
+  // On this path each word loses its lowest bit, if the one below has none left.
+  var rest = anchors & (anchors -% 1)
+  @words[leaf] = rest
+  for _ in 0..shape.height {
+    bit >>= 6
+    rest = @words[bit] & (@words[bit] -% u64(rest == 0))
+    @words[bit] = rest
   }
 
-  tags.set_mark(spilled, true)
-  shelf.marked_groups.add(tags.group_of(spilled))
+  @words[root >> 6] ^= u64(rest == 0) << (root & 63)
+  tags.follow_signpost(shape, shelf.anchor_slot(leaf * 64 + anchors.trailing_zeros()))
 }
 
-// Removes the first free block of a rung that has one, and returns its offset.
-internal fn FreeIndex.take_first(edit self, edit tags: Tags, rung: Rung) -> Size {
-  edit shelf = @shelves[rung]
-  var offset = shelf.front[0]
-  if offset == no_offset {
-    group = shelf.marked_groups.lowest() else panic("the rung has a free block")
-    offset = tags.first_marked_in(group, rung) else panic("a marked group has a marked block")
-    shelf.border = offset
-  }
+fn Shelf.anchor_bit(self, slot: Int) -> Int { (slot + @bias) >> @anchor_shift }
 
-  @remove(edit tags, rung, offset)
-  offset
-}
+fn Shelf.anchor_slot(self, bit: Int) -> Int {
+  require 0 <= bit <= 1 << 54
 
-// Removes a block that's free.
-internal fn FreeIndex.remove(edit self, edit tags: Tags, rung: Rung, offset: Size) {
-  edit shelf = @shelves[rung]
-  if offset < shelf.border {
-    shelf.remove_from_front(offset)
-  } else {
-    shelf.unmark(edit tags, rung, offset)
-  }
-
-  is_empty = (shelf.front[0] == no_offset) & (shelf.border == no_offset)
-  @rungs[rung / 64] &= ~(u64(is_empty) << (rung % 64))
-}
-
-fn Shelf.remove_from_front(edit self, offset: Size) {
-  for at in 0..front_size - 1 {
-    (this, next) = (@front[at], @front[at + 1])
-    @front[at] = if this < offset { this } else { next }
-  }
-
-  @front[front_size - 1] = no_offset
-}
-
-fn Shelf.unmark(edit self, edit tags: Tags, rung: Rung, offset: Size) {
-  tags.set_mark(offset, false)
-  group = tags.group_of(offset)
-  if tags.first_marked_in(group, rung) is none { @marked_groups.remove(group) }
-  if @marked_groups.is_empty() { @border = no_offset }
+  (bit << @anchor_shift) - @bias + @anchor_mask
 }

@@ -1,13 +1,21 @@
 import ./ladder { Split }
+import ./tags { Tags }
+
+fn empty_index(ladder: Ladder) -> FreeIndex {
+  FreeIndex(ladder.sizes, Tags(ladder.sizes, capacity: 0, kinds: 1, roles: 1))
+}
 
 fn chosen(ladder: Ladder, need: Size, free: [Size]) -> Size? {
-  var free_rungs = List.filled(ladder.sizes.size.ceil_div(64), u64(0))
+  index = empty_index(ladder)
+  var stocked = List.filled(index.roots.size.ceil_div(64), u64(0))
   for rung, size in ladder.sizes {
-    if free.has(size) { free_rungs[rung / 64] |= u64(1) << (rung % 64) }
+    root = index.first_root_of(rung)
+    if free.has(size) { stocked[root / 64] |= u64(1) << (root % 64) }
   }
 
-  plan = Plan(ladder, ladder.sizes.find(need) else panic("not on the ladder"))
-  ladder.sizes[try plan.best_start(free_rungs)]
+  rung = ladder.sizes.find(need) else panic("not on the ladder")
+  plan = Plan(ladder, rung, KindNumbers(ladder), index)
+  ladder.sizes[index.roots[try plan.best_start(stocked)].rung]
 }
 
 test "the free block with the fewest splits is chosen, and then the smallest" {
@@ -31,5 +39,7 @@ test "a ladder may have more rungs than a word has bits" {
 }
 
 test "a binary ladder needs just one mask" {
-  expect Plan(Ladder.binary(1, 1 << 56), each(0..57)).choices.size == 1
+  ladder = Ladder.binary(1, 1 << 56)
+  plan = Plan(ladder, each(0..57), KindNumbers(ladder), empty_index(ladder))
+  expect plan.later_choices.is_empty()
 }

@@ -1,9 +1,16 @@
-// Rounds a request up to a rung, by searching only the sizes that have as many bits as it does.
+// Rounds a request up to a rung. It looks a small one up in a table, and for any other it searches
+// only the sizes that have as many bits.
 
+import hint
 import ./ladder { Rung }
 
-// For each number of bits, the first rung whose size has at least that many.
-internal type Rounding { first_rungs: [Rung; 66] }
+const largest_in_table = 2048
+
+internal type Rounding {
+  small_rungs: List<u16>,  // The answer for each request from 0 up.
+  // For each number of bits, the first rung whose size has that many or more.
+  first_rungs: [Rung; 66],
+}
 
 internal fn Rounding.new(sizes: [Size]) -> Rounding {
   var first_rungs: [Rung; 66] = [0; 66]
@@ -11,12 +18,25 @@ internal fn Rounding.new(sizes: [Size]) -> Rounding {
     first_rungs[width] = sizes.partition_point(size => u64(size).bit_width() < width)
   }
 
-  Rounding { first_rungs }
+  small_rungs = List.filled_by(
+    min((sizes.last() else -1), largest_in_table) + 1,
+    request => u16(sizes.partition_point(size => size < request)),
+  )
+  Rounding { small_rungs, first_rungs }
 }
 
 // Returns the lowest rung that holds the request. The sizes are those that `new` was given.
-internal fn Rounding.rung_for(self, sizes: [Size], request: Int) -> Rung? {
-  width = (try u64.of(request)).bit_width()
+internal inline fn Rounding.rung_for(self, sizes: [Size], request: Int) -> Rung? {
+  claim if result is not none { 0 <= request <= Size.largest() }
+
+  if @small_rungs.get(request) is some(rung) { Int(rung) } else { @search(sizes, request) }
+}
+
+fn Rounding.search(self, sizes: [Size], request: Int) -> Rung? {
+  claim if result is not none { 0 <= request <= Size.largest() }
+
+  hint.no_inline()
+  width = (try Size.of(request)).bit_width()
   first = @first_rungs[width]
   rung = first + sizes[first..@first_rungs[width + 1]].partition_point(size => size < request)
   if rung < sizes.size { rung } else { none }

@@ -1,144 +1,176 @@
-// The few bits that are kept for each block, packed in an array that's indexed by offset.
+// The few bits that are kept for each block, in an array that's indexed by offset.
 //
 // The arena is divided into slots, whose size is a power of two and no more than the smallest
-// block's, so at most one block starts in each. A slot's tag is zero if none does. Otherwise it has
-// these fields, from the lowest bit up, each as wide as the ladder needs:
+// block's, so at most one block starts in each. That slot holds the block's tag, which has these
+// fields, from the lowest bit up, each as wide as the ladder needs:
 //
-//   mark   One bit that the free index sets, to find the block again.
-//   rung   The block's rung, plus one.
-//   cut    The way of the split that made a boundary here, plus one. It's zero where a top-level
-//          block starts.
+//   role   The role of the block that was cut here (see kinds.stet), for when it's joined again.
 //   phase  Where in the slot the block starts, without the low bits that are zero in every size.
+//   state  The block's kind, counted from `first_free` or from `first_used`.
+//
+// Any other slot holds a number that's too low to be a tag. Inside a free block, that may be a
+// signpost, which says how many slots earlier the block starts.
+//
+// Most ladders' tags are narrow, and fit in 16 bits. Wide ones keep their roles in a second array,
+// since a Place might not have room for them.
 
-import ./ladder { Ladder, Rung }
+import ./packed_list { PackedList, Shift }
+import ./shape { Shape }
 
-// A group of tags is as large as a cache line, and is searched as a whole.
-const group_words = 8
+internal const signpost_bits = 8
 
-type Shift = Int where 0 <= it < 64
+// Where a block starts. It's laid out as its tag is, but with the slot instead of the state. So one
+// number carries all that's known about a boundary, and a distance can be added to it.
+internal type Place = Int
+
+// The state field of a free block's tag, shifted into position.
+internal type State = Size
+
+// No tag has this one.
+internal const no_state = 1 << 56
+
+internal data Piece { place: Place, kind: Int }
 
 internal type Tags {
-  words: List<u64>,
-  slot_shift: Shift,   // A slot covers 2^slot_shift offsets.
-  align_shift: Shift,  // Every offset is a multiple of 2^align_shift.
-  width_shift: Shift,  // A tag has 2^width_shift bits, so it never straddles two words.
-  cut_shift: Shift,
+  internal readonly is_narrow: Bool,
+  narrow: List<u16>,  // It's empty if the tags are wide, and otherwise the next two are.
+  wide: PackedList,
+  wide_roles: PackedList,
+  internal readonly slot_count: Size,
+  internal readonly slot_shift: Shift,  // A slot covers 2^slot_shift offsets.
+  unit: Size,                           // The largest power of two that divides every size.
   phase_shift: Shift,
-  state_mask: u64,  // The mark and the rung.
-  cut_mask: u64,
-  tag_mask: u64,
-  low_bits: u64,   // The lowest bit of each tag in a word.
-  high_bits: u64,  // The highest.
+  state_shift: Shift,
+  state_step: Size,  // 2^state_shift
+  role_mask: Size,
+  boundary_mask: Size,  // The role and the phase.
+  first_free: Size,
+  first_used: Size,
+  free_to_used: Size,  // What a tag gains when its block is handed out.
 }
 
 // Returns the tags of an arena that has no blocks yet.
-internal fn Tags.new(ladder: Ladder, capacity: Size) -> Tags {
-  cut_shift = u64(2 * ladder.sizes.size + 1).bit_width()
-  phase_shift = cut_shift + u64(ladder.ways.size).bit_width()
+internal fn Tags.new(sizes: [Size], capacity: Size, kinds: Size, roles: Size) -> Tags {
+  var size_bits = 0
+  for size in sizes { size_bits |= size }
+  unit_shift = size_bits.trailing_zeros()
 
-  var size_bits: u64 = 0
-  for size in ladder.sizes { size_bits |= u64(size) }
-  align_shift = size_bits.trailing_zeros()
+  // If the sizes are so huge that a tag wouldn't fit in a Size, the slots are made smaller.
+  phase_bits = min(sizes[0].bit_width() - 1 - unit_shift, 56 - (2 * kinds).bit_width())
+  slot_shift = unit_shift + phase_bits
+  slot_count = capacity >> slot_shift
 
-  // If the sizes are so huge that a tag wouldn't fit in a word, the slots are made smaller.
-  phase_width = min(u64(ladder.sizes[0]).bit_width() - 1 - align_shift, 64 - phase_shift)
-  slot_shift = align_shift + phase_width
-  width_shift = u64(phase_shift + phase_width - 1).bit_width()
-  width = 1 << width_shift
-  tag_mask = u64.max_value() >> (64 - width)
-  low_bits = u64.max_value() / tag_mask
-
-  // The arena's end has a slot too, so that the last block can look for a cut there.
-  slots = (capacity >> slot_shift) + 1
+  role_bits = (roles - 1).bit_width()
+  is_narrow = tag_bits(kinds, role_bits + phase_bits) <= 16
+  phase_shift = if is_narrow { role_bits } else { 0 }
+  state_shift = phase_shift + phase_bits
+  wide_count = if is_narrow { 0 } else { slot_count }
   Tags {
-    words: List.filled((slots * width).ceil_div(64).round_up(group_words), u64(0)),
+    is_narrow,
+    narrow: List.filled(slot_count - wide_count, u16(0)),
+    wide: PackedList(wide_count, tag_bits(kinds, state_shift)),
+    wide_roles: PackedList(wide_count, role_bits),
+    slot_count,
     slot_shift,
-    align_shift,
-    width_shift,
-    cut_shift,
+    unit: 1 << unit_shift,
     phase_shift,
-    state_mask: (u64(1) << cut_shift) - 1,
-    cut_mask: (u64(1) << phase_shift) - (u64(1) << cut_shift),
-    tag_mask,
-    low_bits,
-    high_bits: low_bits << (width - 1),
+    state_shift,
+    state_step: 1 << state_shift,
+    role_mask: (1 << phase_shift) - 1,
+    boundary_mask: (1 << state_shift) - 1,
+    first_free: first_state(state_shift),
+    first_used: first_state(state_shift) + kinds,
+    free_to_used: kinds << state_shift,
   }
 }
 
-// Returns the rung of the block that starts exactly at this offset in the arena, if one does.
-internal fn Tags.rung_at(self, offset: Size) -> Rung? {
-  tag = @load(offset)
-  if tag == 0 or @phase_of(tag) != @place_in_slot(offset) { return none }
-  Int((tag & @state_mask) >> 1) - 1
+// The lowest state whose tags are above every signpost.
+fn first_state(state_shift: Size) -> Size { 1 << max(signpost_bits - state_shift, 0) }
+
+fn tag_bits(kinds: Size, state_shift: Size) -> Size {
+  state_shift + (first_state(state_shift) + 2 * kinds - 1).bit_width()
 }
 
-// Given a boundary between blocks, or an end of the arena, returns the way of the split that made
-// it.
-internal fn Tags.cut_at(self, offset: Size) -> Size? {
-  cut = Int((@load(offset) & @cut_mask) >> @cut_shift)
-  if cut == 0 { none } else { cut - 1 }
+// Converts an offset or a size. Its role is 0.
+internal fn Tags.place_of(self, offset: Size) -> Place { (offset / @unit) << @phase_shift }
+
+internal fn Tags.offset_of(self, place: Place) -> Int { (place >> @phase_shift) * @unit }
+internal fn Tags.state_of(self, kind: Size) -> State { (@first_free + kind) << @state_shift }
+internal fn Tags.slot_of(self, place: Place) -> Int { place >> @state_shift }
+
+// Returns the block that starts exactly at this offset, if there's one and it's in use.
+internal inline fn Tags.used_at(self, offset: Int) -> Piece? { @piece_at(offset, @first_used) }
+
+// Returns the block that starts exactly at this offset, given that `used_at` found none.
+internal fn Tags.free_at(self, offset: Int) -> Piece? { @piece_at(offset, @first_free) }
+
+inline fn Tags.piece_at(self, offset: Int, first: Size) -> Piece? {
+  slot = offset >> @slot_shift
+  tag = if @narrow.get(slot) is some(narrow) { Int(narrow) } else { try @wide.get(slot) }
+  piece = Piece { place: @place_in(slot, tag), kind: (tag >> @state_shift) - first }
+  if piece.kind >= 0 and @offset_of(piece.place) == offset { piece } else { none }
 }
 
-// Starts a block at this offset.
-internal fn Tags.add(edit self, offset: Size, rung: Rung, cut: Size?) {
-  cut_field = if cut is some(way) { u64(way + 1) << @cut_shift } else { 0 }
-  phase = @place_in_slot(offset) >> @align_shift
-  @store(offset, @tag_mask, unmarked(rung) | cut_field | (phase << @phase_shift))
+// If a free block with this state starts in the same slot as `near`, returns its place.
+internal inline fn Tags.find_free(self, shape: Shape, near: Place, state: State) -> Place? {
+  boundary = @load(shape, @slot_of(near)) ^ state
+  if boundary <= @boundary_mask { (near & ~@boundary_mask) | boundary } else { none }
 }
 
-// Resizes the unmarked block that starts at this offset, and keeps its cut.
-internal fn Tags.set_rung(edit self, offset: Size, rung: Rung) {
-  @store(offset, @state_mask, unmarked(rung))
+// Returns the slot of the free block whose signpost is in this one.
+internal inline fn Tags.follow_signpost(self, shape: Shape, slot: Int) -> Int {
+  sign = @load(shape, slot)
+  slot - if sign < 1 << signpost_bits { sign } else { 0 }
 }
 
-internal fn Tags.set_mark(edit self, offset: Size, is_marked: Bool) {
-  @store(offset, 1, u64(is_marked))
+// Tags the free block in this slot as in use, and returns it.
+internal inline fn Tags.occupy(edit self, shape: Shape, slot: Int) -> Piece {
+  tag = @load(shape, slot)
+  @store(shape, slot, tag + @free_to_used)
+  Piece { place: @place_in(slot, tag), kind: (tag >> @state_shift) - @first_free }
 }
 
-// Whether the block that starts at this offset is marked, and of this rung.
-internal fn Tags.is_marked(self, offset: Size, rung: Rung) -> Bool {
-  (@load(offset) & @state_mask) == marked(rung)
+// Tags a block as free, and puts a signpost this many slots into it. At 0, the tag serves as one.
+internal inline fn Tags.set_free(
+  edit self,
+  shape: Shape,
+  place: Place,
+  state: State,
+  signpost: u8,
+) {
+  slot = @slot_of(place)
+  @store(shape, slot + signpost, signpost)
+  @store(shape, slot, state | (place & @boundary_mask))
 }
 
-internal fn Tags.remove(edit self, offset: Size) { @store(offset, @tag_mask, 0) }
-
-internal fn Tags.group_count(self) -> Size { @words.size / group_words }
-
-internal fn Tags.group_of(self, offset: Size) -> Size { @first_bit(offset) / (64 * group_words) }
-
-// Returns the offset of a group's first marked block of this rung.
-internal fn Tags.first_marked_in(self, group: Size, rung: Rung) -> Size? {
-  wanted = marked(rung) * @low_bits
-  states = @state_mask * @low_bits
-  for at in group * group_words..(group + 1) * group_words {
-    // This tests all of a word's tags at once. The first that's zero is the first that borrows.
-    differences = (@words[at] & states) ^ wanted
-    matches = (differences -% @low_bits) & ~differences & @high_bits
-    if matches != 0 {
-      slot = (at * 64 + matches.trailing_zeros()) >> @width_shift
-      slot_start = slot << @slot_shift
-      return slot_start + Int(@phase_of(@load(slot_start)))
-    }
-  }
-
-  none
+internal inline fn Tags.set_used(edit self, shape: Shape, place: Place, state: State) {
+  @store(shape, @slot_of(place), (state + @free_to_used) | (place & @boundary_mask))
 }
 
-fn unmarked(rung: Rung) -> u64 { u64(rung + 1) << 1 }
-fn marked(rung: Rung) -> u64 { unmarked(rung) | 1 }
-
-fn Tags.phase_of(self, tag: u64) -> u64 { (tag >> @phase_shift) << @align_shift }
-fn Tags.place_in_slot(self, offset: Size) -> u64 { u64(offset) & ((u64(1) << @slot_shift) - 1) }
-fn Tags.first_bit(self, offset: Size) -> Size { (offset >> @slot_shift) << @width_shift }
-
-fn Tags.load(self, offset: Size) -> u64 {
-  bit = @first_bit(offset)
-  (@words[bit / 64] >> (bit % 64)) & @tag_mask
+// Makes a boundary inside a block that has this role, and returns its place. The caller has to tag
+// both pieces.
+internal inline fn Tags.cut(edit self, shape: Shape, start: Place, after: Int, role: u32) -> Place {
+  boundary = (start & ~@role_mask) + after
+  if shape.is_narrow { return boundary | role }
+  @wide_roles.store(@slot_of(boundary), role)
+  boundary
 }
 
-// Replaces the fields that `mask` covers.
-fn Tags.store(edit self, offset: Size, mask: u64, fields: u64) {
-  bit = @first_bit(offset)
-  edit word = @words[bit / 64]
-  word = (word & ~(mask << (bit % 64))) | (fields << (bit % 64))
+// Removes a boundary, and returns the role that `cut` was given.
+internal inline fn Tags.join(edit self, shape: Shape, boundary: Place) -> Size {
+  slot = @slot_of(boundary)
+  @store(shape, slot, 0)
+  if shape.is_narrow { boundary & @role_mask } else { @wide_roles.load(slot) }
+}
+
+fn Tags.place_in(self, slot: Int, tag: Int) -> Place {
+  (slot * @state_step) | (tag & @boundary_mask)
+}
+
+inline fn Tags.load(self, shape: Shape, slot: Int) -> Size {
+  if shape.is_narrow { @narrow[slot] } else { @wide.load(slot) }
+}
+
+inline fn Tags.store(edit self, shape: Shape, slot: Int, tag: Int) {
+  if shape.is_narrow { @narrow[slot] = u16(tag) } else { @wide.store(slot, u64(tag)) }
 }

@@ -1,57 +1,73 @@
-// Their tags have 2, 4, 8, 16, 32 and 64 bits. The last would need more, so its slots shrink.
-fn ladder_of_each_width() -> Ladder {
+data Layout { size: Size, kinds: Size, roles: Size, is_narrow: Bool }
+
+fn each_layout() -> Layout {
   each(
-    Ladder([8], []),
-    Ladder.binary(8, 16),
-    Ladder.binary(8, 256),
-    Ladder.fibonacci(8, 13, 1000),
-    Ladder.weighted(1501, 100_000),
-    Ladder.binary((1 << 40) + 1, 1 << 43),
-    Ladder(List.filled_by(5000, n => (1 << 51) + 12_345 + n), []),
+    Layout { size: 8, kinds: 1, roles: 1, is_narrow: true },
+    Layout { size: 13, kinds: 30, roles: 3, is_narrow: true },
+    // The first of these uses every last value of 16 bits.
+    Layout { size: 17, kinds: 255, roles: 8, is_narrow: true },
+    Layout { size: 17, kinds: 256, roles: 8, is_narrow: false },
+    Layout { size: 1501, kinds: 60, roles: 6, is_narrow: false },
+    Layout { size: (1 << 40) + 1, kinds: 9, roles: 3, is_narrow: false },
+    // This would need more bits than a Size has, so its slots shrink.
+    Layout { size: (1 << 51) + 12_345, kinds: 5000, roles: 1000, is_narrow: false },
   )
 }
 
+fn Layout.shape(self) -> Shape { Shape { is_narrow: @is_narrow, height: 1 } }
+fn Layout.tags(self, blocks: Size) -> Tags { Tags([@size], blocks * @size, @kinds, @roles) }
+
 test "each tag reads back, and leaves its neighbors alone" {
-  ladder = ladder_of_each_width()
-  size = ladder.sizes[0]
-  top = ladder.sizes.size - 1
-  last_way = Size.of(ladder.ways.size - 1)
-
-  var tags = Tags(ladder, 20 * size)
-  for n in 0..20 { tags.add(n * size, top, last_way) }
-  tags.set_mark(3 * size, true)
-  tags.set_rung(5 * size, 0)
-  tags.remove(7 * size)
-
-  for n in 0..=20 {
-    is_gone = n == 7 or n == 20
-    rung = if n == 5 { 0 } else { top }
-    expect tags.rung_at(n * size) == if is_gone { none } else { some(rung) }
-    expect tags.is_marked(n * size, top) == (n == 3)
-    expect tags.cut_at(n * size) == if is_gone { none } else { last_way }
-  }
+  layout = each_layout()
+  (size, shape, last) = (layout.size, layout.shape(), layout.kinds - 1)
+  var tags = layout.tags(blocks: 20), places: List<Place> = [0]
+  expect tags.is_narrow == layout.is_narrow
 
   for n in 1..20 {
-    expect tags.rung_at(n * size - 1) is none and tags.rung_at(n * size + 1) is none
+    role = u32((layout.roles - 1) * (n % 2))
+    places.push(tags.cut(shape, places[n - 1], after: tags.place_of(size), role))
+  }
+
+  for place in places { tags.set_used(shape, place, tags.state_of(last)) }
+  tags.set_free(shape, places[3], tags.state_of(last), signpost: 0)
+  tags.set_used(shape, places[5], tags.state_of(0))
+  expect tags.join(shape, places[7]) == layout.roles - 1
+  expect tags.join(shape, places[8]) == 0
+
+  for n, place in places {
+    is_gone = n == 7 or n == 8
+    piece = Piece { place, kind: if n == 5 { 0 } else { last } }
+    expect tags.used_at(n * size) == if is_gone or n == 3 { none } else { some(piece) }
+    if is_gone { expect tags.free_at(n * size) is none }
+    if n == 3 { expect tags.free_at(n * size) == piece }
+
+    found = tags.find_free(shape, tags.place_of(n * size), tags.state_of(last))
+    expect found == if n == 3 { some(place) } else { none }
+    expect tags.find_free(shape, place, no_state) is none
+  }
+
+  expect tags.used_at(20 * size) is none
+  for n in 0..=20 {
+    for offset in [n * size - 1, n * size + 1] {
+      expect tags.used_at(offset) is none and tags.free_at(offset) is none
+    }
   }
 }
 
-test "a search finds the first marked block of just the rung that it's given" {
-  ladder = ladder_of_each_width()
-  size = ladder.sizes[0]
-  count = min(300, Size.largest() / size)
+test "a signpost leads to its block, and is never taken for one" {
+  layout = each_layout()
+  shape = layout.shape()
+  var tags = layout.tags(blocks: min(300, Size.largest() / layout.size))
+  place = tags.place_of(layout.size)
+  slot = tags.slot_of(place)
+  for signpost in 0..256 {
+    tags.set_free(shape, place, tags.state_of(0), u8(signpost))
+    expect tags.follow_signpost(shape, slot + signpost) == slot
+    expect tags.occupy(shape, slot) == Piece { place, kind: 0 }
 
-  var tags = Tags(ladder, count * size)
-  for n in 0..count {
-    rung = n % ladder.sizes.size
-    tags.add(n * size, rung, none)
-    tags.set_mark(n * size, rung != 0)
-  }
-
-  for group in 0..tags.group_count() { expect tags.first_marked_in(group, 0) is none }
-  for n in reverse 0..count {
-    tags.set_rung(n * size, 0)
-    tags.set_mark(n * size, true)
-    expect tags.first_marked_in(tags.group_of(n * size), 0) == n * size
+    lookalike = tags.offset_of(tags.place_in(slot + signpost, signpost))
+    if signpost > 0 {
+      expect tags.used_at(lookalike) is none and tags.free_at(lookalike) is none
+    }
   }
 }

@@ -1,6 +1,7 @@
 // Runs the allocator beside the model, on random ladders and random calls.
 import buddies { Allocation, Allocator, Block, Ladder, NotAllocated, Split }
 import random { Rng }
+import ../bench/traffic
 import ./model { Model }
 
 type Trial { arena: Allocator, model: Model, held: List<Allocation> = [] }
@@ -29,6 +30,41 @@ test "long runs on the classic ladders" {
   var rng = random.new(1)
   sizes = ladder.sizes.map(size => Int(size))
   run_trial(edit rng, sizes, every_split(sizes), calls: 1500)
+}
+
+test "large arenas, whose free index is taller" {
+  // The odd size makes the tags wide.
+  smallest = each(2, 1501)
+  ladder = Ladder.weighted(smallest, up_to: smallest << each(18, 23))
+
+  var rng = random.new(2)
+  sizes = ladder.sizes.map(size => Int(size))
+  run_trial(edit rng, sizes, every_split(sizes), calls: 200)
+}
+
+test "huge sizes, of which one is a piece of hundreds of splits" {
+  unit = (1 << 45) + 1
+  sizes = List.filled_by(300, n => (n + 1) * unit)
+  var rng = random.new(1)
+  run_trial(edit rng, sizes, sizes[1..].map(size => Split(size, size - unit, unit)), calls: 15)
+}
+
+test "a message buffer's traffic" {
+  ladder = each(traffic.Scheme.all).ladder(room: 16_384)
+  sizes = ladder.sizes.map(size => Int(size))
+  splits = every_split(sizes).filter(split => split.left >= split.right)
+  var arena = Allocator.fitting(Ladder(sizes, splits), 16_384)
+  top_level = arena.blocks().map(block => Int(block.size))
+  var trial = Trial { arena, model: Model(sizes, splits, top_level) }, calls = List<traffic.Call>()
+  traffic.run(edit arena, messages: 700, call => calls.push(call))
+  for call in calls {
+    match call {
+      :allocate(request) => trial.allocate(request)
+      :free(offset) => trial.free(offset)
+    }
+
+    trial.compare()
+  }
 }
 
 fn every_split(sizes: [Int]) -> List<Split> {
