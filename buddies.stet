@@ -214,20 +214,23 @@ pub simd fn Allocator.free(edit self, offset: Int) -> ignorable Size fails NotAl
   size = @kinds[piece.kind].size
   @used -= size
   match @shape_class {
-    :small => @release(small_shape, piece)
-    :large => @release(large_shape, piece)
-    :other => @release_in_any_shape(piece)
+    :small => @release(small_shape, offset, piece)
+    :large => @release(large_shape, offset, piece)
+    :other => @release_in_any_shape(offset, piece)
   }
 
   size
 }
 
-simd fn Allocator.release_in_any_shape(edit self, freed: Piece) {
+simd fn Allocator.release_in_any_shape(edit self, offset: Int, freed: Piece) {
   hint.no_inline()
-  @release(shape_of(@tags, @free_index), freed)
+  @release(shape_of(@tags, @free_index), offset, freed)
 }
 
-inline fn Allocator.release(edit self, shape: Shape, freed: Piece) {
+inline fn Allocator.release(edit self, shape: Shape, offset: Int, freed: Piece) {
+  // A small arena's tags stay in the cache.
+  if shape.height > small_shape.height { @tags.prefetch_around(offset) }
+
   var piece = freed
   loop {
     // A buddy that has been split has another kind at its place, so it isn't found.

@@ -18,6 +18,7 @@ import ./packed_list { PackedList, Shift }
 import ./shape { Shape }
 
 internal const signpost_bits = 8
+const tags_per_cache_line = 32
 
 // Where a block starts. It's laid out as its tag is, but with the slot instead of the state. So one
 // number carries all that's known about a boundary, and a distance can be added to it.
@@ -109,6 +110,13 @@ inline fn Tags.piece_at(self, offset: Int, first: Size) -> Piece? {
   tag = if @narrow.get(slot) is some(narrow) { Int(narrow) } else { try @wide.get(slot) }
   piece = Piece { place: @place_in(slot, tag), kind: (tag >> @state_shift) - first }
   if piece.kind >= 0 and @offset_of(piece.place) == offset { piece } else { none }
+}
+
+// Starts to fetch the tags where a block's buddies are likely to be, so that waiting for them
+// overlaps with waiting for its own. That's why it takes an offset: a place comes from the tag.
+internal inline fn Tags.prefetch_around(self, offset: Size) {
+  slot = offset >> @slot_shift
+  for line in [-1, 1, -2, 2, -3, 3, -4, 4] { @narrow.prefetch(slot + line * tags_per_cache_line) }
 }
 
 // If a free block with this state starts in the same slot as `near`, returns its place.
