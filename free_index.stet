@@ -37,7 +37,8 @@ internal data Root { rung: u32, shelf: Shelf }
 internal type FreeIndex {
   internal readonly words: List<u64>,
   internal readonly height: Size,
-  first_root: Size,                     // The words before it are those with a bit for each root.
+  // Each rung's first root, and then their end. The words before them have a bit for each root.
+  first_roots: List<Size>,
   internal readonly roots: List<Root>,  // Indexed as `words` is, so the first few are unused.
 }
 
@@ -53,27 +54,26 @@ internal fn FreeIndex.new(sizes: [Size], tags: Tags) -> FreeIndex {
   // The first words have unused bits for themselves too.
   root_counts = leaves.map(count => count.ceil_div(leaves_per_root))
   first_root = root_counts.sum().ceil_div(63)
-  var roots = List<Root>()
+  var roots = List<Root>(), first_roots: List<Size> = [first_root]
   var word_count = (first_root + root_counts.sum()) * leaves_per_root / 64
   for rung, anchor_shift in shifts {
     anchor_mask = (1 << anchor_shift) - 1
     bias = ((word_count * 64) << anchor_shift) + anchor_mask
-    root = max(roots.size, first_root)
+    root = first_roots[rung]
     gap = root * leaves_per_root - word_count
     shelf = Shelf { anchor_shift: u8(anchor_shift), anchor_mask: u8(anchor_mask), bias, gap }
     roots.grow_to(root + root_counts[rung], Root { rung: u32(rung), shelf })
+    first_roots.push(roots.size)
     word_count += leaves[rung]
   }
 
-  FreeIndex { words: List.filled(word_count, u64(0)), height, first_root, roots }
+  FreeIndex { words: List.filled(word_count, u64(0)), height, first_roots, roots }
 }
 
-internal fn FreeIndex.first_root_of(self, rung: Rung) -> Size {
-  max(@roots.partition_point(root => root.rung < rung), @first_root)
-}
+internal fn FreeIndex.first_root_of(self, rung: Rung) -> Size { @first_roots[rung] }
 
 internal fn FreeIndex.highest_rung(self) -> Rung? {
-  word = try @words[..@first_root].find_last_where(bits => bits != 0)
+  word = try @words[..@first_roots[0]].find_last_where(bits => bits != 0)
   Int(@roots[word * 64 + @words[word].bit_width() - 1].rung)
 }
 

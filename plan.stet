@@ -28,22 +28,21 @@ internal fn Plan.new(ladder: Ladder, need: Rung, numbers: KindNumbers, index: Fr
 }
 
 fn rank_roots(best: [Route], need: Rung, index: FreeIndex) -> List<Choice> {
-  // The sort is stable, so of blocks with equal routes the smallest is first, and then the lowest.
-  first = index.first_root_of(need)
-  var roots = List.filled_by(index.roots.size - first, above => first + above)
-  roots.sort_by(root => {
-    route = best[index.roots[root].rung]
-    (route.end, route.splits)
-  })
+  // The sort is stable, so the smallest block comes first of those with equal routes.
+  var starts = List.filled_by(best.size - need, above => need + above)
+  starts.sort_by(rung => (best[rung].end, best[rung].splits))
 
   // Each rising run shares a mask, so that one test covers it.
-  var choices = List<Choice>()
-  for at, root in roots {
-    if at == 0 or root < roots[at - 1] or root / 64 != roots[at - 1] / 64 {
-      choices.push(Choice { word: u32(root / 64), mask: 0 })
-    }
+  var choices = List<Choice>(), previous = index.roots.size
+  for rung in starts {
+    for root in index.first_root_of(rung)..index.first_root_of(rung + 1) {
+      if root < previous or root / 64 != previous / 64 {
+        choices.push(Choice { word: u32(root / 64), mask: 0 })
+      }
 
-    choices[choices.size - 1].mask |= u64(1) << (root % 64)
+      choices[choices.size - 1].mask |= u64(1) << (root % 64)
+      previous = root
+    }
   }
 
   choices

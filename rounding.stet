@@ -4,10 +4,10 @@
 import hint
 import ./ladder { Rung }
 
-const largest_in_table = 2048
+const max_table_size = 2048
 
 internal type Rounding {
-  small_rungs: List<u16>,  // The answer for each request from 0 up.
+  small_rungs: List<u8>,  // The answer for each request from 0 up.
   // For each number of bits, the first rung whose size has that many or more.
   first_rungs: [Rung; 66],
 }
@@ -18,10 +18,11 @@ internal fn Rounding.new(sizes: [Size]) -> Rounding {
     first_rungs[width] = sizes.partition_point(size => u64(size).bit_width() < width)
   }
 
-  small_rungs = List.filled_by(
-    min((sizes.last() else -1), largest_in_table) + 1,
-    request => u16(sizes.partition_point(size => size < request)),
-  )
+  var small_rungs = List<u8>()
+  for rung, size in sizes.first_items(256) {
+    small_rungs.grow_to(min(size + 1, max_table_size), u8(rung))
+  }
+
   Rounding { small_rungs, first_rungs }
 }
 

@@ -6,3 +6,12 @@ test "it agrees with a search of the whole ladder" (unsorted: List<Size>, other:
     expect rounding.rung_for(sizes, request) == expected
   }
 }
+
+test "the search takes over where the table ends" {
+  step = each(1, 7, 8, 89, 2047, 2048)
+  sizes = List<Size>.filled_by(300, n => (n + 1) * step)
+  rounding = Rounding(sizes)
+  for request in 0..2200 {
+    expect rounding.rung_for(sizes, request) == sizes.find_where(size => size >= request)
+  }
+}
