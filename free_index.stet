@@ -19,6 +19,8 @@ import ./tags { Place, State, Tags, signpost_bits }
 // More would spare some arenas a level, but push the common rungs' roots out of the first word.
 const max_roots_per_rung = 32
 
+const leaves_per_cache_line = 512  // In the level above them, where each has a bit.
+
 type AnchorShift = u8 where it <= signpost_bits
 type Gap = Int where -(1 << 56) <= it <= 1 << 56
 
@@ -60,7 +62,11 @@ internal fn FreeIndex.new(sizes: [Size], tags: Tags) -> FreeIndex {
     anchor_mask = (1 << anchor_shift) - 1
     bias = ((word_count * 64) << anchor_shift) + anchor_mask
     root = first_roots[rung]
-    gap = root * leaves_per_root - word_count
+
+    // A tall tree's rungs would otherwise all start in the same set of the processor's cache.
+    spare = root_counts[rung] * leaves_per_root - leaves[rung]
+    skew = (rung * leaves_per_cache_line) % (spare + 1)
+    gap = root * leaves_per_root + skew - word_count
     shelf = Shelf { anchor_shift: u8(anchor_shift), anchor_mask: u8(anchor_mask), bias, gap }
     roots.grow_to(root + root_counts[rung], Root { rung: u32(rung), shelf })
     first_roots.push(roots.size)

@@ -14,11 +14,13 @@
 // Most ladders' tags are narrow, and fit in 16 bits. Wide ones keep their roles in a second array,
 // since a Place might not have room for them.
 
-import ./packed_list { PackedList, Shift }
+import ./packed_list { PackedList }
 import ./shape { Shape }
 
 internal const signpost_bits = 8
 const tags_per_cache_line = 32
+
+type Shift = Int where 0 <= it < 64
 
 // Where a block starts. It's laid out as its tag is, but with the slot instead of the state. So one
 // number carries all that's known about a boundary, and a distance can be added to it.
