@@ -143,12 +143,12 @@ pub fn Allocator.fitting(take ladder: Ladder, room: Int) -> Allocator fails Aren
 // splits. A request for 0 gets a block too.
 pub simd fn Allocator.allocate(edit self, request: Int) -> Allocation fails AllocateError {
   claim never allocates
-  tested claim if fails { identical(self, old self) }
-  tested claim if succeeds {
+  claim if fails { identical(self, old self) }
+  claim if succeeds {
     @ladder.sizes.has(result.size) and result.size == request + result.waste
   }
 
-  tested claim if succeeds {
+  claim if succeeds {
     @used == old @used + result.size
       and @total_requested.total() == (old @total_requested).total() + request
       and @total_waste.total() == (old @total_waste).total() + result.waste
@@ -204,12 +204,13 @@ inline fn Allocator.carve(edit self, shape: Shape, need: Rung) -> Carved? {
 // that's free and whole, and so on upward.
 pub simd fn Allocator.free(edit self, offset: Int) -> ignorable Size fails NotAllocated {
   claim never allocates
-  tested claim succeeds == ((old self).block_at(offset) is some(block) and not block.is_free)
-  tested claim if fails { identical(self, old self) }
-  tested claim if succeeds {
+  claim succeeds == ((old self).block_at(offset) is some(block) and not block.is_free)
+  claim if fails { identical(self, old self) }
+  claim if succeeds {
     (old self).block_at(offset)?.size == result and @used == old @used - result
   }
 
+  if not 0 <= offset < @capacity { fail NotAllocated { offset } }
   piece = @tags.used_at(offset) else fail NotAllocated { offset }
   size = @kinds[piece.kind].size
   @used -= size
@@ -259,6 +260,7 @@ pub fn Allocator.usage(self) -> Usage {
 
 // Returns the block that starts exactly at this offset, if there is one.
 pub fn Allocator.block_at(self, offset: Int) -> Block? {
+  if not 0 <= offset < @capacity { return none }
   used = @tags.used_at(offset)
   piece = try (used else @tags.free_at(offset))
   Block { offset, size: @kinds[piece.kind].size, is_free: used is none }
