@@ -4,7 +4,6 @@
 
 pub module
 
-import hint
 import ./free_index { FreeIndex }
 import ./kinds { Kind, KindNumbers, list_kinds }
 import ./ladder as ladders
@@ -170,7 +169,6 @@ pub simd fn Allocator.allocate(edit self, request: Int) -> Allocation fails Allo
 }
 
 simd fn Allocator.carve_in_any_shape(edit self, need: Rung) -> Carved? {
-  hint.no_inline()
   @carve(shape_of(@tags, @free_index), need)
 }
 
@@ -224,7 +222,6 @@ pub simd fn Allocator.free(edit self, offset: Int) -> ignorable Size fails NotAl
 }
 
 simd fn Allocator.release_in_any_shape(edit self, offset: Int, freed: Piece) {
-  hint.no_inline()
   @release(shape_of(@tags, @free_index), offset, freed)
 }
 

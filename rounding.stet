@@ -1,7 +1,6 @@
 // Rounds a request up to a rung. It looks a small one up in a table, and for any other it searches
 // only the sizes that have as many bits.
 
-import hint
 import ./ladder { Rung }
 
 const max_table_size = 2048
@@ -36,7 +35,6 @@ internal inline fn Rounding.rung_for(self, sizes: [Size], request: Int) -> Rung?
 fn Rounding.search(self, sizes: [Size], request: Int) -> Rung? {
   claim if result is not none { 0 <= request <= Size.largest() }
 
-  hint.no_inline()
   width = (try Size.of(request)).bit_width()
   first = @first_rungs[width]
   rung = first + sizes[first..@first_rungs[width + 1]].partition_point(size => size < request)

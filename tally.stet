@@ -1,7 +1,5 @@
 // A running total that can outgrow an Int, though adding to it almost never takes wider arithmetic.
 
-import hint
-
 // `room` counts down from the largest Int, and is refilled once it has passed 0.
 internal type Tally { room: Int = Int.max_value(), carried: i128 = 0 }
 
@@ -17,7 +15,6 @@ internal inline fn Tally.add(edit self, amount: Size) {
 fn Tally.carry(edit self) {
   claim @room >= 0
 
-  hint.no_inline()
   @carried = @total()
   @room = Int.max_value()
 }
