@@ -3,7 +3,7 @@
 ## Open questions
 - **Fewest splits from which block?** We compare the routes from every free block, so a large block that is one split away is cut before a smaller one that is two away. The other reading takes the smallest block first.
 - **What if no free block can be split to the needed size?** With the sizes 8, 13 and 21, a free 13 can't yield an 8. We give the next size that can be made, and report the extra as waste, since refusing would leave room unused.
-- **What is the ladder's depth?** We take it to be the longest chain of splits, which bounds the splits or merges of one call. Choosing the free block also takes a few tests of a bit mask, and at worst one for each size.
+- **What is the ladder's depth?** We take it to be the longest chain of splits, which bounds the splits or merges of one call. Choosing the free block also takes a few tests of a bit mask, and at worst two for each size.
 - **Which waste figures?** We report each block's waste, and the total since the allocator was made. The waste of just the blocks in use would need each request to be stored, which is more than a few bits.
 
 ## Rules that always hold

@@ -43,15 +43,22 @@ An offset is only a number. Freeing it twice is refused, unless it has been hand
 
 ## Costs
 
-An `allocate` or a `free` makes at most `ladder.depth()` splits or merges, and never walks a list of blocks. bench/main.stet timed a `free` and an `allocate` together, on the three classic ladders in an arena of 1 GiB:
+An `allocate` or a `free` makes at most `ladder.depth()` splits or merges, and never walks a list of blocks. bench/messages.stet passes 10 million messages of awkward sizes through a device's buffer, in bursts. These are the times for a message's two calls, on a shared machine, and the allocator's memory:
 
-| Blocks held | Time for the pair |
-|-|-|
-| 1,000 | 55 to 70 ns |
-| 1,000,000, where it mostly waits for memory | about 400 ns |
-| 1, so that each call goes from the top of the ladder or back | 75 ns (Fibonacci) to 550 ns (binary) |
+| Ladder, from 16 bytes up | Arena of 256 KiB | Arena of 64 MiB |
+|-|-|-|
+| Binary | 30 ns, 48 KB | 35 ns, 9.5 MB |
+| Fibonacci | 38 ns, 54 KB | 51 ns, 10.2 MB |
+| Weighted | 45 ns, 64 KB | 63 ns, 10.1 MB |
+| 20 sizes, most with several splits | 34 ns, 59 KB | 44 ns, 10.6 MB |
 
-Each block has a tag, which is as wide as the ladder needs: 16 bits for those three. Room for the tags is set aside at the start, one or two for each smallest block that the arena could hold. That's about 140 MB for 1 GiB in blocks of 16 bytes, and an arena whose tags don't fit in memory ends the program. The routes take about 10 bytes for each pair of sizes.
+bench/main.stet times the extremes, in an arena of 1 GiB. The pair takes about 400 ns when a million blocks are freed at random, since it mostly waits for memory. It takes 70 ns (Fibonacci) to 460 ns (binary) when each call goes from the top of the ladder or back.
+
+All the memory is set aside at the start, and an arena for which it doesn't fit ends the program.
+
+- Most of it is for tags, one or two for each smallest block that the arena could hold. A tag has 16 bits, unless the ladder has hundreds of splits, or its smallest size is many times the largest power of two that divides them all. Then tags are wider, and calls are slower.
+- Each size has one or two bits for every block of that size that the arena could hold, and at least one for every 256 tags.
+- The routes take 4 to 12 bytes for each pair of sizes, and 160 for each split.
 
 ## What's proved
 
@@ -71,4 +78,4 @@ Indexes and sums that the compiler can't prove safe are checked at run time, and
 - Freeing everything, in any order, restores the top-level blocks.
 - No call splits or merges more times than the ladder is deep.
 
-The tests compare every call with a slow, plain model, on random ladders. They also fill large arenas and empty them in several orders, and check the classic ladders by example.
+The tests compare every call with a slow, plain model, on random ladders and on a message buffer's traffic. A script checks the benchmark's full loads against recorded answers. The tests also fill large arenas and empty them in several orders, and check the classic ladders by example.
