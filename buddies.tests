@@ -142,3 +142,13 @@ test "a block at the very end of the arena is found, whatever the arena's size" 
     expect arena.allocate(5) fails :no_room(5)
   }
 }
+
+test "a small arena may have a ladder whose largest split is too long for a place" {
+  // The size 1 has so many roles that a place keeps 7 bits for them, below the offset's 56.
+  sizes = List.filled_by(65, n => n + 1) + [(1 << 56) - 1, 1 << 56]
+  splits = sizes.filter(size => sizes.has(size - 1)).map(size => Split(size, size - 1, 1))
+  var arena = Allocator(Ladder(sizes, splits), [65])
+  expect arena.allocate(1) == Allocation { offset: 64, size: 1, waste: 0, splits: 1 }
+  arena.free(64)
+  expect arena.picture() == "65"
+}

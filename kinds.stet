@@ -9,8 +9,8 @@ import ./free_index { FreeIndex, Shelf }
 import ./ladder { Ladder }
 import ./tags { State, Tags, no_state }
 
-// A place is no longer than a slot's number and a narrow tag, or else than an offset.
-type Distance = Int where -(1 << 62) <= it <= 1 << 62
+// A split's left piece may be far larger than the arena, so its length as a place can take 63 bits.
+type Distance = Int where it > Int.min_value()
 
 // It repeats what its rung and its buddy know, so that a split or a merge reads only one record.
 internal data Kind {
