@@ -105,19 +105,91 @@ fn check_split(sizes: [Size], split: Split) -> Way fails LadderError {
 }
 
 internal fn find_rung(sizes: [Size], size: Int) -> Rung? {
+  claim if result is some(rung) { rung < sizes.size and sizes[rung] == size }
+  claim if is_rising(sizes) and result is none {
+    every other in sizes { other != size }
+  }
+
   rung = sizes.partition_point(other => other < size)
   if rung < sizes.size and sizes[rung] == size { rung } else { none }
 }
 
 // The longest chain of splits. No call of an allocator makes more splits or merges than this.
 pub fn Ladder.depth(self) -> Size {
+  claim never panics
+  claim every rung in 0..@sizes.size { @depth_of(rung) <= result }
+  claim any rung in 0..@sizes.size { @depth_of(rung) == result }
+
   var depths = List<Size>.filled(@sizes.size, 0), deepest: Size = 0
-  for way in @ways {
+  for done, way in @ways {
+    invariant every rung in 0..depths.size {
+      depths[rung] == longest_chain(@ways, done, rung) and depths[rung] <= min(deepest, rung)
+    }
+
+    invariant any rung in 0..depths.size { depths[rung] == deepest }
+
     depths[way.whole] = max(depths[way.whole], 1 + max(depths[way.left], depths[way.right]))
     deepest = max(deepest, depths[way.whole])
   }
 
   deepest
+}
+
+// The longest chain of splits that starts from a block of this rung.
+internal spec fn Ladder.depth_of(self, rung: Int) -> Int { longest_chain(@ways, @ways.size, rung) }
+
+// The same, using only the first `count` ways, from the last of them to the first.
+spec fn longest_chain(ways: [Way], count: Int, rung: Int) -> Int {
+  decreases count
+  claim result >= 0
+
+  way = ways.get(count - 1) else return 0
+  others = longest_chain(ways, count - 1, rung)
+  if way.whole != rung { return others }
+  left = longest_chain(ways, count - 1, way.left)
+  max(others, 1 + max(left, longest_chain(ways, count - 1, way.right)))
+}
+
+internal proof fn Ladder.pieces_are_shallower(self, at: Int) {
+  require 0 <= at < @ways.size
+
+  spec way = @ways[at]
+  claim @depth_of(way.whole) > max(@depth_of(way.left), @depth_of(way.right))
+
+  prove every count in at + 1..@ways.size + 1 {
+    longest_chain(@ways, count, way.whole)
+      > max(longest_chain(@ways, count, way.left), longest_chain(@ways, count, way.right))
+  }
+}
+
+// A rung's depth is no more than it has to be.
+pub proof fn Ladder.depth_is_reached(self, rung: Int) {
+  claim @depth_of(rung) == 0 or any way in @ways {
+    way.whole == rung and @depth_of(rung) == 1 + max(@depth_of(way.left), @depth_of(way.right))
+  }
+
+  prove every count in 0..@ways.size + 1 {
+    longest_chain(@ways, count, rung) == 0 or any way in @ways {
+      way.whole == rung
+        and longest_chain(@ways, count, rung) <= 1 + max(@depth_of(way.left), @depth_of(way.right))
+    }
+  } by {
+    if @ways.get(count - 1) is some(way) {
+      more_ways_reach_deeper(@ways, count - 1, @ways.size, way.left)
+      more_ways_reach_deeper(@ways, count - 1, @ways.size, way.right)
+    }
+  }
+
+  prove every at, way in @ways {
+    @depth_of(way.whole) > max(@depth_of(way.left), @depth_of(way.right))
+  } by {
+    @pieces_are_shallower(at)
+  }
+}
+
+proof fn more_ways_reach_deeper(ways: [Way], fewer: Int, more: Int, rung: Int) {
+  require 0 <= fewer <= more <= ways.size
+  claim longest_chain(ways, fewer, rung) <= longest_chain(ways, more, rung)
 }
 
 spec fn are_valid_sizes(sizes: [Int]) -> Bool {
@@ -133,7 +205,7 @@ spec fn is_valid_split(sizes: [Int], split: Split) -> Bool {
     and split.whole == split.left + split.right
 }
 
-spec fn is_rising(sizes: [Int]) -> Bool {
+internal spec fn is_rising(sizes: [Int]) -> Bool {
   every j in 0..sizes.size {
     sizes[j] > 0 and every i in 0..j { sizes[i] < sizes[j] }
   }

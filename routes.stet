@@ -68,6 +68,17 @@ pub proof fn no_route_is_better(ladder: Ladder, need: Rung, from: Rung, steps: [
   }
 }
 
+// No list of steps is longer than the ladder is deep.
+pub proof fn no_route_is_deeper(ladder: Ladder, from: Rung, steps: [Step]) {
+  require from < ladder.sizes.size
+  claim if follow(ladder.ways, from, steps) is not none { steps.size <= ladder.depth_of(from) }
+
+  if steps.first() is some(step) and ladder.ways.get(step.way) is some(way) {
+    ladder.pieces_are_shallower(step.way)
+    no_route_is_deeper(ladder, piece_of(way, step.kept), steps[1..])
+  }
+}
+
 // Returns the rung where the steps end, or none if one of them isn't a way to split the block in
 // hand.
 spec fn follow(ways: [Way], from: Int, steps: [Step]) -> Int? {
