@@ -1,7 +1,7 @@
 // Rounds a request up to a rung. It looks a small one up in a table, and for any other it searches
 // only the sizes that have as many bits.
 
-import ./ladder { Rung }
+import ./ladder { Rung, is_rising }
 
 const max_table_size = 2048
 
@@ -12,13 +12,29 @@ internal type Rounding {
 }
 
 internal fn Rounding.new(sizes: [Size]) -> Rounding {
+  claim never panics
+  claim if is_rising(sizes) { result.is_for(sizes) }
+
   var first_rungs: [Rung; 66] = [0; 66]
   for width in 0..66 {
+    invariant if is_rising(sizes) {
+      every done in 0..width { starts_width(sizes, done, first_rungs[done]) }
+    }
+
+    proof if is_rising(sizes) { widths_rise(sizes) }
     first_rungs[width] = sizes.partition_point(size => u64(size).bit_width() < width)
   }
 
   var small_rungs = List<u8>()
   for rung, size in sizes.first_items(256) {
+    invariant if is_rising(sizes) {
+      small_rungs.size == if rung == 0 { 0 } else { min(sizes[rung - 1] + 1, max_table_size) }
+    }
+
+    invariant if is_rising(sizes) {
+      every request, found in small_rungs { is_lowest_fit(sizes, request, found) }
+    }
+
     small_rungs.grow_to(min(size + 1, max_table_size), u8(rung))
   }
 
@@ -27,16 +43,50 @@ internal fn Rounding.new(sizes: [Size]) -> Rounding {
 
 // Returns the lowest rung that holds the request. The sizes are those that `new` was given.
 internal inline fn Rounding.rung_for(self, sizes: [Size], request: Int) -> Rung? {
+  claim if @is_for(sizes) { is_rounded(sizes, request, result) }
   claim if result is not none { 0 <= request <= Size.largest() }
 
   if @small_rungs.get(request) is some(rung) { Int(rung) } else { @search(sizes, request) }
 }
 
 fn Rounding.search(self, sizes: [Size], request: Int) -> Rung? {
+  claim if @is_for(sizes) { is_rounded(sizes, request, result) }
   claim if result is not none { 0 <= request <= Size.largest() }
 
   width = (try Size.of(request)).bit_width()
   first = @first_rungs[width]
   rung = first + sizes[first..@first_rungs[width + 1]].partition_point(size => size < request)
   if rung < sizes.size { rung } else { none }
+}
+
+// There's no answer only for a request that's negative, or that no size holds.
+internal spec fn is_rounded(sizes: [Size], request: Int, answer: Rung?) -> Bool {
+  rung = answer else return request < 0 or every size in sizes { size < request }
+  request >= 0 and is_lowest_fit(sizes, request, rung)
+}
+
+internal spec fn is_lowest_fit(sizes: [Size], request: Int, rung: Int) -> Bool {
+  0 <= rung < sizes.size
+    and request <= sizes[rung]
+    and every lower in 0..rung { sizes[lower] < request }
+}
+
+internal spec fn Rounding.is_for(self, sizes: [Size]) -> Bool {
+  opaque
+
+  is_rising(sizes)
+    and (every request, rung in @small_rungs { is_lowest_fit(sizes, request, rung) })
+    and every width in 0..66 { starts_width(sizes, width, @first_rungs[width]) }
+}
+
+spec fn starts_width(sizes: [Size], width: Int, first: Int) -> Bool {
+  first <= sizes.size
+    and every rung, size in sizes { (rung < first) == (u64(size).bit_width() < width) }
+}
+
+proof fn widths_rise(sizes: [Size]) {
+  require is_rising(sizes)
+  claim every j in 0..sizes.size {
+    every i in 0..j { u64(sizes[i]).bit_width() <= u64(sizes[j]).bit_width() }
+  }
 }
