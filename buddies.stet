@@ -4,6 +4,7 @@
 
 pub module
 
+import ./forest { Forest, Span }
 import ./free_index { FreeIndex }
 import ./kinds { Kind, KindNumbers, list_kinds }
 import ./ladder as ladders
