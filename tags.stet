@@ -16,11 +16,10 @@
 
 import ./packed_list { PackedList }
 import ./shape { Shape }
+import ./tag_format { Format, Mark, Shift, Start }
 
 internal const signpost_bits = 8
 const tags_per_cache_line = 32
-
-type Shift = Int where 0 <= it < 64
 
 // Where a block starts. It's laid out as its tag is, but with the slot instead of the state. So one
 // number carries all that's known about a boundary, and a distance can be added to it.
