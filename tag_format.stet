@@ -6,6 +6,15 @@ internal spec type Mark = start(Start) | blank(Int)
 
 internal spec data Start { offset: Int, kind: Int, is_free: Bool }
 
+// How many slots earlier a free block starts, if this is its anchor.
+internal spec fn Mark.steps_back(self) -> Int {
+  if self is :blank(number) { number } else { 0 }
+}
+
+internal spec fn Mark.as_start(self) -> Start {
+  if self is :start(start) { start } else { Start { offset: 0, kind: 0, is_free: false } }
+}
+
 internal type Shift = Int where 0 <= it <= 56
 
 internal spec data Format {
@@ -73,6 +82,15 @@ internal spec fn Format.kind_of(self, state: Int) -> Int {
   opaque
 
   (state >> @state_shift) - @first_free
+}
+
+internal spec fn Format.is_state(self, state: Int) -> Bool {
+  0 <= @kind_of(state) < @kinds and state == @state(@kind_of(state))
+}
+
+// Each size is a whole number of units, and at least a slot.
+internal spec fn Format.suits(self, sizes: [Size]) -> Bool {
+  every size in sizes { @is_aligned(size) and @slot(size) >= 1 }
 }
 
 // The role and the phase of a tag or a place.
@@ -153,6 +171,37 @@ internal proof fn Format.tag_has_parts(self, kind: Int, boundary: Int) {
   mul_monotonic(@first_free + kind + 1, @first_free + 2 * @kinds, 1 << @state_shift)
   prove 256 <= @state(kind) and tag < @tag_limit
   fields_are_apart(@first_free + kind, boundary, @state_shift)
+}
+
+internal proof fn Format.tag_is_made(self, start: Start, role: Int) {
+  require @is_valid(), @is_aligned(start.offset), start.offset < 1 << 56
+  require 0 <= role < @roles, 0 <= start.kind < @kinds
+
+  spec place = @place(start.offset, role)
+  spec state = @state(start.kind) + if start.is_free { 0 } else { @kinds << @state_shift }
+  spec tag = state | @boundary(place)
+  claim 0 <= state <= tag < @tag_limit
+    and 256 <= tag
+    and place >> @state_shift == @slot(start.offset)
+  claim @encodes(tag, @slot(start.offset), :start(start), role)
+
+  @place_has_parts(start.offset, role)
+  @place_is_rebuilt(place)
+  @tag_has_parts(start.kind, @boundary(place))
+  @tag_has_parts(@counted_kind(start), @boundary(place))
+}
+
+// The start of an offset's slot is a place that fits an Int.
+internal proof fn Format.slot_has_place(self, offset: Int) {
+  require @is_valid(), 0 <= offset < 1 << 56
+  claim 0 <= @slot(offset) * (1 << @state_shift) < 1 << 63
+
+  units = offset >> @unit_shift
+  phases = @slot_shift - @unit_shift
+  shifts_add(offset, @unit_shift, phases)
+  prove 0 <= @slot(offset) << phases <= units < 1 << 56
+  prove @slot(offset) * (1 << @state_shift) == (@slot(offset) << phases) << @phase_shift
+  prove (@slot(offset) << phases) << @phase_shift < 1 << 63 by { cases @phase_shift }
 }
 
 internal proof fn Format.blank_is_no_tag(self, number: Int) {
