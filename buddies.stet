@@ -178,7 +178,8 @@ inline fn Allocator.carve(edit self, shape: Shape, need: Rung) -> Carved? {
   plan = @plans[need]
   root = try plan.best_start(@free_index.words)
   rung = @free_index.roots[root].rung
-  start = @tags.occupy(shape, @free_index.take_first(shape, @tags, root))
+  slot = @tags.follow_signpost(shape, @free_index.take_first(shape, root))
+  start = @tags.occupy(shape, slot)
   var kind = plan.step_from(rung)
     else return Carved { place: start.place, size: @ladder.sizes[rung], splits: 0 }
 

@@ -25,7 +25,7 @@ fn compare_with_list(seed: Int, capacity: Size, height: Size, rung: Rung) {
   for _ in 0..40 {
     slot = slots[rng.below(slots.size)]
     if rng.chance(0.2) and index.first_stocked(rung) is some(root) {
-      first = index.take_first(shape, tags, root)
+      first = tags.follow_signpost(shape, index.take_first(shape, root))
       expect first == model.min()
       model.retain(other => other != first)
     } else if model.has(slot) {
