@@ -225,6 +225,14 @@ fn Shelf.new(
 
 internal fn FreeIndex.first_root_of(self, rung: Rung) -> Size { @first_roots[rung] }
 
+internal fn FreeIndex.shelf_of(self, rung: Rung) -> Shelf {
+  proved require rung < @layout.shelves.size
+  claim never panics
+  claim result == @layout.shelves[rung]
+
+  @roots[@first_roots[rung]].shelf
+}
+
 internal fn FreeIndex.highest_rung(self) -> Rung? {
   claim never panics
   claim if result is some(rung) {

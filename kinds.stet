@@ -5,8 +5,12 @@
 // that apply to a rung are its roles, and top-level is role 0. The kinds are numbered by rung and
 // then by role, so a merge, which knows the parent's rung, needs only a few bits to learn its kind.
 
+part proofs/kinds
+
 import ./free_index { FreeIndex, Shelf }
-import ./ladder { Ladder }
+import ./ladder { Ladder, Way }
+import ./limits { too_large }
+import ./tag_format { Format }
 import ./tags { State, Tags, no_state }
 
 // A split's left piece may be far larger than the arena, so its length as a place can take 63 bits.
@@ -33,21 +37,52 @@ internal data KindNumbers {
 }
 
 internal fn KindNumbers.new(ladder: Ladder) -> KindNumbers {
+  claim never panics except [too_large]
+  claim result.are_for(ladder)
+
+  if ladder.sizes.size + 2 * ladder.ways.size > u32.max_value() { too_large() }
+
   var roles = List<Size>.filled(ladder.sizes.size, 1)
-  for way in ladder.ways {
+  for done, way in ladder.ways {
+    invariant every rung, count in roles { count == 1 + uses(ladder.ways, done, rung) }
+    invariant roles.sum() == ladder.sizes.size + 2 * done
+
     roles[way.left] += 1
     roles[way.right] += 1
   }
 
-  var top_level = List<u32>(), count = 0, most_roles = 0
-  for role_count in roles {
+  var top_level = List<u32>(), count: Size = 0, most_roles: Size = 0
+  for done, role_count in roles {
+    invariant top_level.size == done and done <= count and count == roles[..done].sum()
+    invariant most_roles <= count and (done == 0 or top_level[0] == 0)
+    invariant every rung, first in top_level {
+      roles[rung] <= most_roles
+        and first + roles[rung]
+          == (if rung + 1 < done { Int(top_level[rung + 1]) } else { Int(count) })
+        and first + roles[rung] <= count
+        and every later in rung + 1..done { first + roles[rung] <= top_level[later] }
+    }
+
     top_level.push(u32(count))
     count += role_count
     most_roles = max(most_roles, role_count)
   }
 
   var latest = copy top_level, pieces = List<(u32, u32)>()
-  for way in ladder.ways {
+  for done, way in ladder.ways {
+    invariant pieces.size == done and are_distinct(pieces)
+    invariant every rung, kind in latest {
+      kind == top_level[rung] + uses(ladder.ways, done, rung)
+        and kind < top_level[rung] + roles[rung]
+    }
+
+    invariant every at, pair in pieces {
+      top_level[ladder.ways[at].left] < pair.0 <= latest[ladder.ways[at].left]
+        and top_level[ladder.ways[at].right] < pair.1 <= latest[ladder.ways[at].right]
+    }
+
+    proof uses_rise(ladder.ways, done + 1, ladder.ways.size, way.left)
+    proof uses_rise(ladder.ways, done + 1, ladder.ways.size, way.right)
     latest[way.left] += 1
     left = latest[way.left]
     latest[way.right] += 1
@@ -63,32 +98,123 @@ internal fn list_kinds(
   tags: Tags,
   index: FreeIndex,
 ) -> List<Kind> {
-  var kinds = List.filled_by(numbers.count, kind => {
-    rung = numbers.top_level.partition_point(first => first <= kind) - 1
-    shelf = index.roots[index.first_root_of(rung)].shelf
-    Kind {
-      rung: u32(rung),
-      size: ladder.sizes[rung],
-      role: u32(kind) - numbers.top_level[rung],
-      state: tags.state_of(kind),
-      shelf,
-      buddy_shelf: shelf,
-    }
-  })
+  proved require numbers.are_for(ladder), index.layout.shelves.size == ladder.sizes.size
+  proved require tags.format.kinds == numbers.count, tags.format.roles == numbers.most_roles
+  proved require tags.format.suits(ladder.sizes)
+  spec design = Design { ladder, numbers, format: tags.format, shelves: index.layout.shelves }
+  claim never panics
+  claim design.has_kinds(result)
 
-  for at, way in ladder.ways {
-    (left, right) = numbers.pieces[at]
-    distance = tags.place_of(ladder.sizes[way.left])
-    for (kind, buddy, to_buddy) in [(left, right, distance), (right, left, -distance)] {
-      kinds[kind] = Kind {
-        ..kinds[kind],
-        to_buddy,
-        buddy_state: kinds[buddy].state,
-        buddy_shelf: kinds[buddy].shelf,
-        first_parent: numbers.top_level[way.whole],
-      }
+  var kinds = List<Kind>()
+  kinds.reserve(numbers.count)
+  for rung, first in numbers.top_level {
+    invariant kinds.size == numbers.first_kind(rung)
+    invariant every at, kind in kinds { design.is_kind(at, kind) and kind.has_no_buddy() }
+
+    shelf = index.shelf_of(rung)
+    for kind in Int(first)..numbers.first_kind(rung + 1) {
+      invariant kinds.size == kind
+      invariant every at, made in kinds { design.is_kind(at, made) and made.has_no_buddy() }
+
+      kinds.push(Kind {
+        rung: u32(rung),
+        size: ladder.sizes[rung],
+        role: u32(kind) - first,
+        state: tags.state_of(kind),
+        shelf,
+        buddy_shelf: shelf,
+      })
     }
   }
 
+  for at, way in ladder.ways {
+    invariant every number, kind in kinds {
+      design.is_kind(number, kind) and (kind.role > 0 or kind.has_no_buddy())
+    }
+
+    invariant every done in 0..at {
+      design.is_pair(done, kinds[numbers.pieces[done].0], kinds[numbers.pieces[done].1])
+    }
+
+    (left, right) = numbers.pieces[at]
+    proof tags.format.place_has_parts(ladder.sizes[way.left], 0)
+    proof design.pieces_have_rungs(at, kinds[left], kinds[right])
+    distance = tags.place_of(ladder.sizes[way.left])
+    first_parent = numbers.top_level[way.whole]
+    kinds[left] = kinds[left].with_buddy(kinds[right], distance, first_parent)
+    kinds[right] = kinds[right].with_buddy(kinds[left], -distance, first_parent)
+  }
+
   kinds
+}
+
+fn Kind.with_buddy(self, buddy: Kind, to_buddy: Distance, first_parent: u32) -> Kind {
+  Kind { ..self, to_buddy, buddy_state: buddy.state, buddy_shelf: buddy.shelf, first_parent }
+}
+
+// The first kind of this rung, or the number of kinds if it's just past the last rung.
+fn KindNumbers.first_kind(self, rung: Int) -> Size {
+  if @top_level.get(rung) is some(first) { Int(first) } else { @count }
+}
+
+// Each rung has its own run of kinds, and each piece of each way has its own kind in the right run.
+internal spec fn KindNumbers.are_for(self, ladder: Ladder) -> Bool {
+  @top_level.size == ladder.sizes.size
+    and @pieces.size == ladder.ways.size
+    and 1 <= @most_roles <= @count
+    and ladder.sizes.size <= @count < 1 << 32
+    and @first_kind(0) == 0
+    and (every rung, first in @top_level {
+      first < @first_kind(rung + 1) <= min(first + @most_roles, @count)
+        and every later in rung + 1..@top_level.size { @first_kind(rung + 1) <= @top_level[later] }
+    })
+    and (every at, way in ladder.ways {
+      @first_kind(way.left) < @pieces[at].0 < @first_kind(way.left + 1)
+        and @first_kind(way.right) < @pieces[at].1 < @first_kind(way.right + 1)
+    })
+    and are_distinct(@pieces)
+}
+
+// All that the table of kinds is made from.
+internal spec data Design {
+  ladder: Ladder,
+  numbers: KindNumbers,
+  format: Format,
+  shelves: List<Shelf>,
+}
+
+internal spec fn Design.has_kinds(self, kinds: [Kind]) -> Bool {
+  opaque
+
+  @numbers.are_for(@ladder)
+    and kinds.size == @numbers.count
+    and (every number, kind in kinds {
+      @is_kind(number, kind) and (kind.role > 0 or kind.has_no_buddy())
+    })
+    and every at, pair in @numbers.pieces { @is_pair(at, kinds[pair.0], kinds[pair.1]) }
+}
+
+internal spec fn Design.is_kind(self, number: Int, kind: Kind) -> Bool {
+  @ladder.sizes.get(kind.rung) == kind.size
+    and @shelves.get(kind.rung) == kind.shelf
+    and kind.state == @format.state(number)
+    and number == @numbers.first_kind(kind.rung) + kind.role
+    and number < @numbers.first_kind(kind.rung + 1)
+}
+
+internal spec fn Kind.has_no_buddy(self) -> Bool { @to_buddy == 0 and @buddy_state == no_state }
+
+// These are the two pieces of the ladder's way at this position, and each leads to the other.
+internal spec fn Design.is_pair(self, at: Int, left: Kind, right: Kind) -> Bool {
+  way = @ladder.ways.get(at) else return false
+  left.rung == way.left
+    and right.rung == way.right
+    and left.to_buddy == @format.length(left.size)
+    and right.to_buddy == -left.to_buddy
+    and left.buddy_state == right.state
+    and right.buddy_state == left.state
+    and left.buddy_shelf == right.shelf
+    and right.buddy_shelf == left.shelf
+    and left.first_parent == @numbers.first_kind(way.whole)
+    and right.first_parent == left.first_parent
 }
