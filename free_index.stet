@@ -87,6 +87,8 @@ internal spec data Layout {
 internal spec fn Layout.first_root(self) -> Int { @first_roots.first() else 0 }
 internal spec fn Layout.end_of_roots(self) -> Int { @first_roots.last() else 0 }
 
+internal spec fn Layout.rung_of(self, root: Int) -> Int { @roots.get(root)?.rung else 0 }
+
 internal spec fn FreeIndex.holds(self, anchor: Anchor) -> Bool { @layout.holds(@words, anchor) }
 
 internal fn FreeIndex.new(sizes: [Size], tags: Tags) -> FreeIndex {

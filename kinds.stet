@@ -10,6 +10,7 @@ part proofs/kinds
 import ./free_index { FreeIndex, Shelf }
 import ./ladder { Ladder, Way }
 import ./limits { too_large }
+import ./routes { Step }
 import ./tag_format { Format }
 import ./tags { State, Tags, no_state }
 
@@ -173,6 +174,12 @@ internal spec fn KindNumbers.are_for(self, ladder: Ladder) -> Bool {
         and @first_kind(way.right) < @pieces[at].1 < @first_kind(way.right + 1)
     })
     and are_distinct(@pieces)
+}
+
+// The kind of the piece that a step keeps.
+internal spec fn KindNumbers.piece(self, step: Step) -> Int {
+  (left, right) = @pieces.get(step.way) else return 0
+  if step.kept is :left { Int(left) } else { Int(right) }
 }
 
 // All that the table of kinds is made from.

@@ -17,10 +17,7 @@ internal data Route { end: Rung, splits: Size, first: Step? }
 // and then the first that the ladder lists.
 internal fn best_routes(ladder: Ladder, need: Rung) -> List<Route> {
   claim never panics
-  claim result.size == ladder.sizes.size
-  claim every rung in 0..result.size { is_real(ladder.ways, need, result, rung) }
-  claim every rung, route in result { is_as_good(route, rung, 0) }
-  claim every way in ladder.ways { offers_no_shortcut(way, need, result) }
+  claim are_best(ladder, need, result)
 
   var routes =
     List.filled_by(ladder.sizes.size, rung => Route { end: rung, splits: 0, first: none })
@@ -57,14 +54,20 @@ fn cost(ladder: Ladder, route: Route) -> (Int, Int, Int) {
 
 // No list of steps ends nearer to the needed rung than the best route does, or as near in fewer
 // splits.
-pub proof fn no_route_is_better(ladder: Ladder, need: Rung, from: Rung, steps: [Step]) {
-  require from < ladder.sizes.size
+pub proof fn no_route_is_better(
+  ladder: Ladder,
+  need: Rung,
+  routes: [Route],
+  from: Rung,
+  steps: [Step],
+) {
+  require are_best(ladder, need, routes), from < ladder.sizes.size
   claim if follow(ladder.ways, from, steps) is some(end) and end >= need {
-    end <= from and is_as_good(best_routes(ladder, need)[from], end, steps.size)
+    end <= from and is_as_good(routes[from], end, steps.size)
   }
 
   if steps.first() is some(step) and ladder.ways.get(step.way) is some(way) {
-    no_route_is_better(ladder, need, piece_of(way, step.kept), steps[1..])
+    no_route_is_better(ladder, need, routes, piece_of(way, step.kept), steps[1..])
   }
 }
 
@@ -79,27 +82,50 @@ pub proof fn no_route_is_deeper(ladder: Ladder, from: Rung, steps: [Step]) {
   }
 }
 
+// A route's first step leads to a smaller piece, whose own route is the rest.
+internal proof fn route_goes_on(ladder: Ladder, need: Rung, routes: [Route], rung: Rung) {
+  require are_best(ladder, need, routes), need <= rung < ladder.sizes.size
+  decreases rung
+
+  spec route = routes[rung]
+  claim is_real(ladder.ways, need, routes, rung)
+  claim need <= route.end <= rung and route.splits <= min(ladder.depth_of(rung), rung)
+
+  if route.first is some(step) {
+    ladder.pieces_are_shallower(step.way)
+    route_goes_on(ladder, need, routes, piece_of(ladder.ways[step.way], step.kept))
+  }
+}
+
+// Each rung's route can be followed, and neither stopping nor any one split would improve it.
+internal spec fn are_best(ladder: Ladder, need: Int, routes: [Route]) -> Bool {
+  routes.size == ladder.sizes.size
+    and (every rung in 0..routes.size { is_real(ladder.ways, need, routes, rung) })
+    and (every rung, route in routes { is_as_good(route, rung, 0) })
+    and every way in ladder.ways { offers_no_shortcut(way, need, routes) }
+}
+
 // Returns the rung where the steps end, or none if one of them isn't a way to split the block in
 // hand.
-spec fn follow(ways: [Way], from: Int, steps: [Step]) -> Int? {
+internal spec fn follow(ways: [Way], from: Int, steps: [Step]) -> Int? {
   step = steps.first() else return from
   way = try ways.get(step.way)
   if way.whole == from { follow(ways, piece_of(way, step.kept), steps[1..]) } else { none }
 }
 
-spec fn piece_of(way: Way, side: Side) -> Rung {
+internal spec fn piece_of(way: Way, side: Side) -> Rung {
   match side {
     :left => way.left
     :right => way.right
   }
 }
 
-spec fn is_as_good(route: Route, end: Int, splits: Int) -> Bool {
+internal spec fn is_as_good(route: Route, end: Int, splits: Int) -> Bool {
   route.end < end or (route.end == end and route.splits <= splits)
 }
 
 // A rung's route can be followed, stays large enough, and has the end and the length that it says.
-spec fn is_real(ways: [Way], need: Int, routes: [Route], rung: Int) -> Bool {
+internal spec fn is_real(ways: [Way], need: Int, routes: [Route], rung: Int) -> Bool {
   route = routes.get(rung) else return false
   step = route.first else return route.end == rung and route.splits == 0
   way = ways.get(step.way) else return false

@@ -15,6 +15,7 @@ spec fn Layout.is_valid(self) -> Bool {
     and @shelves.size >= 1
     and @first_roots.size == @shelves.size + 1
     and 1 <= @first_root() < @end_of_roots() <= 64 * @first_root()
+    and @end_of_roots() < 1 << 38
     and @first_leaf() <= @word_count < max_words
     and is_rising(@first_roots)
     and (every rung, shelf in @shelves {
