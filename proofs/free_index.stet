@@ -107,7 +107,7 @@ spec fn Layout.is_at_level(self, bit: Int, level: Int) -> Bool {
   0 <= level <= @height and is_under(bit, level, @first_root(), @end_of_roots())
 }
 
-spec fn Layout.holds(self, words: [u64], anchor: Anchor) -> Bool {
+internal spec fn Layout.holds(self, words: [u64], anchor: Anchor) -> Bool {
   opaque
 
   shelf = @shelves.get(anchor.rung) else return false
