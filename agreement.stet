@@ -476,3 +476,103 @@ internal proof fn Tables.agree_after_merge(self, now: Contents, after: Contents,
 
   unfold @agree(after)
 }
+
+// The block that a tag describes.
+internal spec fn Tables.span_of(self, start: Start) -> Span {
+  Span { offset: start.offset, size: @kinds.get(start.kind)?.size else 0 }
+}
+
+// An anchor's signpost leads to the tag of its block.
+internal proof fn Tables.anchor_leads_to_block(self, now: Contents, anchor: Anchor) {
+  require @agree(now), @layout.holds(now.words, anchor)
+  claim now.marks.get(anchor.slot) is some(sign)
+    and now.marks.get(anchor.slot - sign.steps_back()) is some(:start(start))
+    and start.is_free
+    and @slot(start.offset) == anchor.slot - sign.steps_back()
+    and now.forest.status(@span_of(start)) is :free
+    and now.forest.node(@span_of(start)).kind == start.kind
+    and @anchor(now.forest, @span_of(start)) == anchor
+
+  @anchor_has_block(now, anchor)
+  prove every span: Span {
+    if now.forest.has(span) { @has_records(now, span) }
+  } by {
+    @facts_of(now, span)
+  }
+}
+
+// Between calls, each tag describes a whole block.
+internal proof fn Tables.tag_is_current(self, now: Contents, slot: Int) {
+  require @agree(now), every span: Span { now.forest.status(span) is not :held }
+  claim if now.marks.get(slot) is some(:start(start)) {
+    now.forest.status(@span_of(start)) == (if start.is_free { Status.free } else { :used })
+      and now.forest.node(@span_of(start)).kind == start.kind
+  }
+
+  @frame_of(now)
+  @tag_has_block(now, slot)
+  if now.marks.get(slot) is some(:start(start)) {
+    prove every span: Span {
+      if now.forest.has(span) and span.offset == start.offset {
+        now.forest.piece_around(span, span.offset) == @span_of(start)
+          and now.forest.is_whole(@span_of(start))
+          and @has_records(now, @span_of(start))
+      }
+    } by {
+      now.forest.links_of(span)
+      @facts_of(now, now.forest.piece_around(span, span.offset))
+    }
+  }
+}
+
+// A piece's kind leads to its buddy, and to its parent's kind.
+internal proof fn Tables.kind_leads_to_buddy(self, now: Contents, block: Span) {
+  require @agree(now), now.forest.has(block), now.forest.parent(block) != block
+
+  spec forest = now.forest
+  spec (parent, buddy) = (forest.parent(block), forest.buddy(block))
+  claim forest.status(parent) is :split and forest.has(buddy) and not buddy.overlaps(block)
+  claim @kind(forest, block) is some(kind)
+    and @kind(forest, buddy) is some(other)
+    and kind.buddy_state == other.state
+    and kind.buddy_shelf == other.shelf
+    and @design.format.length(block.offset) + kind.to_buddy == @design.format.length(buddy.offset)
+    and (kind.to_buddy > 0) == (block == forest.left(parent))
+    and kind.to_buddy != 0
+    and now.roles.get(@slot(forest.right(parent).offset))
+      == forest.node(parent).kind - kind.first_parent
+  claim @design.ladder.depth_of(@rung(forest, block))
+    < @design.ladder.depth_of(@rung(forest, parent))
+
+  @frame_of(now)
+  forest.links_of(block)
+  forest.links_of(parent)
+  @facts_of(now, parent)
+  @facts_of(now, forest.left(parent))
+  @facts_of(now, forest.right(parent))
+  @facts_of_kind(forest.node(parent).kind)
+  @facts_of_kind(forest.node(forest.left(parent)).kind)
+  @facts_of_way(forest.node(parent).way)
+  @design.ladder.pieces_are_shallower(forest.node(parent).way)
+  @design.format.sizes_add(parent.offset, forest.node(parent).cut)
+}
+
+// Unless something in it is held, a block is free exactly when its slot has its kind's free tag.
+internal proof fn Tables.tag_shows_if_free(self, now: Contents, block: Span) {
+  require @agree(now), now.forest.has(block)
+  require every span: Span {
+    if block.overlaps(span) { now.forest.status(span) is not :held }
+  }
+
+  claim now.marks.get(@slot(block.offset)) is some(:start(start))
+    and start.offset == block.offset
+    and (now.forest.status(block) is :free)
+      == (start.is_free and start.kind == now.forest.node(block).kind)
+
+  @frame_of(now)
+  @facts_of(now, block)
+  @facts_of(now, now.forest.piece_around(block, block.offset))
+  if now.forest.is_whole(block) {
+    now.forest.stands_alone(block, now.forest.piece_around(block, block.offset))
+  }
+}

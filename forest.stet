@@ -67,6 +67,10 @@ pub spec fn Forest.has(self, span: Span) -> Bool { @status(span) is not :absent 
 // A block that hasn't been split.
 pub spec fn Forest.is_whole(self, span: Span) -> Bool { @status(span) is :free | :used | :held }
 
+internal spec fn Forest.holds_only(self, block: Span) -> Bool {
+  every span: Span { (@status(span) is :held) == (span == block) }
+}
+
 pub spec fn Forest.parent(self, span: Span) -> Span { @node(span).parent }
 
 pub spec fn Forest.left(self, span: Span) -> Span {

@@ -150,6 +150,21 @@ internal proof fn Format.place_has_parts(self, offset: Int, role: Int) {
   shifts_add(offset, @unit_shift, @slot_shift - @unit_shift)
 }
 
+internal proof fn Format.places_are_in_order(self, a: Int, a_role: Int, b: Int, b_role: Int) {
+  require @is_valid(), @is_aligned(a), @is_aligned(b), a != b, max(a, b) < 1 << 56
+  require 0 <= a_role < @roles, 0 <= b_role < @roles
+  claim (@place(a, a_role) < @place(b, b_role)) == (a < b)
+
+  @place_has_parts(a, a_role)
+  @place_has_parts(b, b_role)
+  (x, y) = (@place(a, a_role), @place(b, b_role))
+  prove if x <= y {
+    x >> @phase_shift <= y >> @phase_shift
+  } else {
+    y >> @phase_shift <= x >> @phase_shift
+  }
+}
+
 internal proof fn Format.place_is_rebuilt(self, place: Int) {
   require 0 <= place < 1 << 63
 

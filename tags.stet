@@ -89,6 +89,7 @@ internal fn Tags.new(sizes: [Size], capacity: Size, kinds: Size, roles: Size) ->
   claim result.format.kinds == kinds and result.format.roles == roles
   claim result.format.suits(sizes) and result.marks.size == result.format.slot(capacity)
   claim every mark in result.marks { mark == :blank(0) }
+  claim every role in result.roles { role == 0 }
 
   unit_shift = common_shift(sizes)
 
