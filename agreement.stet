@@ -130,6 +130,14 @@ internal proof fn Tables.frame_of(self, now: Contents) {
   unfold @agree(now)
 }
 
+internal proof fn Tables.sizes_agree(self) {
+  require @are_valid()
+  claim @layout.shelves.size == @design.ladder.sizes.size < 1 << 32
+
+  unfold @are_valid()
+  unfold @design.has_kinds(@kinds)
+}
+
 internal proof fn Tables.facts_of_kind(self, number: Int) {
   require @are_valid(), 0 <= number < @kinds.size
 
@@ -147,6 +155,16 @@ internal proof fn Tables.facts_of_kind(self, number: Int) {
   unfold @are_valid()
   unfold @design.has_kinds(@kinds)
   format.tag_has_parts(number, 0)
+}
+
+internal proof fn Tables.first_kind_is_top_level(self, rung: Int) {
+  require @are_valid(), 0 <= rung < @design.ladder.sizes.size
+  claim @kinds.get(@design.numbers.first_kind(rung)) is some(kind)
+    and kind.role == 0
+    and kind.size == @design.ladder.sizes[rung]
+
+  unfold @are_valid()
+  unfold @design.has_kinds(@kinds)
 }
 
 internal proof fn Tables.facts_of_way(self, at: Int) {

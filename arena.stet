@@ -1,13 +1,17 @@
 // The tags and the free index together, and the steps by which a call changes them. Proofs keep a
 // forest beside them, and each step does the same to both.
 
+part carve, release
+
 import ./agreement { Contents, Tables }
 import ./forest { Forest, Span }
 import ./free_index { Anchor, FreeIndex, Shelf, is_set }
 import ./kinds { Kind }
-import ./shape { Shape }
+import ./plan { Goal, Plan }
+import ./routes { Step, are_best, route_goes_on }
+import ./shape { Shape, small_shape }
 import ./tag_format { Start }
-import ./tags { Piece, Place, State, Tags, no_state }
+import ./tags { Piece, Place, State, Tags }
 
 internal type Arena {
   internal readonly tags: Tags,

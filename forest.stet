@@ -71,6 +71,45 @@ internal spec fn Forest.holds_only(self, block: Span) -> Bool {
   every span: Span { (@status(span) is :held) == (span == block) }
 }
 
+// No call is under way.
+pub spec fn Forest.is_at_rest(self) -> Bool {
+  every span: Span { @status(span) is not :held }
+}
+
+// The blocks in use are those of the other forest, and the extra one if there is one.
+pub spec fn Forest.uses_as(self, other: Forest, extra: Span?) -> Bool {
+  (every span: Span {
+    (@status(span) is :used) == (other.status(span) is :used or extra == span)
+  }) and (if extra is some(span) { other.status(span) is not :used } else { true })
+}
+
+// Nothing has changed, except inside this block.
+pub spec fn Forest.is_same_outside(self, before: Forest, block: Span) -> Bool {
+  @top_level == before.top_level
+    and @capacity == before.capacity
+    and every span: Span { block.covers(span) or @node(span) == before.node(span) }
+}
+
+// The block has been made from one that was free, and nothing outside that one has changed.
+pub spec fn Forest.is_carved(self, before: Forest, origin: Span, block: Span) -> Bool {
+  before.status(origin) is :free and origin.covers(block) and @is_same_outside(before, origin)
+}
+
+// All that has happened is that some splits inside this block were undone. So each block that's
+// here was there before, as a piece of the same split.
+pub spec fn Forest.is_merged_from(self, before: Forest, block: Span) -> Bool {
+  @is_same_outside(before, block) and every span: Span {
+    if @has(span) { before.has(span) and @parent(span) == before.parent(span) }
+  }
+}
+
+// This block is no longer in use, and is now part of a free block that it was once split from.
+pub spec fn Forest.has_released(self, before: Forest, block: Span) -> Bool {
+  before.uses_as(self, block) and any merged: Span {
+    @status(merged) is :free and merged.covers(block) and @is_merged_from(before, merged)
+  }
+}
+
 pub spec fn Forest.parent(self, span: Span) -> Span { @node(span).parent }
 
 pub spec fn Forest.left(self, span: Span) -> Span {
@@ -360,6 +399,22 @@ pub proof fn Forest.has_no_holes(self, offset: Int) {
   if @top_level.first_where(top => top.contains(offset)) is some(top) {
     @links_of(top)
     prove @is_whole(@piece_around(top, offset))
+  }
+}
+
+// A whole block starts at 0, and at the end of each but the last.
+internal proof fn Forest.block_follows(self, last: Span?, offset: Int) {
+  require @is_sound(), offset < @capacity
+  require if last is some(block) { @is_whole(block) and block.end() == offset } else { offset == 0 }
+  claim any next: Span { @is_whole(next) and next.offset == offset }
+
+  if last is some(block) { @links_of(block) }
+  @has_no_holes(offset)
+  prove every next: Span {
+    if @is_whole(next) and next.contains(offset) { next.offset == offset }
+  } by {
+    @links_of(next)
+    if last is some(block) { @stands_alone(block, next) }
   }
 }
 

@@ -154,7 +154,7 @@ fn Kind.with_buddy(self, buddy: Kind, to_buddy: Distance, first_parent: u32) -> 
 }
 
 // The first kind of this rung, or the number of kinds if it's just past the last rung.
-fn KindNumbers.first_kind(self, rung: Int) -> Size {
+internal fn KindNumbers.first_kind(self, rung: Int) -> Size {
   if @top_level.get(rung) is some(first) { Int(first) } else { @count }
 }
 

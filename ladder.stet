@@ -114,6 +114,10 @@ internal fn find_rung(sizes: [Size], size: Int) -> Rung? {
   if rung < sizes.size and sizes[rung] == size { rung } else { none }
 }
 
+internal spec fn Ladder.has_size(self, size: Int) -> Bool {
+  any other in @sizes { other == size }
+}
+
 // The longest chain of splits. No call of an allocator makes more splits or merges than this.
 pub fn Ladder.depth(self) -> Size {
   claim never panics
