@@ -4,16 +4,18 @@
 
 pub module
 
+must only panic explicitly
+must terminate
+
 part proofs/buddies
 
 import ./agreement { Tables }
 import ./arena { Arena, Carved, is_best_route, is_goal_for }
 import ./forest { Forest, Span, Status }
 import ./free_index { Anchor, FreeIndex }
-import ./kinds { Design, Kind, KindNumbers, list_kinds }
+import ./kinds { Design, Kind, KindNumbers, list_kinds, too_many_kinds }
 import ./ladder as ladders
 import ./ladder { find_rung }
-import ./limits
 import ./plan { Goal, Plan }
 import ./rounding { Rounding, is_lowest_fit }
 import ./routes { Step, follow, no_route_is_better, route_goes_on }
@@ -43,8 +45,8 @@ pub data Usage {
 
 // The share of all the space that was handed out that nobody asked for, from 0 to 1.
 pub fn Usage.waste_share(self) -> F64 {
-  granted = @total_requested + @total_waste
-  if granted == 0 { 0.0 } else { F64(@total_waste) / F64(granted) }
+  granted = F64(@total_requested) + F64(@total_waste)
+  if granted == 0.0 { 0.0 } else { F64(@total_waste) / granted }
 }
 
 pub type ArenaError = not_on_ladder(Int) | capacity_out_of_range
@@ -106,7 +108,7 @@ internal spec fn Allocator.forest(self) -> Forest { @arena.forest }
 // Makes an arena from top-level blocks of the given sizes, laid end to end from offset 0. They
 // never merge with each other.
 pub fn Allocator.new(take ladder: Ladder, top_level: [Int]) -> Allocator fails ArenaError {
-  claim never panics except [limits.too_large]
+  claim never panics except [too_many_kinds]
   claim terminates
   claim succeeds
     == ((every size in top_level { ladder.has_size(size) }) and top_level.sum() <= 1 << 56)
@@ -144,7 +146,7 @@ pub fn Allocator.new(take ladder: Ladder, top_level: [Int]) -> Allocator fails A
     invariant has_sizes(arena.forest.top_level, top_level[..done])
       and lie_end_to_end(arena.forest.top_level, offset)
 
-    rung = find_rung(ladder.sizes, size) else panic("the sizes have been checked")
+    rung = find_rung(ladder.sizes, size) else never
     proof tables.first_kind_is_top_level(rung)
     prove offset + size <= capacity
     proof tables.design.format.slots_add(offset + size, capacity - offset - size)
@@ -191,7 +193,7 @@ fn total_size(ladder: Ladder, top_level: [Int]) -> Size fails ArenaError {
 // Makes an arena of at most `room`, in which each top-level block is the largest that still fits.
 // What's left over is less than the smallest size, and `capacity` leaves it out.
 pub fn Allocator.fitting(take ladder: Ladder, room: Int) -> Allocator fails ArenaError {
-  claim never panics except [limits.too_large]
+  claim never panics except [too_many_kinds]
   claim terminates
   claim succeeds == (0 <= room <= 1 << 56)
   claim if succeeds {
@@ -386,7 +388,7 @@ pub fn Allocator.blocks(self) -> List<Block> {
     decreases @capacity - offset
 
     proof @forest().block_follows(blocks.last()?.span(), offset)
-    block = @block_at(offset) else panic("each block starts where the last one ended")
+    block = @block_at(offset) else never
     proof @forest().links_of(block.span())
     blocks.push(block)
     offset += block.size

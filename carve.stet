@@ -53,7 +53,7 @@ internal inline fn Arena.carve(
     invariant route.end == goal.routes[rung].end
       and splits - 1 + route.splits == goal.routes[rung].splits
     invariant Arena.split.calls.size == splits - 1
-    decreases route.splits
+    decreases u32.max_value() - splits
 
     spec step = route.first else Step { way: 0, kept: :left }
     proof {

@@ -15,7 +15,6 @@
 part proofs/free_index
 
 import ./ladder { Rung, is_rising }
-import ./limits { too_large }
 import ./shape { Shape }
 import ./tag_format { Start }
 import ./tags { Place, State, Tags, signpost_bits }
@@ -25,7 +24,8 @@ const max_roots_per_rung = 32
 
 const leaves_per_cache_line = 512  // In the level above them, where each has a bit.
 
-const max_words = 1 << 42  // With more, a Shelf's bias might not fit.
+// That's 32 TiB, so an index that would be larger ends the program as a full heap does.
+const max_words = 1 << 42
 
 type AnchorShift = u8 where it <= signpost_bits
 type Gap = Int where -(1 << 56) <= it <= 1 << 56
@@ -93,7 +93,7 @@ internal spec fn FreeIndex.holds(self, anchor: Anchor) -> Bool { @layout.holds(@
 
 internal fn FreeIndex.new(sizes: [Size], tags: Tags) -> FreeIndex {
   proved require 1 <= sizes.size <= 1 << 32, is_rising(sizes), tags.format.suits(sizes)
-  claim never panics except [too_large]
+  claim never panics
   claim terminates
   claim result.layout.shelves.size == sizes.size and result.layout.slot_count == tags.slot_count
   claim every rung, shelf in result.layout.shelves {
@@ -105,26 +105,15 @@ internal fn FreeIndex.new(sizes: [Size], tags: Tags) -> FreeIndex {
   shifts = sizes.map(size => anchor_shift_for(size, tags))
   leaves = shifts.map(shift => leaf_count(tags.slot_count, shift))
   prove every count in leaves { 1 <= count <= leaves[0] }
-  var height: Size = 1, leaves_per_root = 64
-  while leaves[0] > max_roots_per_rung * leaves_per_root {
-    invariant leaves_per_root == below(1, height) and 1 <= height <= leaves_per_root <= 1 << 51
-    decreases leaves[0] - leaves_per_root
-
-    height += 1
-    leaves_per_root *= 64
-  }
+  (height, leaves_per_root) = choose_height(leaves)
+  root_counts = count_roots(leaves, leaves_per_root)
 
   // The first words have unused bits for themselves too.
-  root_counts = leaves.map(count => count.ceil_div(leaves_per_root))
-  prove every rung, count in root_counts {
-    1 <= count <= max_roots_per_rung and leaves[rung] <= count * leaves_per_root
-  }
-
-  prove sizes.size <= root_counts.sum() <= max_roots_per_rung * sizes.size
-  first_root = root_counts.sum().ceil_div(63)
-  end_of_roots = first_root + root_counts.sum()
-  first_leaf = end_of_roots.checked_mul(leaves_per_root / 64) else too_large()
-  if first_leaf >= max_words { too_large() }
+  root_count = add_up(root_counts)
+  first_root = root_count.ceil_div(63)
+  end_of_roots = first_root + root_count
+  first_leaf = end_of_roots.checked_mul(leaves_per_root / 64) else out_of_memory()
+  if first_leaf >= max_words { out_of_memory() }
   prove first_leaf == below(end_of_roots, height - 1) by {
     below_is_a_product(end_of_roots, height - 1)
   }
@@ -150,7 +139,7 @@ internal fn FreeIndex.new(sizes: [Size], tags: Tags) -> FreeIndex {
         )
     }
 
-    if word_count + leaves[rung] >= max_words { too_large() }
+    if word_count + leaves[rung] >= max_words { out_of_memory() }
     root = first_roots[rung]
     end = root + root_counts[rung]
     prove end <= end_of_roots
@@ -160,10 +149,7 @@ internal fn FreeIndex.new(sizes: [Size], tags: Tags) -> FreeIndex {
       mul_monotonic(end, end_of_roots, leaves_per_root)
     }
 
-    // A tall tree's rungs would otherwise all start in the same set of the processor's cache.
-    spare = root_counts[rung] * leaves_per_root - leaves[rung]
-    skew = (rung * leaves_per_cache_line) % (spare + 1)
-    gap = root * leaves_per_root + skew - word_count
+    gap = first_leaf_bit(rung, root, end, leaves_per_root, leaves[rung]) - word_count
     shelf = Shelf(rung, anchor_shift, first_leaf: word_count, gap, tags.slot_count)
     roots.grow_to(end, Root { rung: u32(rung), shelf })
     first_roots.push(roots.size)
@@ -185,6 +171,66 @@ internal fn FreeIndex.new(sizes: [Size], tags: Tags) -> FreeIndex {
   prove every bit in 0..64 * word_count { not is_set(words, bit) }
   prove layout.is_summed(words, no_bit)
   FreeIndex { words, height, first_roots, roots, layout: proof_only(layout) }
+}
+
+// Returns the lowest height that gives the first rung few enough roots, and the leaves under each.
+fn choose_height(leaves: [Size]) -> (Size, Size) {
+  proved require leaves.size > 0, leaves[0] <= 1 << 50
+  claim never panics
+  claim result.0 >= 1
+    and result.1 == below(1, result.0)
+    and leaves[0] <= max_roots_per_rung * result.1
+
+  var height: Size = 1, leaves_per_root: Size = 64
+  while leaves[0] > max_roots_per_rung * leaves_per_root {
+    invariant leaves_per_root == below(1, height) and 1 <= height <= leaves_per_root
+    decreases leaves[0] - leaves_per_root
+
+    height += 1
+    leaves_per_root *= 64
+  }
+
+  (height, leaves_per_root)
+}
+
+fn count_roots(leaves: [Size], leaves_per_root: Size) -> List<Size> {
+  proved require every count in leaves { 1 <= count <= max_roots_per_rung * leaves_per_root }
+  claim never panics
+  claim result.size == leaves.size
+  claim every rung, count in result {
+    1 <= count <= max_roots_per_rung and leaves[rung] <= count * leaves_per_root
+  }
+
+  leaves.map(count => Size(count.ceil_div(leaves_per_root)))
+}
+
+fn add_up(root_counts: [Size]) -> Size {
+  proved require root_counts.size <= 1 << 32,
+    every count in root_counts { 1 <= count <= max_roots_per_rung }
+  claim never panics
+  claim result == root_counts.sum() and root_counts.size <= result <= 1 << 37
+
+  var total: Size = 0
+  for done, count in root_counts {
+    invariant total == root_counts[..done].sum() and done <= total <= max_roots_per_rung * done
+
+    total += count
+  }
+
+  total
+}
+
+// Chooses where a rung's leaves hang, under the roots from `root` up to `end`.
+fn first_leaf_bit(rung: Rung, root: Size, end: Int, leaves_per_root: Size, leaves: Size) -> Size {
+  proved require rung < 1 << 32, root < end, end * leaves_per_root <= 1 << 48
+  proved require leaves <= (end - root) * leaves_per_root
+  claim never panics
+  claim root * leaves_per_root <= result and result + leaves <= end * leaves_per_root
+
+  // A tall tree's rungs would otherwise all start in the same set of the processor's cache.
+  first = root * leaves_per_root
+  spare = end * leaves_per_root - first - leaves
+  first + (rung * leaves_per_cache_line) % (spare + 1)
 }
 
 fn anchor_shift_for(size: Size, tags: Tags) -> AnchorShift {
@@ -225,7 +271,11 @@ fn Shelf.new(
   }
 }
 
-internal fn FreeIndex.first_root_of(self, rung: Rung) -> Size { @first_roots[rung] }
+internal fn FreeIndex.first_root_of(self, rung: Rung) -> Size {
+  proved require rung <= @layout.shelves.size
+
+  @first_roots[rung]
+}
 
 internal fn FreeIndex.shelf_of(self, rung: Rung) -> Shelf {
   proved require rung < @layout.shelves.size

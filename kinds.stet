@@ -9,7 +9,6 @@ part proofs/kinds
 
 import ./free_index { FreeIndex, Shelf }
 import ./ladder { Ladder, Way }
-import ./limits { too_large }
 import ./routes { Step }
 import ./tag_format { Format }
 import ./tags { State, Tags, no_state }
@@ -38,10 +37,10 @@ internal data KindNumbers {
 }
 
 internal fn KindNumbers.new(ladder: Ladder) -> KindNumbers {
-  claim never panics except [too_large]
+  claim never panics except [too_many_kinds]
   claim result.are_for(ladder)
 
-  if ladder.sizes.size + 2 * ladder.ways.size > u32.max_value() { too_large() }
+  if ladder.sizes.size + 2 * ladder.ways.size > u32.max_value() { too_many_kinds() }
 
   var roles = List<Size>.filled(ladder.sizes.size, 1)
   for done, way in ladder.ways {
@@ -92,6 +91,8 @@ internal fn KindNumbers.new(ladder: Ladder) -> KindNumbers {
 
   KindNumbers { top_level, pieces, count, most_roles }
 }
+
+internal fn too_many_kinds() -> never { panic("a ladder's sizes and pieces have to fit a u32") }
 
 internal fn list_kinds(
   ladder: Ladder,

@@ -43,14 +43,18 @@ internal fn Rounding.new(sizes: [Size]) -> Rounding {
 
 // Returns the lowest rung that holds the request. The sizes are those that `new` was given.
 internal inline fn Rounding.rung_for(self, sizes: [Size], request: Int) -> Rung? {
-  claim if @is_for(sizes) { is_rounded(sizes, request, result) }
+  proved require @is_for(sizes)
+  claim never panics
+  claim is_rounded(sizes, request, result)
   claim if result is not none { 0 <= request <= Size.largest() }
 
   if @small_rungs.get(request) is some(rung) { Int(rung) } else { @search(sizes, request) }
 }
 
 fn Rounding.search(self, sizes: [Size], request: Int) -> Rung? {
-  claim if @is_for(sizes) { is_rounded(sizes, request, result) }
+  proved require @is_for(sizes)
+  claim never panics
+  claim is_rounded(sizes, request, result)
   claim if result is not none { 0 <= request <= Size.largest() }
 
   width = (try Size.of(request)).bit_width()
