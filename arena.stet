@@ -7,8 +7,9 @@ import ./agreement { Contents, Tables }
 import ./forest { Forest, Span }
 import ./free_index { Anchor, FreeIndex, Shelf, is_set }
 import ./kinds { Kind }
+import ./ladder { Ladder }
 import ./plan { Goal, Plan }
-import ./routes { Step, are_best, route_goes_on }
+import ./routes { Side, Step, are_best, route_goes_on }
 import ./shape { Shape, small_shape }
 import ./tag_format { Start }
 import ./tags { Piece, Place, State, Tags }

@@ -256,9 +256,9 @@ pub simd fn Allocator.allocate(edit self, request: Int) -> Allocation fails Allo
   proof @blocks_are_on_the_ladder()
   need = @rounding.rung_for(@ladder.sizes, request) else fail :out_of_range(request)
   found = match @shape_class {
-    :small => @arena.carve(small_shape, @plans[need], @kinds, @ladder.sizes)
-    :large => @arena.carve(large_shape, @plans[need], @kinds, @ladder.sizes)
-    :other => @arena.carve_in_any_shape(@plans[need], @kinds, @ladder.sizes)
+    :small => @arena.carve(small_shape, @plans[need], @kinds, @ladder)
+    :large => @arena.carve(large_shape, @plans[need], @kinds, @ladder)
+    :other => @arena.carve_in_any_shape(@plans[need], @kinds, @ladder)
   }
 
   carved = found else fail :no_room(request)

@@ -10,17 +10,17 @@ internal inline fn Arena.carve(
   edit self,
   shape: Shape,
   plan: Plan,
-  kinds: [Kind],
-  sizes: [Size],
+  kinds: List<Kind>,
+  ladder: Ladder,
 ) -> Carved? {
-  proved require @has_shape(shape), @can_carve(plan, kinds, sizes)
+  proved require @has_shape(shape), @can_carve(plan, kinds, ladder)
   claim never panics
   claim terminates
   claim if result is none { identical(self, old self) and @has_nothing_for(plan.goal) }
   claim if result is some(carved) { @has_carved(old @forest, plan.goal, carved) }
   claim Arena.split.calls.size == (result?.splits else 0)
 
-  spec (before, goal, ladder) = (@forest, plan.goal, @tables.design.ladder)
+  spec (before, goal) = (@forest, plan.goal)
   proof @free_blocks_are_stocked(goal)
   root = try plan.best_start(@free_index.words)
   rung = @free_index.roots[root].rung
@@ -30,7 +30,7 @@ internal inline fn Arena.carve(
   proof route_goes_on(ladder, goal.need, goal.routes, rung)
   proof @tables.facts_of_kind(start.kind)
   var kind = plan.step_from(rung) else {
-    carved = Carved { place: start.place, size: sizes[rung], splits: 0 }
+    carved = Carved { place: start.place, size: ladder.sizes[rung], splits: 0 }
     prove @forest.is_carved(before, origin, origin)
       and is_best_route(@tables, before, goal, origin, carved)
     return carved
@@ -56,33 +56,18 @@ internal inline fn Arena.carve(
     decreases u32.max_value() - splits
 
     spec step = route.first else Step { way: 0, kept: :left }
-    proof {
-      route_goes_on(ladder, goal.need, goal.routes, @tables.rung(@forest, block))
-      @tables.facts_of(@contents(), block)
-      @tables.facts_of_kind(@forest.node(block).kind)
-      @tables.facts_of_way(step.way)
-      @tables.facts_of_kind(kind)
-    }
-
+    proof route_goes_on(ladder, goal.need, goal.routes, @tables.rung(@forest, block))
+    proof @tables.facts_of_way(step.way)
     kept = kinds[kind]
-    right = @split(
-      shape,
-      place,
-      after: kept.to_buddy.abs(),
-      role,
-      proof_only(block),
-      proof_only(step.way),
-    )
-    spare = if kept.to_buddy > 0 { right } else { place }
-    place = if kept.to_buddy > 0 { place } else { right }
-    spec spare_block = if kept.to_buddy > 0 { @forest.right(block) } else { @forest.left(block) }
-    spec block = @forest.buddy(spare_block)
+    place = @split_off(shape, place, role, kept, proof_only(block), proof_only(step))
+    spec block = piece_of(@forest, block, step.kept)
     spec route = goal.routes[kept.rung]
     proof route_goes_on(ladder, goal.need, goal.routes, kept.rung)
-    @shelve(shape, kept.buddy_shelf, spare, kept.buddy_state, proof_only(spare_block))
+    proof @tables.facts_of_kind(kind)
+    proof @tables.facts_of(@contents(), block)
     kind = plan.step_from(kept.rung) else {
       @hand_out(shape, place, kept.state, proof_only(block))
-      carved = Carved { place, size: sizes[kept.rung], splits }
+      carved = Carved { place, size: ladder.sizes[kept.rung], splits }
       prove block == Span { offset: @tags.format.offset_of(place), size: carved.size }
           and place >= 0 by {
         @tags.format.place_has_parts(block.offset, @tags.roles[@tables.slot(block.offset)])
@@ -98,21 +83,60 @@ internal inline fn Arena.carve(
   }
 }
 
+// Splits the one held block, and frees one piece. Returns the place of the other, which stays held.
+inline fn Arena.split_off(
+  edit self,
+  shape: Shape,
+  place: Place,
+  role: u32,
+  kept: Kind,
+  block: ProofOnly<Span>,
+  step: ProofOnly<Step>,
+) -> Place {
+  spec number = (old @tables).design.numbers.piece(step)
+  proved require @has_shape(shape), @is_held_at(block, place), @forest.holds_only(block)
+  proved require @tables.kind(@forest, block)?.role == role, @tables.kinds.get(number) == kept
+  proved require @tables.design.ladder.ways.get(step.way)?.whole == @tables.rung(@forest, block)
+  claim never panics
+  claim @is_held_at(piece_of(@forest, block, step.kept), result)
+    and @forest.holds_only(piece_of(@forest, block, step.kept))
+  claim block.covers(piece_of(@forest, block, step.kept))
+    and @forest.node(piece_of(@forest, block, step.kept)).kind == number
+  claim @forest.is_same_outside(old @forest, block) and @forest.uses_as(old @forest, none)
+  claim Arena.split.calls.size == 1
+
+  proof {
+    @tables.facts_of(@contents(), block)
+    @tables.facts_of_kind(@forest.node(block).kind)
+    @tables.facts_of_way(step.way)
+  }
+
+  right = @split(shape, place, kept.to_buddy.abs(), role, block, proof_only(step.way))
+  (spare, rest) = if kept.to_buddy > 0 { (right, place) } else { (place, right) }
+  spec spare_block = @forest.buddy(piece_of(@forest, block, step.kept))
+  @shelve(shape, kept.buddy_shelf, spare, kept.buddy_state, proof_only(spare_block))
+  rest
+}
+
+spec fn piece_of(forest: Forest, block: Span, side: Side) -> Span {
+  if side is :left { forest.left(block) } else { forest.right(block) }
+}
+
 internal simd fn Arena.carve_in_any_shape(
   edit self,
   plan: Plan,
-  kinds: [Kind],
-  sizes: [Size],
+  kinds: List<Kind>,
+  ladder: Ladder,
 ) -> Carved? {
-  proved require @can_carve(plan, kinds, sizes)
+  proved require @can_carve(plan, kinds, ladder)
 
-  @carve(@shape(), plan, kinds, sizes)
+  @carve(@shape(), plan, kinds, ladder)
 }
 
-internal spec fn Arena.can_carve(self, plan: Plan, kinds: [Kind], sizes: [Size]) -> Bool {
+internal spec fn Arena.can_carve(self, plan: Plan, kinds: List<Kind>, ladder: Ladder) -> Bool {
   @forest.is_at_rest()
     and kinds == @tables.kinds
-    and sizes == @tables.design.ladder.sizes
+    and ladder == @tables.design.ladder
     and is_goal_for(@tables, plan.goal)
 }
 

@@ -5,7 +5,7 @@ part of arena
 internal inline fn Arena.release(
   edit self,
   shape: Shape,
-  kinds: [Kind],
+  kinds: List<Kind>,
   offset: Size,
   freed: Piece,
 ) {
@@ -55,13 +55,18 @@ internal inline fn Arena.release(
   }
 }
 
-internal simd fn Arena.release_in_any_shape(edit self, kinds: [Kind], offset: Size, freed: Piece) {
+internal simd fn Arena.release_in_any_shape(
+  edit self,
+  kinds: List<Kind>,
+  offset: Size,
+  freed: Piece,
+) {
   proved require @can_release(kinds, freed)
 
   @release(@shape(), kinds, offset, freed)
 }
 
-internal spec fn Arena.can_release(self, kinds: [Kind], piece: Piece) -> Bool {
+internal spec fn Arena.can_release(self, kinds: List<Kind>, piece: Piece) -> Bool {
   @forest.is_at_rest()
     and kinds == @tables.kinds
     and @is_piece(piece)
