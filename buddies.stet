@@ -87,7 +87,7 @@ pub type Allocator {
   kinds: List<Kind>,
   shape_class: ShapeClass,
   arena: Arena,
-  used: Size = 0,
+  internal readonly used: Int = 0,
   total_requested: Tally = Tally(),
   total_waste: Tally = Tally(),
   // For each offset, the size of the block in use that starts there, or 0.
@@ -100,6 +100,9 @@ pub type Allocator {
   claim @plans.size == @ladder.sizes.size
   claim every need, plan in @plans {
     plan.goal.need == need and is_goal_for(@arena.tables, plan.goal)
+  }
+  claim every method {
+    @ladder == old @ladder and @forest().top_level == (old self).forest().top_level
   }
 
 // Every block, split or whole.
@@ -117,6 +120,8 @@ pub fn Allocator.new(take ladder: Ladder, top_level: [Int]) -> Allocator fails A
       and result.capacity == top_level.sum()
       and result.used == 0
       and has_sizes(result.forest().top_level, top_level)
+      and result.total_requested.total() == 0
+      and result.total_waste.total() == 0
   }
 
   capacity = total_size(ladder, top_level)

@@ -11,6 +11,20 @@ proof fn Allocator.blocks_are_on_the_ladder(self) {
   }
 }
 
+internal proof fn Allocator.split_has_a_way(self, block: Span) {
+  spec (forest, tables) = (@forest(), @arena.tables)
+  claim if forest.status(block) is :split {
+    @ladder.ways.get(forest.node(block).way) is some(way)
+      and @ladder.sizes[way.whole] == block.size
+      and @ladder.sizes[way.left] == forest.node(block).cut
+  }
+
+  forest.links_of(block)
+  tables.facts_of(@arena.contents(), block)
+  @blocks_are_on_the_ladder()
+  if forest.status(block) is :split { tables.facts_of_way(forest.node(block).way) }
+}
+
 proof fn Allocator.index_has_the_free_blocks(self) {
   spec tables = @arena.tables
   claim tables.layout.shelves.size == @ladder.sizes.size

@@ -1,0 +1,125 @@
+// The rules in NOTES.md that span several calls, in a caller's own terms. Each function makes the
+// real calls, and is proved for every arena and every argument.
+
+import ./buddies { Allocator, Ladder }
+import ./forest { Span }
+
+// No two blocks overlap, whether they're free or in use, and none leaves the arena.
+pub proof fn blocks_never_overlap(arena: Allocator, first: Int, second: Int) {
+  claim if arena.block_at(first) is some(block) {
+    0 <= first
+      and block.size > 0
+      and first + block.size <= arena.capacity
+      and (second <= first or arena.block_at(second) is none or first + block.size <= second)
+  }
+
+  if arena.block_at(first) is some(block) {
+    arena.forest().links_of(block.span())
+    if arena.block_at(second) is some(other) {
+      arena.forest().links_of(other.span())
+      arena.forest().stands_alone(block.span(), other.span())
+    }
+  }
+}
+
+// A new block holds its request, lies in the arena, and takes nothing from anyone else's.
+pub fn takes_nobodys_space(edit arena: Allocator, request: Int, offset: Int) -> Bool {
+  claim result
+
+  before = arena.block_at(offset)
+  mine = arena.allocate(request) catch _ { return arena.block_at(offset) == before }
+  proof blocks_never_overlap(arena, mine.offset, offset)
+  proof blocks_never_overlap(arena, offset, mine.offset)
+  if mine.size < request or mine.offset + mine.size > arena.capacity { return false }
+  if before is some(theirs) and not theirs.is_free {
+    arena.block_at(offset) == before
+      and (mine.offset + mine.size <= offset or offset + theirs.size <= mine.offset)
+  } else {
+    true
+  }
+}
+
+// Freeing one block leaves each other block that's in use where it was.
+pub fn frees_nobody_elses(edit arena: Allocator, mine: Int, offset: Int) -> Bool {
+  claim result
+
+  theirs = arena.block_at(offset) else return true
+  if theirs.is_free or offset == mine { return true }
+  arena.free(mine) catch _ {}
+  arena.block_at(offset) == theirs
+}
+
+// A block that has just been handed out can be freed, and then can't be freed again.
+pub fn is_freed_just_once(edit arena: Allocator, request: Int) -> Bool {
+  claim result
+
+  block = arena.allocate(request) catch _ { return true }
+  size = arena.free(block.offset) catch _ { return false }
+  _ = arena.free(block.offset) catch _ { return size == block.size }
+  false
+}
+
+// However old a block is, it can't be freed twice in a row.
+pub fn refuses_a_second_free(edit arena: Allocator, offset: Int) -> Bool {
+  claim result
+
+  _ = arena.free(offset) catch _ { return true }
+  _ = arena.free(offset) catch _ { return true }
+  false
+}
+
+// `largest_free` says exactly which requests succeed.
+pub fn grants_what_is_free(edit arena: Allocator, request: Size) -> Bool {
+  claim result
+
+  largest = arena.usage().largest_free
+  spec forest = arena.forest()
+  prove every span: Span {
+    if forest.has(span) { span.size > 0 }
+  } by {
+    forest.links_of(span)
+  }
+
+  _ = arena.allocate(request) catch _ { return largest == 0 or request > largest }
+  largest > 0 and request <= largest
+}
+
+pub type Call = allocate(Int) | free(Int)
+
+// After any calls at all, if as much has been freed as was handed out, the blocks are exactly
+// those that the arena began with.
+pub fn is_restored(take ladder: Ladder, top_level: [Int], calls: [Call]) -> Bool {
+  claim result
+
+  var arena = Allocator(ladder, top_level) catch _ { return true }
+  spec fresh = arena
+  original = arena.blocks()
+  var held = 0
+  for call in calls {
+    invariant held == arena.used and arena.forest().top_level == fresh.forest().top_level
+
+    match call {
+      :allocate(request) => held += (arena.allocate(request).size catch _ { 0 })
+      :free(offset) => held -= (arena.free(offset) catch _ { 0 })
+    }
+  }
+
+  held != 0 or arena.blocks() == original
+}
+
+// Each split that's in the arena is one of the ladder's, and its pieces are never both free.
+pub proof fn splits_are_the_ladders(arena: Allocator, block: Span) {
+  spec (forest, sizes) = (arena.forest(), arena.ladder.sizes)
+  spec (left, right) = (forest.left(block), forest.right(block))
+  claim if forest.status(block) is :split {
+    not (forest.status(left) is :free and forest.status(right) is :free)
+      and any way in arena.ladder.ways {
+        sizes[way.whole] == block.size
+          and sizes[way.left] == left.size
+          and sizes[way.right] == right.size
+      }
+  }
+
+  forest.links_of(block)
+  arena.split_has_a_way(block)
+}
