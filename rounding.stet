@@ -1,7 +1,7 @@
 // Rounds a request up to a rung. It looks a small one up in a table, and for any other it searches
 // only the sizes that have as many bits.
 
-import ./ladder { Rung, is_rising }
+import ./ladder { Rung }
 
 const max_table_size = 2048
 
@@ -12,28 +12,24 @@ internal type Rounding {
 }
 
 internal fn Rounding.new(sizes: [Size]) -> Rounding {
+  proved require are_in_order(sizes)
   claim never panics
-  claim if is_rising(sizes) { result.is_for(sizes) }
+  claim result.is_for(sizes)
 
   var first_rungs: [Rung; 66] = [0; 66]
   for width in 0..66 {
-    invariant if is_rising(sizes) {
-      every done in 0..width { starts_width(sizes, done, first_rungs[done]) }
-    }
+    invariant every done in 0..width { starts_width(sizes, done, first_rungs[done]) }
 
-    proof if is_rising(sizes) { widths_rise(sizes) }
+    proof widths_rise(sizes)
     first_rungs[width] = sizes.partition_point(size => u64(size).bit_width() < width)
   }
 
   var small_rungs = List<u8>()
   for rung, size in sizes.first_items(256) {
-    invariant if is_rising(sizes) {
-      small_rungs.size == if rung == 0 { 0 } else { min(sizes[rung - 1] + 1, max_table_size) }
-    }
+    invariant small_rungs.size
+      == if rung == 0 { 0 } else { min(sizes[rung - 1] + 1, max_table_size) }
 
-    invariant if is_rising(sizes) {
-      every request, found in small_rungs { is_lowest_fit(sizes, request, found) }
-    }
+    invariant every request, found in small_rungs { is_lowest_fit(sizes, request, found) }
 
     small_rungs.grow_to(min(size + 1, max_table_size), u8(rung))
   }
@@ -78,9 +74,15 @@ internal spec fn is_lowest_fit(sizes: [Size], request: Int, rung: Int) -> Bool {
 internal spec fn Rounding.is_for(self, sizes: [Size]) -> Bool {
   opaque
 
-  is_rising(sizes)
+  are_in_order(sizes)
     and (every request, rung in @small_rungs { is_lowest_fit(sizes, request, rung) })
     and every width in 0..66 { starts_width(sizes, width, @first_rungs[width]) }
+}
+
+spec fn are_in_order(sizes: [Size]) -> Bool {
+  every j in 0..sizes.size {
+    every i in 0..j { sizes[i] <= sizes[j] }
+  }
 }
 
 spec fn starts_width(sizes: [Size], width: Int, first: Int) -> Bool {
@@ -89,7 +91,7 @@ spec fn starts_width(sizes: [Size], width: Int, first: Int) -> Bool {
 }
 
 proof fn widths_rise(sizes: [Size]) {
-  require is_rising(sizes)
+  require are_in_order(sizes)
   claim every j in 0..sizes.size {
     every i in 0..j { u64(sizes[i]).bit_width() <= u64(sizes[j]).bit_width() }
   }

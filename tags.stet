@@ -205,7 +205,7 @@ internal fn Tags.slot_of(self, place: Place) -> Int { place >> @state_shift }
 
 // Returns the block that starts exactly at this offset, if there's one and it's in use.
 internal inline fn Tags.used_at(self, offset: Int) -> Piece? {
-  proved require 0 <= offset < 1 << 56
+  proved require offset < 1 << 56
   claim never panics
   claim (result is not none) == (@start_at(offset) is some(start) and not start.is_free)
   claim if result is some(piece) { @is_tagged(piece, offset) }
@@ -215,7 +215,7 @@ internal inline fn Tags.used_at(self, offset: Int) -> Piece? {
 
 // Returns the block that starts exactly at this offset, given that `used_at` found none.
 internal fn Tags.free_at(self, offset: Int) -> Piece? {
-  proved require 0 <= offset < 1 << 56, if @start_at(offset) is some(start) { start.is_free }
+  proved require offset < 1 << 56, if @start_at(offset) is some(start) { start.is_free }
   claim never panics
   claim (result is none) == (@start_at(offset) is none)
   claim if result is some(piece) { @is_tagged(piece, offset) }
@@ -224,7 +224,7 @@ internal fn Tags.free_at(self, offset: Int) -> Piece? {
 }
 
 inline fn Tags.piece_at(self, offset: Int, first: Size) -> Piece? {
-  proved require 0 <= offset < 1 << 56, first >= @first_free
+  proved require offset < 1 << 56, first >= @first_free
   claim never panics
   claim (result is not none)
     == (@start_at(offset) is some(start) and @first_free + @format.counted_kind(start) >= first)

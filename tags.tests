@@ -1,4 +1,5 @@
 data Layout { size: Size, kinds: Size, roles: Size, is_narrow: Bool }
+  where size > 0 and 1 <= roles <= kinds <= 1 << 32
 
 fn each_layout() -> Layout {
   each(
