@@ -127,6 +127,7 @@ test "the totals outgrow an Int in the largest arena" {
 test "a failure's message says what was wrong" {
   expect "{ArenaError.not_on_ladder(56)}"
     == "a top-level block has the size 56, which isn't on the ladder"
+  expect "{ArenaError.capacity_out_of_range}" == "an arena's size has to be between 0 and 2^56"
   expect "{AllocateError.no_room(56)}" == "no free block can hold 56"
   expect "{AllocateError.out_of_range(-1)}"
     == "a request for -1 is negative, or above the ladder's sizes"
@@ -151,4 +152,12 @@ test "a small arena may have a ladder whose largest split is too long for a plac
   expect arena.allocate(1) == Allocation { offset: 64, size: 1, waste: 0, splits: 1 }
   arena.free(64)
   expect arena.picture() == "65"
+}
+
+test "a classic ladder takes only a few bits for each smallest block" {
+  room = each(1 << 18, 1 << 24)
+  ladder = each(Ladder.binary(16, room), Ladder.fibonacci(16, 24, room), Ladder.weighted(16, room))
+  arena = Allocator.fitting(ladder, room).arena
+  expect arena.tags.is_narrow and arena.tags.slot_count <= room / 16
+  expect arena.free_index.words.size * 64 <= 8 * (room / 16)
 }

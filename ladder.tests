@@ -25,6 +25,13 @@ test "a split can only name sizes that are on the ladder" {
   expect Ladder([2, 3, 5], [Split(5, 3, 2), split]) fails :unknown_size(_)
 }
 
+test "a refusal's message says what was wrong" {
+  expect refusal([], []) == "a ladder needs at least one size"
+  expect refusal([8, 8], []) == "the size 8 is listed twice"
+  expect refusal([2, 3], [Split(3, 2, 1)])
+    == "the split 3 = 2 + 1 has a size that isn't on the ladder"
+}
+
 test "a split can't lose or invent space" {
   expect refusal([2, 3, 5], [Split(5, 2, 2)]) == "the split 5 = 2 + 2 doesn't add up"
   expect refusal([2, 3, 5], [Split(5, 3, 3)]) == "the split 5 = 3 + 3 doesn't add up"

@@ -43,3 +43,14 @@ test "a binary ladder needs just one mask" {
   plan = Plan(ladder, each(0..57), KindNumbers(ladder), empty_index(ladder))
   expect plan.later_choices.is_empty()
 }
+
+test "choosing a block takes at most two masks for each size" {
+  // In the large arena, a small rung has many roots, which may straddle two words.
+  sizes = List.filled_by(70, n => n + 1)
+  ladder = each(Ladder.weighted(1, 1 << 17), Ladder(sizes, sizes[7..].map(n => Split(n, n - 7, 7))))
+  index = FreeIndex(ladder.sizes, Tags(ladder.sizes, each(0, 1 << 17), kinds: 1, roles: 1))
+  for need in 0..ladder.sizes.size {
+    plan = Plan(ladder, need, KindNumbers(ladder), index)
+    expect 1 + plan.later_choices.size <= 2 * (ladder.sizes.size - need)
+  }
+}

@@ -49,6 +49,16 @@ test "huge sizes, of which one is a piece of hundreds of splits" {
   run_trial(edit rng, sizes, sizes[1..].map(size => Split(size, size - unit, unit)), calls: 15)
 }
 
+test "small arenas, on ladders that reach the largest size" {
+  // The smallest size is a piece of every split, so its roles take each width up to a wide tag's.
+  (count, unit) = (each(1, 3, 16, 33, 64, 65, 84, 85, 130), each(1, 3, 8))
+  small = List.filled_by(count, n => (n + 1) * unit)
+  sizes = small + [(1 << 56) - unit, 1 << 56]
+  splits = sizes.filter(size => sizes.has(size - unit)).map(size => Split(size, size - unit, unit))
+  var rng = random.new(count)
+  run_in_arena(edit rng, sizes, splits, top_level: [count * unit, unit, count * unit], calls: 20)
+}
+
 test "a message buffer's traffic" {
   ladder = each(traffic.Scheme.all).ladder(room: 16_384)
   sizes = ladder.sizes.map(size => Int(size))
@@ -73,14 +83,19 @@ fn every_split(sizes: [Int]) -> List<Split> {
 }
 
 fn run_trial(edit rng: Rng, sizes: [Int], splits: [Split], calls: Int) {
-  rising = sizes.sorted()
   var top_level = List.filled_by(rng.below(6), _ => sizes[rng.below(sizes.size)])
-  top_level.insert(rng.below(top_level.size + 1), rising[rising.size - 1])
+  top_level.insert(rng.below(top_level.size + 1), sizes.sorted()[sizes.size - 1])
+  run_in_arena(edit rng, sizes, splits, top_level, calls)
+}
+
+fn run_in_arena(edit rng: Rng, sizes: [Int], splits: [Split], top_level: [Int], calls: Int) {
+  rising = sizes.sorted()
   var trial = Trial {
     arena: Allocator(Ladder(sizes, splits), top_level),
     model: Model(sizes, splits, top_level),
   }
 
+  expect trial.arena.ladder.depth() == trial.model.depth()
   original = trial.model.blocks()
   for _ in 0..calls {
     match rng.below(10) {

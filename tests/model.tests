@@ -17,6 +17,17 @@ pub fn Model.blocks(self) -> List<Block> {
   @parts.map(part => Block { offset: part.offset, size: part.size, is_free: part.is_free })
 }
 
+// The longest chain of splits.
+pub fn Model.depth(self) -> Int {
+  var depths = Map<Int, Int>()
+  for size in @sizes {
+    ways = @splits.filter(split => split.whole == size)
+    depths[size] = ways.map(split => 1 + max(depths[split.left], depths[split.right])).max() else 0
+  }
+
+  depths.values().max() else 0
+}
+
 pub fn Model.allocate(edit self, request: Int) -> Allocation? {
   for size in @sizes.filter(size => size >= request) {
     distances = @distances_to(size)
