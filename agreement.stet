@@ -126,16 +126,6 @@ spec fn Tables.is_anchor_explained(self, now: Contents, anchor: Anchor) -> Bool 
 internal proof fn Tables.frame_of(self, now: Contents) {
   require @agree(now)
   claim @frame(now)
-
-  unfold @agree(now)
-}
-
-internal proof fn Tables.sizes_agree(self) {
-  require @are_valid()
-  claim @layout.shelves.size == @design.ladder.sizes.size < 1 << 32
-
-  unfold @are_valid()
-  unfold @design.has_kinds(@kinds)
 }
 
 internal proof fn Tables.facts_of_kind(self, number: Int) {
@@ -152,8 +142,6 @@ internal proof fn Tables.facts_of_kind(self, number: Int) {
     and format.kind_of(kind.state) == number
     and kind.state < 1 << 56
 
-  unfold @are_valid()
-  unfold @design.has_kinds(@kinds)
   format.tag_has_parts(number, 0)
 }
 
@@ -164,7 +152,6 @@ internal proof fn Tables.first_kind_is_top_level(self, rung: Int) {
     and kind.size == @design.ladder.sizes[rung]
 
   unfold @are_valid()
-  unfold @design.has_kinds(@kinds)
 }
 
 internal proof fn Tables.facts_of_way(self, at: Int) {
@@ -181,10 +168,7 @@ internal proof fn Tables.facts_of_way(self, at: Int) {
   claim @kinds[pair.0].size + @kinds[pair.1].size
     == @design.ladder.sizes[@design.ladder.ways[at].whole]
 
-  unfold @are_valid()
   unfold @design.has_kinds(@kinds)
-  @facts_of_kind(pair.0)
-  @facts_of_kind(pair.1)
   @design.format.place_has_parts(@kinds[pair.0].size, 0)
 }
 
@@ -201,13 +185,11 @@ internal proof fn Tables.facts_of(self, now: Contents, span: Span) {
   }
 
   @frame_of(now)
-  prove @is_described(now, span) by { unfold @agree(now) }
+  prove @is_described(now, span)
   unfold @is_described(now, span)
   if now.forest.has(span) {
     now.forest.links_of(span)
-    @facts_of_kind(now.forest.node(span).kind)
     @design.format.slots_add(span.offset, span.size)
-    @design.format.slots_add(span.end(), now.forest.capacity - span.end())
   }
 }
 
@@ -222,23 +204,7 @@ internal proof fn Tables.slots_are_apart(self, now: Contents, block: Span, other
     @slot(other.end()) <= @slot(block.offset) or @slot(block.end()) <= @slot(other.offset)
   }
 
-  @frame_of(now)
   now.forest.stands_alone(block, other)
-  now.forest.links_of(block)
-  now.forest.links_of(other)
-  if now.forest.has(other) {
-    if other.offset <= block.offset {
-      @design.format.slots_add(other.offset, block.offset - other.offset)
-    }
-
-    if other.end() <= block.offset {
-      @design.format.slots_add(other.end(), block.offset - other.end())
-    }
-
-    if block.end() <= other.offset {
-      @design.format.slots_add(block.end(), other.offset - block.end())
-    }
-  }
 }
 
 internal proof fn Tables.tag_has_block(self, now: Contents, slot: Int) {
@@ -246,11 +212,6 @@ internal proof fn Tables.tag_has_block(self, now: Contents, slot: Int) {
   claim if now.marks.get(slot) is some(:start(start)) {
     @slot(start.offset) == slot
       and any span: Span { now.forest.has(span) and span.offset == start.offset }
-  }
-
-  if 0 <= slot < now.marks.size {
-    prove @is_tag_explained(now, slot) by { unfold @agree(now) }
-    unfold @is_tag_explained(now, slot)
   }
 }
 
@@ -261,10 +222,6 @@ internal proof fn Tables.anchor_has_block(self, now: Contents, anchor: Anchor) {
       now.forest.status(span) is :free and @anchor(now.forest, span) == anchor
     }
   }
-
-  prove @is_anchor_explained(now, anchor) by { unfold @agree(now) }
-
-  unfold @is_anchor_explained(now, anchor)
 }
 
 internal proof fn Tables.agree_when_empty(self, now: Contents) {
@@ -272,13 +229,6 @@ internal proof fn Tables.agree_when_empty(self, now: Contents) {
   require every mark in now.marks { mark == :blank(0) }
   require every anchor: Anchor { not @layout.holds(now.words, anchor) }
   claim @agree(now)
-
-  prove @frame(now)
-  prove every span: Span { @is_described(now, span) }
-  prove every slot in 0..now.marks.size { @is_tag_explained(now, slot) }
-  prove every anchor: Anchor { @is_anchor_explained(now, anchor) }
-
-  unfold @agree(now)
 }
 
 // Adding a top-level block, which is held until it's tagged.
@@ -293,28 +243,19 @@ internal proof fn Tables.agree_after_growing(self, now: Contents, number: Int) {
   spec after = Contents { ..now, forest: now.forest.with_top_level(size, number) }
   claim @agree(after)
 
-  @frame_of(now)
-  @facts_of_kind(number)
   @design.format.sizes_add(now.forest.capacity, size)
   now.forest.top_level_is_sound(size, number)
   now.forest.links_of(Span { offset: now.forest.capacity, size })
   prove every span: Span { @is_described(after, span) } by {
     @facts_of(now, span)
     now.forest.links_of(span)
-    unfold @is_described(after, span)
   }
 
   prove every slot in 0..after.marks.size { @is_tag_explained(after, slot) } by {
     @tag_has_block(now, slot)
-    unfold @is_tag_explained(after, slot)
   }
 
-  prove every anchor: Anchor { @is_anchor_explained(after, anchor) } by {
-    @anchor_has_block(now, anchor)
-    unfold @is_anchor_explained(after, anchor)
-  }
-
-  unfold @agree(after)
+  prove every anchor: Anchor { @is_anchor_explained(after, anchor) }
 }
 
 // Changing a whole block's status, with its own tag, signpost and anchor.
@@ -348,26 +289,20 @@ internal proof fn Tables.agree_after_change(
 
   claim @agree(after)
 
-  @frame_of(now)
   @facts_of(now, block)
   now.forest.status_is_sound(block, status)
   prove every span: Span { @is_described(after, span) } by {
     @facts_of(now, span)
     @slots_are_apart(now, block, span)
-    unfold @is_described(after, span)
   }
 
   prove every slot in 0..after.marks.size { @is_tag_explained(after, slot) } by {
     @tag_has_block(now, slot)
-    unfold @is_tag_explained(after, slot)
   }
 
   prove every anchor: Anchor { @is_anchor_explained(after, anchor) } by {
     @anchor_has_block(now, anchor)
-    unfold @is_anchor_explained(after, anchor)
   }
-
-  unfold @agree(after)
 }
 
 // The index has a whole block's anchor exactly when it's free.
@@ -378,7 +313,6 @@ internal proof fn Tables.anchor_is_own(self, now: Contents, block: Span) {
   claim @layout.holds(now.words, own) == (now.forest.status(block) is :free)
 
   @facts_of(now, block)
-  @anchor_has_block(now, own)
   prove every span: Span {
     if now.forest.status(span) is :free and @anchor(now.forest, span) == own { span == block }
   } by {
@@ -438,20 +372,15 @@ internal proof fn Tables.agree_after_split(self, now: Contents, block: Span, at:
   prove every span: Span { @is_described(after, span) } by {
     @facts_of(now, span)
     now.forest.links_of(span)
-    unfold @is_described(after, span)
   }
 
   prove every other in 0..after.marks.size { @is_tag_explained(after, other) } by {
     @tag_has_block(now, other)
-    unfold @is_tag_explained(after, other)
   }
 
   prove every anchor: Anchor { @is_anchor_explained(after, anchor) } by {
     @anchor_has_block(now, anchor)
-    unfold @is_anchor_explained(after, anchor)
   }
-
-  unfold @agree(after)
 }
 
 // Merging two held buddies, which clears the right one's tag.
@@ -478,21 +407,16 @@ internal proof fn Tables.agree_after_merge(self, now: Contents, after: Contents,
   prove every span: Span { @is_described(after, span) } by {
     @facts_of(now, span)
     @slots_are_apart(now, right, span)
-    unfold @is_described(after, span)
   }
 
   prove every other in 0..after.marks.size { @is_tag_explained(after, other) } by {
     @tag_has_block(now, other)
     prove after.forest.has(parent)
-    unfold @is_tag_explained(after, other)
   }
 
   prove every anchor: Anchor { @is_anchor_explained(after, anchor) } by {
     @anchor_has_block(now, anchor)
-    unfold @is_anchor_explained(after, anchor)
   }
-
-  unfold @agree(after)
 }
 
 // The block that a tag describes.
@@ -514,8 +438,6 @@ internal proof fn Tables.anchor_leads_to_block(self, now: Contents, anchor: Anch
   @anchor_has_block(now, anchor)
   prove every span: Span {
     if now.forest.has(span) { @has_records(now, span) }
-  } by {
-    @facts_of(now, span)
   }
 }
 
@@ -527,8 +449,6 @@ internal proof fn Tables.tag_is_current(self, now: Contents, slot: Int) {
       and now.forest.node(@span_of(start)).kind == start.kind
   }
 
-  @frame_of(now)
-  @tag_has_block(now, slot)
   if now.marks.get(slot) is some(:start(start)) {
     prove every span: Span {
       if now.forest.has(span) and span.offset == start.offset {
@@ -537,7 +457,6 @@ internal proof fn Tables.tag_is_current(self, now: Contents, slot: Int) {
           and @has_records(now, @span_of(start))
       }
     } by {
-      now.forest.links_of(span)
       @facts_of(now, now.forest.piece_around(span, span.offset))
     }
   }
@@ -562,7 +481,6 @@ internal proof fn Tables.kind_leads_to_buddy(self, now: Contents, block: Span) {
   claim @design.ladder.depth_of(@rung(forest, block))
     < @design.ladder.depth_of(@rung(forest, parent))
 
-  @frame_of(now)
   forest.links_of(block)
   forest.links_of(parent)
   @facts_of(now, parent)
@@ -587,10 +505,6 @@ internal proof fn Tables.tag_shows_if_free(self, now: Contents, block: Span) {
     and (now.forest.status(block) is :free)
       == (start.is_free and start.kind == now.forest.node(block).kind)
 
-  @frame_of(now)
   @facts_of(now, block)
   @facts_of(now, now.forest.piece_around(block, block.offset))
-  if now.forest.is_whole(block) {
-    now.forest.stands_alone(block, now.forest.piece_around(block, block.offset))
-  }
 }

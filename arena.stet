@@ -57,7 +57,6 @@ internal fn Arena.new(
   }
 
   proof tables.agree_when_empty(empty)
-  proof tables.frame_of(empty)
   Arena { tags, free_index, tables, forest: proof_only(Forest.empty()) }
 }
 
@@ -80,7 +79,6 @@ internal fn Arena.grow(edit self, offset: Size, kind: Kind, number: ProofOnly<Si
   place = @tags.place_of(offset)
   proof @tables.agree_after_growing(@contents(), number)
   @forest = proof_only(@forest.with_top_level(kind.size, number))
-  proof @tables.frame_of(@contents())
   proof @tables.facts_of(@contents(), block)
   @shelve(@shape(), kind.shelf, place, kind.state, proof_only(block))
 }
@@ -109,7 +107,6 @@ internal inline fn Arena.take_first(edit self, shape: Shape, root: Size) -> Piec
   @forest = proof_only(@forest.with_status(block, :used))
   proof @tables.facts_of(before, block)
   proof @tables.agree_after_change(before, @contents(), block, :used)
-  proof @tables.frame_of(@contents())
   piece
 }
 
@@ -138,7 +135,6 @@ internal inline fn Arena.hold(edit self, block: ProofOnly<Span>) {
   @forest = proof_only(@forest.with_status(block, :held))
   proof @tables.anchor_is_own(before, block)
   proof @tables.agree_after_change(before, @contents(), block, :held)
-  proof @tables.frame_of(@contents())
 }
 
 // Marks a held block as in use.
@@ -161,7 +157,6 @@ internal inline fn Arena.hand_out(
   @forest = proof_only(@forest.with_status(block, :used))
   proof @tables.anchor_is_own(before, block)
   proof @tables.agree_after_change(before, @contents(), block, :used)
-  proof @tables.frame_of(@contents())
 }
 
 // Marks a held block as free. It can't have a free buddy.
@@ -187,7 +182,6 @@ internal inline fn Arena.shelve(
   @free_index.add(shape, edit @tags, shelf, place, state)
   @forest = proof_only(@forest.with_status(block, :free))
   proof @tables.agree_after_change(before, @contents(), block, :free)
-  proof @tables.frame_of(@contents())
 }
 
 // Starts work on a free block.
@@ -212,7 +206,6 @@ internal inline fn Arena.unshelve(
   @free_index.remove(shape, shelf, @tags.slot_of(place))
   @forest = proof_only(@forest.with_status(block, :held))
   proof @tables.agree_after_change(before, @contents(), block, :held)
-  proof @tables.frame_of(@contents())
 }
 
 // Splits a held block by one of the ladder's ways, and returns the place of the right piece. Both
@@ -247,7 +240,6 @@ internal inline fn Arena.split(
     @tables.facts_of_kind(pair.0)
     @tables.facts_of_kind(@forest.node(block).kind)
     @tables.agree_after_split(@contents(), block, way)
-    @tables.frame_of(next)
   }
 
   right = @tags.cut(shape, place, after, role)
@@ -316,6 +308,5 @@ internal inline fn Arena.merge(
   role = @tags.join(shape, boundary)
   @forest = proof_only(@forest.with_merge(parent))
   proof @tables.agree_after_merge(before, @contents(), parent)
-  proof @tables.frame_of(@contents())
   role
 }

@@ -16,11 +16,11 @@ import ./free_index { Anchor, FreeIndex }
 import ./kinds { Design, Kind, KindNumbers, list_kinds, too_many_kinds }
 import ./ladder as ladders
 import ./ladder { find_rung }
-import ./plan { Goal, Plan }
+import ./plan { Plan }
 import ./rounding { Rounding, is_lowest_fit }
 import ./routes { Step, follow, no_route_is_better, route_goes_on }
 import ./shape { ShapeClass, large_shape, small_shape }
-import ./tags { Piece, Tags }
+import ./tags { Tags }
 import ./tally { Tally }
 
 pub type Ladder = ladders.Ladder
@@ -388,7 +388,6 @@ pub fn Allocator.blocks(self) -> List<Block> {
 
   var blocks = List<Block>(), offset: Size = 0
   while offset < @capacity {
-    invariant offset <= @capacity and every block in blocks { block.is_in(@forest()) }
     invariant lie_end_to_end(blocks.map(block => block.span()), offset)
     decreases @capacity - offset
 

@@ -205,6 +205,4 @@ proof fn Arena.free_blocks_are_stocked(self, goal: Goal) {
     @tables.facts_of(@contents(), span)
     @free_index.anchor_is_stocked(@tables.anchor(@forest, span))
   }
-
-  @tables.sizes_agree()
 }

@@ -199,10 +199,6 @@ internal proof fn Forest.links_of(self, span: Span) {
       and @parent(@right(span)) == span
       and not (@status(@left(span)) is :free and @status(@right(span)) is :free)
   }
-
-  prove @is_linked(span) by { unfold @is_sound() }
-
-  unfold @is_linked(span)
 }
 
 internal proof fn Forest.nesting_of(self, outer: Span, inner: Span) {
@@ -214,10 +210,6 @@ internal proof fn Forest.nesting_of(self, outer: Span, inner: Span) {
       and inner.size <= outer.size {
     @status(outer) is :split and (@left(outer).covers(inner) or @right(outer).covers(inner))
   }
-
-  prove @are_nested(outer, inner) by { unfold @is_sound() }
-
-  unfold @are_nested(outer, inner)
 }
 
 // Nothing overlaps a whole block, except the blocks that it was split from.
@@ -226,9 +218,6 @@ pub proof fn Forest.stands_alone(self, block: Span, other: Span) {
   claim if @is_whole(block) and @has(other) and other != block and other.overlaps(block) {
     @status(other) is :split and (@left(other).covers(block) or @right(other).covers(block))
   }
-
-  @nesting_of(block, other)
-  @nesting_of(other, block)
 }
 
 internal spec fn Forest.with_status(self, block: Span, status: Status) -> Forest {
@@ -242,18 +231,9 @@ internal proof fn Forest.status_is_sound(self, block: Span, status: Status) {
   claim @with_status(block, status).is_sound()
 
   after = @with_status(block, status)
-  prove every span: Span { after.is_linked(span) } by {
-    @links_of(span)
-    unfold after.is_linked(span)
-  }
+  prove every span: Span { after.is_linked(span) } by { @links_of(span) }
 
-  prove every outer: Span, inner: Span { after.are_nested(outer, inner) } by {
-    @nesting_of(outer, inner)
-    unfold after.are_nested(outer, inner)
-  }
-
-  prove @capacity >= 0 by { unfold @is_sound() }
-  unfold after.is_sound()
+  prove every outer: Span, inner: Span { after.are_nested(outer, inner) }
 }
 
 internal spec fn Forest.with_split(
@@ -286,26 +266,13 @@ internal proof fn Forest.split_is_sound(
   claim not @has(after.left(block)) and not @has(after.right(block))
 
   @links_of(block)
-  @stands_alone(block, after.left(block))
-  @stands_alone(block, after.right(block))
-  @links_of(after.left(block))
-  @links_of(after.right(block))
   prove not @has(after.left(block)) and not @has(after.right(block))
-  prove every span: Span { after.is_linked(span) } by {
-    @links_of(span)
-    unfold after.is_linked(span)
-  }
+  prove every span: Span { after.is_linked(span) } by { @links_of(span) }
 
   prove every outer: Span, inner: Span { after.are_nested(outer, inner) } by {
     @nesting_of(outer, inner)
     @stands_alone(block, outer)
-    @stands_alone(block, inner)
-    @links_of(outer)
-    @links_of(inner)
-    unfold after.are_nested(outer, inner)
   }
-
-  unfold after.is_sound()
 }
 
 internal spec fn Forest.with_merge(self, parent: Span) -> Forest {
@@ -326,20 +293,13 @@ internal proof fn Forest.merge_is_sound(self, parent: Span) {
   @links_of(parent)
   @links_of(@left(parent))
   @links_of(@right(parent))
-  prove every span: Span { after.is_linked(span) } by {
-    @links_of(span)
-    unfold after.is_linked(span)
-  }
+  prove every span: Span { after.is_linked(span) } by { @links_of(span) }
 
   prove every outer: Span, inner: Span { after.are_nested(outer, inner) } by {
     @nesting_of(outer, inner)
     @nesting_of(@left(parent), inner)
     @nesting_of(@right(parent), inner)
-    @links_of(inner)
-    unfold after.are_nested(outer, inner)
   }
-
-  unfold after.is_sound()
 }
 
 // Adds a top-level block at the end.
@@ -352,25 +312,6 @@ internal spec fn Forest.with_top_level(self, size: Int, kind: Int) -> Forest {
 internal proof fn Forest.top_level_is_sound(self, size: Int, kind: Int) {
   require @is_sound(), size > 0
   claim @with_top_level(size, kind).is_sound()
-
-  after = @with_top_level(size, kind)
-  prove @capacity >= 0 and covers_all(@top_level, @capacity) by { unfold @is_sound() }
-  prove covers_all(after.top_level, after.capacity)
-  prove every span: Span { after.is_linked(span) } by {
-    @links_of(span)
-    @links_of(@parent(span))
-    @links_of(Span { offset: @capacity, size })
-    unfold after.is_linked(span)
-  }
-
-  prove every outer: Span, inner: Span { after.are_nested(outer, inner) } by {
-    @nesting_of(outer, inner)
-    @links_of(outer)
-    @links_of(inner)
-    unfold after.are_nested(outer, inner)
-  }
-
-  unfold after.is_sound()
 }
 
 // Returns the whole block, inside this one, that contains the offset.
@@ -393,11 +334,7 @@ pub proof fn Forest.has_no_holes(self, offset: Int) {
   require @is_sound(), 0 <= offset < @capacity
   claim any block: Span { @is_whole(block) and block.contains(offset) }
 
-  prove covers_all(@top_level, @capacity) by { unfold @is_sound() }
-  prove any top in @top_level { top.contains(offset) }
-
   if @top_level.first_where(top => top.contains(offset)) is some(top) {
-    @links_of(top)
     prove @is_whole(@piece_around(top, offset))
   }
 }
@@ -408,14 +345,7 @@ internal proof fn Forest.block_follows(self, last: Span?, offset: Int) {
   require if last is some(block) { @is_whole(block) and block.end() == offset } else { offset == 0 }
   claim any next: Span { @is_whole(next) and next.offset == offset }
 
-  if last is some(block) { @links_of(block) }
   @has_no_holes(offset)
-  prove every next: Span {
-    if @is_whole(next) and next.contains(offset) { next.offset == offset }
-  } by {
-    @links_of(next)
-    if last is some(block) { @stands_alone(block, next) }
-  }
 }
 
 // Once every block is free, they're exactly the top-level ones.
@@ -423,8 +353,9 @@ pub proof fn Forest.is_restored(self, span: Span) {
   require @is_sound(), every block: Span { @status(block) is not :used | :held }
   claim @status(span) == if @top_level.has(span) { :free } else { :absent }
 
-  @links_of(span)
   @nothing_stays_split(span)
+
+  // A piece would need a parent that's split.
   @nothing_stays_split(@parent(span))
 }
 
@@ -433,7 +364,6 @@ proof fn Forest.nothing_stays_split(self, span: Span) {
   decreases span.size
   claim @status(span) is not :split
 
-  @links_of(span)
   if @status(span) is :split {
     @nothing_stays_split(@left(span))
     @nothing_stays_split(@right(span))

@@ -183,7 +183,6 @@ fn choose_height(leaves: [Size]) -> (Size, Size) {
 
   var height: Size = 1, leaves_per_root: Size = 64
   while leaves[0] > max_roots_per_rung * leaves_per_root {
-    invariant leaves_per_root == below(1, height) and 1 <= height <= leaves_per_root
     decreases leaves[0] - leaves_per_root
 
     height += 1
@@ -211,11 +210,7 @@ fn add_up(root_counts: [Size]) -> Size {
   claim result == root_counts.sum() and root_counts.size <= result <= 1 << 37
 
   var total: Size = 0
-  for done, count in root_counts {
-    invariant total == root_counts[..done].sum() and done <= total <= max_roots_per_rung * done
-
-    total += count
-  }
+  for count in root_counts { total += count }
 
   total
 }
@@ -257,7 +252,7 @@ fn Shelf.new(
   claim result.rung == rung and result.anchor_shift == anchor_shift and result.gap == gap
   claim result.first_leaf == first_leaf
     and result.end_leaf == first_leaf + leaf_count(slot_count, anchor_shift)
-  claim result.has_room_for(slot_count) by { cases anchor_shift }
+  claim result.has_room_for(slot_count)
 
   anchor_mask = (Int(1) << anchor_shift) - 1
   Shelf {
@@ -305,9 +300,6 @@ internal fn FreeIndex.highest_rung(self) -> Rung? {
   root = word * 64 + @words[word].bit_width() - 1
   proof highest_bit_is_set(@words[word])
   proof @root_has_an_anchor(root)
-  prove every other in 0..@roots.size {
-    if other < 64 * @first_roots[0] and is_set(@words, other) { other <= root }
-  }
 
   Int(@roots[root].rung)
 }
@@ -354,16 +346,13 @@ inline fn FreeIndex.set_anchor(edit self, shape: Shape, shelf: Shelf, slot: Int)
   proof shelf.anchor_has_bit(slot, @layout.slot_count)
   anchor = shelf.anchor_bit(slot)
   spec leaf = @words[anchor >> 6] | (u64(1) << (anchor & 63))
-  proof bit_is_changed(@words[anchor >> 6], anchor & 63)
   proof @layout.leaf_is_written(@words, shelf.rung, anchor >> 6, leaf)
   @words[anchor >> 6] |= u64(1) << (anchor & 63)
-  spec leaves = @words
 
   var bit = (anchor >> 6) + shelf.gap
   proof @layout.bit_is_raised(@words, bit, @height)
   @words[bit >> 6] |= u64(1) << (bit & 63)
   for done in 0..shape.height {
-    invariant @layout.is_at_level(bit, @height - done) and @layout.has_same_leaves(@words, leaves)
     invariant @layout.is_summed(@words, stale_above(bit, @height - done)) and @words[bit >> 6] != 0
 
     proof @layout.climb(bit, @height - done)
@@ -387,17 +376,13 @@ internal inline fn FreeIndex.remove(edit self, shape: Shape, shelf: Shelf, slot:
 
   proof shelf.anchor_has_bit(slot, @layout.slot_count)
   anchor = shelf.anchor_bit(slot)
-  prove is_set(@words, anchor) by { unfold @layout.holds(@words, removed) }
   var rest = @words[anchor >> 6] & ~(u64(1) << (anchor & 63))
   spec leaf = rest
-  proof bit_is_changed(@words[anchor >> 6], anchor & 63)
   proof @layout.leaf_is_written(@words, shelf.rung, anchor >> 6, leaf)
   @words[anchor >> 6] = rest
-  spec leaves = @words
 
   var bit = (anchor >> 6) + shelf.gap
   for done in 0..shape.height + 1 {
-    invariant @layout.has_same_leaves(@words, leaves)
     invariant if done > @height {
       @layout.is_summed(@words, no_bit)
     } else {
@@ -427,8 +412,11 @@ internal inline fn FreeIndex.take_first(edit self, shape: Shape, root: Size) -> 
   spec rung = Int(@roots[root].rung)
   var bit: Int = root
   for level in 0..shape.height {
-    invariant is_set(@words, bit) and is_leftmost(@words, root, bit, level)
+    // The search stays under this rung's roots, and only follows each word's lowest bit.
     invariant is_under(bit, level, @first_roots[rung], @first_roots[rung + 1])
+
+    // The loop below relies on this to know which bit to clear.
+    invariant is_set(@words, bit) and is_leftmost(@words, root, bit, level)
 
     proof @layout.descend(@words, rung, bit, level)
     bit = @words[bit].trailing_zeros() + bit * 64
@@ -474,7 +462,7 @@ fn Shelf.anchor_bit(self, slot: Int) -> Int { (slot + @bias) >> @anchor_shift }
 inline fn Shelf.steps_to_anchor(self, slot: Int) -> u8 {
   proved require 0 <= slot <= 1 << 56, @anchor_mask == @spacing() - 1
   claim never panics
-  claim result == @anchor_mask - (slot + @bias) % @spacing() by { cases @anchor_shift }
+  claim result == @anchor_mask - (slot + @bias) % @spacing()
 
   ~u8.wrap(slot + @bias) & @anchor_mask
 }

@@ -115,9 +115,6 @@ internal fn list_kinds(
 
     shelf = index.shelf_of(rung)
     for kind in Int(first)..numbers.first_kind(rung + 1) {
-      invariant kinds.size == kind
-      invariant every at, made in kinds { design.is_kind(at, made) and made.has_no_buddy() }
-
       kinds.push(Kind {
         rung: u32(rung),
         size: ladder.sizes[rung],
@@ -130,6 +127,7 @@ internal fn list_kinds(
   }
 
   for at, way in ladder.ways {
+    // Only pieces are given buddies, which is why top-level blocks never merge.
     invariant every number, kind in kinds {
       design.is_kind(number, kind) and (kind.role > 0 or kind.has_no_buddy())
     }
@@ -139,7 +137,6 @@ internal fn list_kinds(
     }
 
     (left, right) = numbers.pieces[at]
-    proof tags.format.place_has_parts(ladder.sizes[way.left], 0)
     proof design.pieces_have_rungs(at, kinds[left], kinds[right])
     distance = tags.place_of(ladder.sizes[way.left])
     first_parent = numbers.top_level[way.whole]

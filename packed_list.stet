@@ -23,7 +23,6 @@ internal fn PackedList.new(count: Size, bits: Size) -> PackedList {
 
   width: Width = 1 << max(bits - 1, 0).bit_width()
   words = List.filled((count * width).ceil_div(64), u64(0))
-  prove every at in 0..count { is_packed(words, width, at, 0) } by { cases width }
   PackedList {
     words,
     count,
@@ -46,7 +45,6 @@ internal inline fn PackedList.load(self, at: Int) -> Size {
   claim never panics
   claim result == @items[at]
 
-  prove is_packed(@words, @width, at, @items[at])
   bit = at * @width
   Int((@words[bit >> 6] >> (bit & 63)) & @item_mask)
 }
@@ -59,15 +57,11 @@ internal inline fn PackedList.store(edit self, at: Int, item: u64) {
 
   bit = at * @width
   spec before = @words
-  proof stays_in_word(@width, at)
   @words[bit >> 6] = with_field(@words[bit >> 6], bit & 63, @item_mask, item)
   @items = proof_only(@items.with_item_at(at, Size(item)))
   prove every other, kept in @items { is_packed(@words, @width, other, kept) } by {
-    stays_in_word(@width, other)
     prove is_packed(before, @width, other, (old @items)[other])
-    prove other == at or other * @width + @width <= bit or bit + @width <= other * @width by {
-      cases @width
-    }
+    prove other == at or other * @width + @width <= bit or bit + @width <= other * @width
 
     fields_are_apart(before[bit >> 6], @width, bit & 63, item, (other * @width) & 63)
   }
@@ -86,11 +80,6 @@ spec fn field(word: u64, width: Width, shift: Int) -> u64 {
   require 0 <= shift < 64
 
   (word >> shift) & (u64.max_value() >> (64 - width))
-}
-
-proof fn stays_in_word(width: Width, at: Int) {
-  require 0 <= at <= 1 << 56
-  claim ((at * width) & 63) + width <= 64 by { cases width }
 }
 
 proof fn fields_are_apart(word: u64, width: Width, shift: Int, item: u64, other: Int) {

@@ -56,9 +56,7 @@ internal fn Plan.new(ladder: Ladder, need: Rung, numbers: KindNumbers, index: Fr
   best = best_routes(ladder, need)
   spec goal = Goal { need, routes: best, numbers, layout: index.layout }
   var choices = rank_roots(best, need, index, proof_only(goal))
-  spec all = choices
   first_choice = choices.remove(0)
-  prove [first_choice] + choices == all
   kept_kinds = best.map(route => kept_kind(route, numbers))
   Plan { first_choice, later_choices: choices, kept_kinds, goal: proof_only(goal) }
 }
@@ -93,10 +91,7 @@ fn rank_roots(best: [Route], need: Rung, index: FreeIndex, goal: ProofOnly<Goal>
         }
       }
 
-      prove goal.layout.rung_of(root) == rung and goal.can_use(root)
-      spec before = choices
       add_root(edit choices, root, previous)
-      proof goal.root_is_ranked(before, choices, root, previous)
       previous = root
     }
   }
@@ -132,7 +127,6 @@ fn add_root(edit choices: List<Choice>, root: Size, previous: Size) {
     choices.push(Choice { word: u32(root / 64), mask: 0 })
   }
 
-  proof set_bit_if(choices[choices.size - 1].mask, root % 64, true)
   choices[choices.size - 1].mask |= u64(1) << (root % 64)
 }
 
@@ -156,19 +150,12 @@ internal inline fn Plan.best_start(self, stocked: [u64]) -> Size? {
 
   spec choices = [@first_choice] + @later_choices
   prove choices[0] == @first_choice and @goal.is_in_order(choices)
-  if @first_choice.best_in(stocked) is some(root) {
-    proof @goal.first_is_best(choices, stocked, 0, root)
-    return root
-  }
+  if @first_choice.best_in(stocked) is some(root) { return root }
 
   for done, choice in @later_choices {
     invariant are_all_empty(choices, stocked, done + 1)
 
-    prove choices[done + 1] == choice
-    if choice.best_in(stocked) is some(root) {
-      proof @goal.first_is_best(choices, stocked, done + 1, root)
-      return root
-    }
+    if choice.best_in(stocked) is some(root) { return root }
   }
 
   none
@@ -183,7 +170,6 @@ inline fn Choice.best_in(self, stocked: [u64]) -> Size? {
   }
 
   found = stocked[@word] & @mask
-  proof lowest_shared_bit(stocked[@word], @mask)
   if found == 0 { none } else { Int(@word) * 64 + found.trailing_zeros() }
 }
 

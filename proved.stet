@@ -16,7 +16,6 @@ pub proof fn blocks_never_overlap(arena: Allocator, first: Int, second: Int) {
   if arena.block_at(first) is some(block) {
     arena.forest().links_of(block.span())
     if arena.block_at(second) is some(other) {
-      arena.forest().links_of(other.span())
       arena.forest().stands_alone(block.span(), other.span())
     }
   }
@@ -73,12 +72,6 @@ pub fn grants_what_is_free(edit arena: Allocator, request: Size) -> Bool {
   claim result
 
   largest = arena.usage().largest_free
-  spec forest = arena.forest()
-  prove every span: Span {
-    if forest.has(span) { span.size > 0 }
-  } by {
-    forest.links_of(span)
-  }
 
   _ = arena.allocate(request) catch _ { return largest == 0 or request > largest }
   largest > 0 and request <= largest

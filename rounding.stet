@@ -20,7 +20,6 @@ internal fn Rounding.new(sizes: [Size]) -> Rounding {
   for width in 0..66 {
     invariant every done in 0..width { starts_width(sizes, done, first_rungs[done]) }
 
-    proof widths_rise(sizes)
     first_rungs[width] = sizes.partition_point(size => u64(size).bit_width() < width)
   }
 
@@ -28,8 +27,6 @@ internal fn Rounding.new(sizes: [Size]) -> Rounding {
   for rung, size in sizes.first_items(256) {
     invariant small_rungs.size
       == if rung == 0 { 0 } else { min(sizes[rung - 1] + 1, max_table_size) }
-
-    invariant every request, found in small_rungs { is_lowest_fit(sizes, request, found) }
 
     small_rungs.grow_to(min(size + 1, max_table_size), u8(rung))
   }
@@ -88,11 +85,4 @@ spec fn are_in_order(sizes: [Size]) -> Bool {
 spec fn starts_width(sizes: [Size], width: Int, first: Int) -> Bool {
   first <= sizes.size
     and every rung, size in sizes { (rung < first) == (u64(size).bit_width() < width) }
-}
-
-proof fn widths_rise(sizes: [Size]) {
-  require are_in_order(sizes)
-  claim every j in 0..sizes.size {
-    every i in 0..j { u64(sizes[i]).bit_width() <= u64(sizes[j]).bit_width() }
-  }
 }

@@ -143,8 +143,6 @@ internal proof fn Format.place_has_parts(self, offset: Int, role: Int) {
   units = offset >> @unit_shift
   low = if @is_narrow { role } else { 0 }
   prove units << @unit_shift == offset
-  prove 0 <= units < 1 << 56 and 0 <= low < 1 << @phase_shift
-  prove (units << @phase_shift) + low < 1 << 63 by { cases @phase_shift }
   fields_are_apart(units, low, @phase_shift)
   shifts_add(place, @phase_shift, @slot_shift - @unit_shift)
   shifts_add(offset, @unit_shift, @slot_shift - @unit_shift)
@@ -154,15 +152,6 @@ internal proof fn Format.places_are_in_order(self, a: Int, a_role: Int, b: Int, 
   require @is_valid(), @is_aligned(a), @is_aligned(b), a != b, max(a, b) < 1 << 56
   require 0 <= a_role < @roles, 0 <= b_role < @roles
   claim (@place(a, a_role) < @place(b, b_role)) == (a < b)
-
-  @place_has_parts(a, a_role)
-  @place_has_parts(b, b_role)
-  (x, y) = (@place(a, a_role), @place(b, b_role))
-  prove if x <= y {
-    x >> @phase_shift <= y >> @phase_shift
-  } else {
-    y >> @phase_shift <= x >> @phase_shift
-  }
 }
 
 internal proof fn Format.place_is_rebuilt(self, place: Int) {
@@ -182,9 +171,6 @@ internal proof fn Format.tag_has_parts(self, kind: Int, boundary: Int) {
   claim tag >> @state_shift == @first_free + kind
   claim @state(@kinds + kind) == @state(kind) + (@kinds << @state_shift)
 
-  mul_monotonic(@first_free, @first_free + kind, 1 << @state_shift)
-  mul_monotonic(@first_free + kind + 1, @first_free + 2 * @kinds, 1 << @state_shift)
-  prove 256 <= @state(kind) and tag < @tag_limit
   fields_are_apart(@first_free + kind, boundary, @state_shift)
 }
 
@@ -201,7 +187,6 @@ internal proof fn Format.tag_is_made(self, start: Start, role: Int) {
   claim @encodes(tag, @slot(start.offset), :start(start), role)
 
   @place_has_parts(start.offset, role)
-  @place_is_rebuilt(place)
   @tag_has_parts(start.kind, @boundary(place))
   @tag_has_parts(@counted_kind(start), @boundary(place))
 }
@@ -216,12 +201,6 @@ internal proof fn Format.slot_has_place(self, offset: Int) {
   shifts_add(offset, @unit_shift, phases)
   prove 0 <= @slot(offset) << phases <= units < 1 << 56
   prove @slot(offset) * (1 << @state_shift) == (@slot(offset) << phases) << @phase_shift
-  prove (@slot(offset) << phases) << @phase_shift < 1 << 63 by { cases @phase_shift }
-}
-
-internal proof fn Format.blank_is_no_tag(self, number: Int) {
-  require @is_valid(), 0 <= number < 256
-  claim number >> @state_shift < @first_free
 }
 
 // An exclusive or tests a tag's state, and leaves its boundary.
@@ -232,14 +211,12 @@ internal proof fn Format.state_is_tested(self, tag: Int, kind: Int) {
   claim (rest < 1 << @state_shift) == (tag >> @state_shift == @first_free + kind)
   claim if rest < 1 << @state_shift { rest == @boundary(tag) }
 
-  @tag_has_parts(kind, 0)
   high_bits_cancel(tag, @first_free + kind, @state_shift)
-  unfold @state(kind)
 }
 
 proof fn high_bits_cancel(bits: Int, high: Int, shift: Shift) {
   require 0 <= bits < 1 << 56, 0 <= high, high << shift <= 1 << 56
-  claim (bits ^ (high << shift) < 1 << shift) == (bits >> shift == high) by { cases shift }
+  claim (bits ^ (high << shift) < 1 << shift) == (bits >> shift == high)
   claim if bits >> shift == high { bits ^ (high << shift) == bits & ((1 << shift) - 1) }
 }
 

@@ -237,7 +237,6 @@ inline fn Tags.piece_at(self, offset: Int, first: Size) -> Piece? {
   prove slot == @format.slot(offset)
   tag = if @narrow.get(slot) is some(narrow) { Int(narrow) } else { try @wide.get(slot) }
   proof @decode(slot)
-  proof @format.place_is_rebuilt(tag)
   proof @format.slot_has_place(offset)
   piece = Piece { place: @place_in(slot, tag), kind: (tag >> @state_shift) - first }
   if piece.kind >= 0 and @offset_of(piece.place) == offset { piece } else { none }
@@ -282,7 +281,6 @@ internal inline fn Tags.follow_signpost(self, shape: Shape, slot: Int) -> Int {
   claim never panics
   claim result == slot - @marks[slot].steps_back()
 
-  proof @decode(slot)
   sign = @load(shape, slot)
   slot - if sign < 1 << signpost_bits { sign } else { 0 }
 }
@@ -366,7 +364,6 @@ internal inline fn Tags.cut(edit self, shape: Shape, start: Place, after: Int, r
     @format.place_has_parts(from + size, role)
   }
 
-  prove @format.encodes(@tag(slot), slot, @marks[slot], role)
   boundary = (start & ~@role_mask) + after
   @roles = proof_only(@roles.with_item_at(slot, role))
   if shape.is_narrow { return boundary | role }

@@ -6,7 +6,6 @@ proof fn Allocator.blocks_are_on_the_ladder(self) {
       @ladder.sizes.get(@arena.tables.rung(@forest(), block)) == block.size
     }
   } by {
-    @arena.tables.facts_of(@arena.contents(), block)
     if @forest().has(block) { @arena.tables.facts_of_kind(@forest().node(block).kind) }
   }
 }
@@ -43,11 +42,8 @@ proof fn Allocator.index_has_the_free_blocks(self) {
         @forest().status(block) is :free and tables.anchor(@forest(), block) == anchor
       }
     }
-  } by {
-    tables.anchor_has_block(@arena.contents(), anchor)
   }
 
-  tables.sizes_agree()
   @blocks_are_on_the_ladder()
 }
 
@@ -76,8 +72,6 @@ proof fn Allocator.tag_is_a_block(self, offset: Int) {
   if @arena.tags.start_at(offset) is some(start) {
     tables.facts_of(@arena.contents(), tables.span_of(start))
   }
-
-  unfold lists_used(@in_use, @forest())
 }
 
 proof fn Allocator.carving_is_best(self, after: Arena, request: Int, need: Size, carved: Carved) {
@@ -114,7 +108,6 @@ proof fn Allocator.route_is_unbeaten(self, request: Int, need: Size, origin: Spa
     and carved.splits <= @ladder.depth()
   claim is_unbeaten(@ladder, @forest(), request, carved.size, carved.splits)
 
-  unfold is_best_route(@arena.tables, @forest(), goal, origin, carved)
   route_goes_on(@ladder, need, goal.routes, @arena.tables.rung(@forest(), origin))
   @blocks_are_on_the_ladder()
   prove every block: Span, from: Size, steps: List<Step> {
@@ -126,11 +119,8 @@ proof fn Allocator.route_is_unbeaten(self, request: Int, need: Size, origin: Spa
       carved.size < rival or (carved.size == rival and carved.splits <= steps.size)
     }
   } by {
-    prove from == @arena.tables.rung(@forest(), block)
     no_route_is_better(@ladder, need, goal.routes, from, steps)
   }
-
-  unfold is_unbeaten(@ladder, @forest(), request, carved.size, carved.splits)
 }
 
 proof fn block_is_listed(in_use: [Size], before: Forest, after: Forest, block: Span) {
@@ -153,8 +143,6 @@ proof fn block_is_unlisted(in_use: [Size], before: Forest, after: Forest, block:
     before.uses_as(after, block),
     after.capacity == before.capacity
   claim 0 <= block.offset < in_use.size and lists_used(in_use.with_item_at(block.offset, 0), after)
-
-  unfold lists_used(in_use, before)
 }
 
 proof fn used_space_fits(in_use: [Size], forest: Forest) {
@@ -199,11 +187,6 @@ proof fn Allocator.is_restored(self, blocks: [Block]) {
 
   claim spans == top_level and every block in blocks { block.is_free }
 
-  prove every size in @in_use { size == 0 }
-  prove every span: Span { @forest().status(span) is not :used | :held } by {
-    unfold lists_used(@in_use, @forest())
-  }
-
   prove every span in top_level { @forest().is_whole(span) } by { @forest().is_restored(span) }
   one_way_to_fill(@forest(), spans, top_level, @capacity)
 }
@@ -215,10 +198,7 @@ proof fn one_way_to_fill(forest: Forest, a: [Span], b: [Span], end: Int) {
   decreases a.size
   claim a == b
 
-  if a.last() is some(last) { forest.links_of(last) }
-  if b.last() is some(last) { forest.links_of(last) }
   if a.last() is some(last) and b.last() is some(other) {
-    forest.stands_alone(last, other)
     one_way_to_fill(forest, a[..a.size - 1], b[..b.size - 1], last.offset)
   }
 }

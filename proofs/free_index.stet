@@ -148,26 +148,12 @@ spec fn differs_at(before: u64, after: u64, bit: Int, is_on: Bool) -> Bool {
   }
 }
 
-proof fn bit_is_changed(word: u64, bit: Int) {
-  require 0 <= bit < 64
-
-  spec mask = u64(1) << bit
-  claim differs_at(word, word | mask, bit, true) and word | mask != 0
-  claim differs_at(word, word & ~mask, bit, false)
-  claim if has_bit(word, bit) {
-    word != 0 and differs_at(word, word ^ mask, bit, false) and differs_at(word, word, bit, true)
-  }
-}
-
 proof fn lowest_bit_is_cleared(word: u64) {
   require word != 0
 
   spec bit = word.trailing_zeros()
   claim 0 <= bit < 64 and has_bit(word, bit)
   claim differs_at(word, word & (word -% 1), bit, false) and differs_at(word, word, bit, true)
-
-  prove bit < 64 and word & (word -% 1) == word & ~(u64(1) <<% bit) by bits
-  bit_is_changed(word, bit)
 }
 
 proof fn lowest_bit_is_drained(word: u64, rest: u64) {
@@ -203,9 +189,6 @@ proof fn Shelf.anchor_has_bit(self, slot: Int, slot_count: Int) {
   claim @bit_of(anchor) >= 0 and @anchor_of(anchor) == anchor
   claim @anchor_mask == @spacing() - 1
     and anchor - slot == @anchor_mask - (slot + @bias) % @spacing()
-
-  unfold @has_room_for(slot_count)
-  cases @anchor_shift
 }
 
 proof fn Shelf.bit_has_anchor(self, bit: Int, slot_count: Int) {
@@ -213,19 +196,6 @@ proof fn Shelf.bit_has_anchor(self, bit: Int, slot_count: Int) {
 
   spec anchor = (bit << @anchor_shift) - @bias + @anchor_mask
   claim anchor >= 0 and @anchor_of(anchor) == anchor and @bit_of(anchor) == bit
-
-  unfold @has_room_for(slot_count)
-  cases @anchor_shift
-}
-
-proof fn Shelf.anchors_have_their_own_bits(self, a: Int, b: Int) {
-  require a >= 0
-  claim @bit_of(a) >= 0
-  claim if b >= 0 and @anchor_of(a) == a and @anchor_of(b) == b and @bit_of(a) == @bit_of(b) {
-    a == b
-  }
-
-  cases @anchor_shift
 }
 
 // A bit at some level is in a word that's one level up.
@@ -245,7 +215,6 @@ proof fn Layout.climb(self, bit: Int, level: Int) {
   }
 
   @levels_are_apart(level)
-  if level > 0 { @levels_are_apart(level - 1) }
 }
 
 proof fn Layout.levels_are_apart(self, level: Int) {
@@ -261,9 +230,7 @@ proof fn Layout.levels_are_apart(self, level: Int) {
     below_is_rising(@end_of_roots(), @end_of_roots(), level, @height - 1)
   }
 
-  below_is_rising(@end_of_roots(), 64 * @first_root(), @height - 1, @height - 1)
   below_is_a_product(64 * @first_root(), @height - 1)
-  below_is_a_product(@first_root(), @height - 1)
 }
 
 // Only one bit stands for a word above the leaves.
@@ -272,8 +239,6 @@ proof fn Layout.source_is_a_word(self, bit: Int) {
   claim if @source(bit) is some(word) {
     @first_root() <= word < @word_count and (word >= @first_leaf() or word == bit)
   }
-
-  unfold @source(bit)
 }
 
 // A leaf hangs under its own rung's roots, and nothing else does.
@@ -289,21 +254,13 @@ proof fn Layout.leaf_has_source(self, rung: Int, bit: Int) {
   }
 
   @levels_are_apart(@height)
-  below_is_rising(@first_root(), @first_roots[rung], @height, @height)
-  below_is_rising(@first_roots[rung + 1], @end_of_roots(), @height, @height)
   prove every at, other in @shelves {
     if is_ours and other.has_leaf(bit - other.gap) { at == rung }
   } by {
     if at < rung {
       below_is_rising(@first_roots[at + 1], @first_roots[rung], @height, @height)
     }
-
-    if at > rung {
-      below_is_rising(@first_roots[rung + 1], @first_roots[at], @height, @height)
-    }
   }
-
-  unfold @source(bit)
 }
 
 proof fn Layout.bit_is_summed(self, words: [u64], stale: Int, bit: Int) {
@@ -312,8 +269,6 @@ proof fn Layout.bit_is_summed(self, words: [u64], stale: Int, bit: Int) {
   claim if 0 <= bit < 64 * @first_leaf() and bit != stale {
     is_set(words, bit) == @should_be_set(words, bit)
   }
-
-  unfold @is_summed(words, stale)
 }
 
 // Changing a leaf leaves just the bit above it stale.
@@ -327,16 +282,12 @@ proof fn Layout.leaf_is_written(self, words: [u64], rung: Int, leaf: Int, word: 
   claim is_set(after, stale) == (words[leaf] != 0)
 
   @leaf_has_source(rung, stale)
-  @climb(stale, @height)
   @bit_is_summed(words, no_bit, stale)
   prove every bit in 0..64 * @first_leaf() {
     bit == stale or is_set(after, bit) == @should_be_set(after, bit)
   } by {
-    @bit_is_summed(words, no_bit, bit)
     @leaf_has_source(rung, bit)
   }
-
-  unfold @is_summed(after, stale)
 }
 
 // Mending the stale bit leaves just the one above it stale, or none at the top.
@@ -353,16 +304,11 @@ proof fn Layout.bit_is_mended(self, words: [u64], stale: Int, level: Int, word: 
   claim if level > 0 { is_set(after, next) == (words[next] != 0) }
 
   @climb(stale, level)
-  @bit_is_summed(words, stale, stale / 64)
-  unfold differs_at(words[stale / 64], word, stale % 64, @should_be_set(words, stale))
   prove every bit in 0..64 * @first_leaf() {
     bit == next or is_set(after, bit) == @should_be_set(after, bit)
   } by {
-    @bit_is_summed(words, stale, bit)
     @source_is_a_word(bit)
   }
-
-  unfold @is_summed(after, next)
 }
 
 proof fn Layout.bit_is_raised(self, words: [u64], stale: Int, level: Int) {
@@ -379,8 +325,6 @@ proof fn Layout.bit_is_raised(self, words: [u64], stale: Int, level: Int) {
     and @has_same_leaves(after, words)
 
   @climb(stale, level)
-  @bit_is_summed(words, stale, stale)
-  bit_is_changed(words[stale / 64], stale % 64)
   @bit_is_mended(words, stale, level, word)
 }
 
@@ -397,7 +341,6 @@ proof fn Layout.bit_is_drained(self, words: [u64], stale: Int, level: Int, rest:
   }
 
   @climb(stale, level)
-  bit_is_changed(words[stale / 64], stale % 64)
   @bit_is_mended(words, stale, level, word)
 }
 
@@ -423,14 +366,6 @@ proof fn Layout.anchor_is_changed(
   claim every other: Anchor {
     @holds(after, other)
       == if other.rung == rung and other.slot == anchor { is_on } else { @holds(before, other) }
-  } by {
-    unfold differs_at(before[bit / 64], word, bit % 64, is_on)
-    unfold @holds(after, other)
-    unfold @holds(before, other)
-    shelf.anchors_have_their_own_bits(anchor, other.slot)
-    if other.slot >= 0 and @shelves.get(other.rung) is some(theirs) {
-      theirs.anchors_have_their_own_bits(other.slot, 0)
-    }
   }
 }
 
@@ -443,7 +378,6 @@ proof fn Layout.reaches_a_root(self, words: [u64], bit: Int, level: Int, first: 
 
   if level > 0 {
     @climb(bit, level)
-    @bit_is_summed(words, no_bit, bit / 64)
     @reaches_a_root(words, bit / 64, level - 1, first, end)
   }
 }
@@ -460,12 +394,8 @@ proof fn Layout.descend(self, words: [u64], rung: Int, bit: Int, level: Int) {
     and is_set(words, source * 64 + words[source].trailing_zeros())
   claim level < @height or shelf.has_leaf(source)
 
-  below_is_rising(@first_root(), @first_roots[rung], level, level)
-  below_is_rising(@first_roots[rung + 1], @end_of_roots(), level, level)
   @climb(bit, level)
-  @bit_is_summed(words, no_bit, bit)
   @leaf_has_source(rung, bit)
-  lowest_bit_is_cleared(words[source])
 }
 
 proof fn Layout.reaches_an_anchor(self, words: [u64], rung: Int, bit: Int, level: Int) {
@@ -494,7 +424,6 @@ internal proof fn FreeIndex.anchor_is_stocked(self, anchor: Anchor) {
     shelf = @layout.shelves[anchor.rung]
     bit = shelf.bit_of(anchor.slot) / 64 + shelf.gap
     @layout.leaf_has_source(anchor.rung, bit)
-    @layout.climb(bit, @height)
     @layout.bit_is_summed(@words, no_bit, bit)
     @layout.reaches_a_root(
       @words,
@@ -513,6 +442,5 @@ proof fn FreeIndex.root_has_an_anchor(self, root: Int) {
   claim any anchor: Anchor { anchor.rung == @roots[root].rung and @holds(anchor) }
 
   @layout.bit_is_summed(@words, no_bit, root)
-  prove @layout.first_root() <= root < @roots.size by { unfold @layout.source(root) }
   @layout.reaches_an_anchor(@words, @roots[root].rung, root, 0)
 }

@@ -61,50 +61,11 @@ spec fn has_gained(before: [Choice], after: [Choice], root: Int) -> Bool {
     }
 }
 
-proof fn Goal.root_is_ranked(self, before: [Choice], after: [Choice], root: Size, previous: Size) {
-  spec rung = @layout.rung_of(root)
-
-  require @is_in_order(before), @ends_at(before, previous), @is_no_worse_than(before, rung)
-  require @can_use(root), root < 64 * @layout.first_root(), rung < @routes.size
-  require has_gained(before, after, root)
-  require after.size == before.size + 1 or (after.size == before.size and root >= previous)
-
-  claim @is_in_order(after) and @ends_at(after, root) and @is_no_worse_than(after, rung)
-  claim every other: Int {
-    if other == root or is_listed(before, other) { is_listed(after, other) }
-  }
-}
-
 // None of the first `count` choices has a root with a free block.
 spec fn are_all_empty(choices: [Choice], stocked: [u64], count: Int) -> Bool {
   every at, choice in choices {
     if at < count {
       every root: Int { not (choice.has(root) and is_set(stocked, root)) }
     }
-  }
-}
-
-proof fn Goal.first_is_best(self, choices: [Choice], stocked: [u64], at: Int, root: Size) {
-  require @is_ranked(choices), 0 <= at < choices.size, are_all_empty(choices, stocked, at)
-  require choices[at].has(root)
-  require every other: Int {
-    if choices[at].has(other) and is_set(stocked, other) { root <= other }
-  }
-
-  claim @can_use(root)
-  claim every other in 0..@layout.end_of_roots() {
-    if @can_use(other) and is_set(stocked, other) {
-      @is_no_worse(@layout.rung_of(root), @layout.rung_of(other))
-    }
-  }
-
-  unfold @is_ranked(choices)
-}
-
-proof fn lowest_shared_bit(a: u64, b: u64) {
-  spec lowest = (a & b).trailing_zeros()
-  claim a & b == 0 or (has_bit(a, lowest) and has_bit(b, lowest))
-  claim every k in 0..64 {
-    if has_bit(a, k) and has_bit(b, k) { a & b != 0 and lowest <= k }
   }
 }

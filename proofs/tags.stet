@@ -17,8 +17,6 @@ proof fn tags_fit(kinds: Size, state_shift: Size) {
     bits <= 56
       and first_state(state_shift) << state_shift >= 256
       and (first_state(state_shift) + 2 * kinds) << state_shift <= 1 << bits
-  } by {
-    cases state_shift
   }
 }
 
@@ -49,9 +47,6 @@ proof fn Tags.decode(self, slot: Int) {
   }
 
   prove @format.encodes(tag, slot, @marks[slot], @roles[slot])
-  unfold @format.encodes(tag, slot, @marks[slot], @roles[slot])
-  @format.tag_has_parts(0, 0)
-  if @marks[slot] is :blank(number) { @format.blank_is_no_tag(number) }
   if @marks[slot] is :start(start) {
     place = @format.place(start.offset, @roles[slot])
     @format.place_has_parts(start.offset, @roles[slot])
