@@ -136,6 +136,7 @@ internal proof fn Tables.facts_of_kind(self, number: Int) {
   claim @design.is_kind(number, kind)
     and kind.role < format.roles
     and (kind.role > 0 or kind.has_no_buddy())
+  claim kind.rung < @kinds.size
   claim @layout.shelves.get(kind.rung) == kind.shelf and kind.shelf.rung == kind.rung
   claim format.is_aligned(kind.size) and 1 <= kind.shelf.spacing() <= format.slot(kind.size)
   claim format.is_state(kind.state)

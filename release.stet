@@ -22,7 +22,11 @@ internal inline fn Arena.release(
   spec var block = first
   var piece = freed
   @hold(proof_only(block))
-  loop {
+
+  // Each merge climbs a rung, so this limit is never reached. It lets an importer see that the loop
+  // ends without proving the claims.
+  for merges in 0..kinds.size {
+    invariant merges <= @tables.rung(@forest, block) < kinds.size
     invariant @is_held_at(block, piece.place)
       and @forest.holds_only(block)
       and @forest.node(block).kind == piece.kind
@@ -30,7 +34,6 @@ internal inline fn Arena.release(
       and block.covers(first)
       and before.uses_as(@forest, first)
     invariant Arena.merge.calls.size <= ladder.depth_of(@tables.rung(@forest, block))
-    decreases (1 << 56) - block.size
 
     proof @tables.facts_of(@contents(), block)
     proof @tables.facts_of_kind(piece.kind)
@@ -48,11 +51,18 @@ internal inline fn Arena.release(
       @tables.kind_leads_to_buddy(@contents(), block)
     }
 
+    // This is why the loop's limit is never reached.
+    prove @tables.rung(@forest, block) < @tables.rung(@forest, parent) < kinds.size by {
+      @tables.facts_of_kind(@forest.node(parent).kind)
+    }
+
     @unshelve(shape, kind.buddy_shelf, buddy, proof_only(@forest.buddy(block)))
     role = @merge(shape, max(piece.place, buddy), proof_only(parent))
     piece = Piece { place: min(piece.place, buddy), kind: kind.first_parent + role }
     spec block = parent
   }
+
+  never
 }
 
 internal simd fn Arena.release_in_any_shape(
