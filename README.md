@@ -54,28 +54,38 @@ An `allocate` or a `free` makes at most `ladder.depth()` splits or merges, and n
 
 bench/main.stet times the extremes, in an arena of 1 GiB. The pair takes about 400 ns when a million blocks are freed at random, since it mostly waits for memory. It takes 70 ns (Fibonacci) to 460 ns (binary) when each call goes from the top of the ladder or back.
 
-All the memory is set aside at the start, and an arena for which it doesn't fit ends the program.
+All the memory is set aside at the start, and an arena for which it doesn't fit ends the program. So does a ladder whose sizes, with two more for each split, number 2^32 or more.
 
 - Most of it is for tags, one or two for each smallest block that the arena could hold. A tag has 16 bits, unless the ladder has hundreds of splits, or its smallest size is many times the largest power of two that divides them all. Then tags are wider, and calls are slower.
 - Each size has one or two bits for every block of that size that the arena could hold, and at least one for every 256 tags.
 - The routes take 4 to 12 bytes for each pair of sizes, and 160 for each split.
 
+`stet add` takes about a minute, since it proves that the package's guards can't fail.
+
 ## What's proved
 
-- A table is accepted exactly when it has sizes, they're distinct and from 1 to 2^56, and each split names three of them and adds up. The ladder has just the sizes and splits that were given.
-- Each precomputed route is made of the ladder's splits. No other route from that size ends nearer above the needed one, or as near in fewer splits. Choosing the free block and following its route are only tested.
-- An allocation's size is on the ladder, its waste is that size less the request, and the running totals change by just those amounts. That the size holds the request is checked on every call.
-- A refused `allocate` or `free` changes nothing, and neither call ever uses the heap.
-- `free` accepts exactly the offsets that `block_at` reports as in use.
+These hold for every ladder, arena and order of calls, on the tuned code itself.
 
-Indexes and sums that the compiler can't prove safe are checked at run time, and the proofs about calls cover those that don't panic.
+- **Ladders.** A table is accepted exactly when it has sizes, they're distinct and from 1 to 2^56, and each split names three of them and adds up. The ladder has just the sizes and splits that were given, and `depth()` is its longest chain of splits.
+- **New arenas.** An arena is made exactly when its top-level sizes are on the ladder and total at most 2^56. It starts with just those blocks, in order and free. `fitting` leaves out less than the smallest size.
+- **No overlap.** The blocks fill the arena, with no gap or overlap. A new block holds its request, has a size on the ladder, and is cut from a free block by the ladder's splits. A block that's in use stays as it is until it's freed.
+- **Fewest splits.** No route from any free block gives a smaller size that holds the request, or the same size in fewer splits. `splits` is how many were made.
+- **Refusals.** A request is out of range exactly when it's negative or above every size. Any other is refused exactly when no free block is large enough. `free` accepts exactly the offsets where a block in use starts, so a new block can be freed, and not twice in a row. A refused call changes nothing.
+- **Merging.** A merge only ever undoes a split, so neighbors from different splits stay apart, as do top-level blocks. A split's two pieces are never both left free.
+- **Restoring.** Once everything has been freed, in any order, the blocks are exactly the top-level ones.
+- **Figures.** `block_at` and `blocks` report the blocks as they are, and `usage` gives the space in use, the space that's free and the largest free block. An allocation's waste is its size less the request, and the running totals start at 0 and change by just those amounts.
+- **Work.** No call splits or merges more times than the ladder is deep. `allocate` and `free` never use the heap.
+- **No panics.** Every call ends. None panics, unless its tables are too large, as above, or a running total passes 2^127. Most indexes and sums are still checked at run time, but no other check can fail.
+
+The proofs take the claims of Stet's own library on trust, and suppose that memory doesn't run out.
+
+To read them, start with the claims in buddies.stet, and the rules about several calls in proved.stet. They speak of a *forest* of splits (forest.stet), which only proofs keep. agreement.stet says when the tags and the free index describe that forest, and each step in arena.stet keeps them in agreement. After a change, `stet prove` takes up to two minutes.
 
 ## What's only tested
 
-- Blocks never overlap or leave the arena, and `block_at`, `blocks` and `usage` describe them correctly.
-- Two free neighbors merge only if they came from the same split.
-- The free block with the best route is taken, and `:no_room` means that none is large enough.
-- Freeing everything, in any order, restores the top-level blocks.
-- No call splits or merges more times than the ladder is deep.
+- Which of several equally good blocks or routes is taken (see NOTES.md).
+- The sizes and splits of the binary, Fibonacci and weighted ladders, and that `fitting` takes the largest blocks first.
+- Which error a bad table or arena gets, what each error holds and says, and `waste_share()`.
+- That choosing a block takes at most two masks for each size, and that the classic ladders take only a few bits for each smallest block. The times and the other memory figures are only measured.
 
 The tests compare every call with a slow, plain model, on random ladders and on a message buffer's traffic. A script checks the benchmark's full loads against recorded answers. The tests also fill large arenas and empty them in several orders, and check the classic ladders by example.
