@@ -12,7 +12,7 @@ part proofs/buddies
 import ./agreement { Tables }
 import ./arena { Arena, Carved, is_best_route, is_goal_for }
 import ./forest { Forest, Span, Status }
-import ./free_index { Anchor, FreeIndex }
+import ./free_index { Anchor, FreeIndex, index_too_large }
 import ./kinds { Design, Kind, KindNumbers, list_kinds, too_many_kinds }
 import ./ladder as ladders
 import ./ladder { find_rung }
@@ -111,7 +111,7 @@ internal spec fn Allocator.forest(self) -> Forest { @arena.forest }
 // Makes an arena from top-level blocks of the given sizes, laid end to end from offset 0. They
 // never merge with each other.
 pub fn Allocator.new(take ladder: Ladder, top_level: [Int]) -> Allocator fails ArenaError {
-  claim never panics except [too_many_kinds]
+  claim never panics except [too_many_kinds, index_too_large]
   claim terminates
   claim succeeds
     == ((every size in top_level { ladder.has_size(size) }) and top_level.sum() <= 1 << 56)
@@ -198,7 +198,7 @@ fn total_size(ladder: Ladder, top_level: [Int]) -> Size fails ArenaError {
 // Makes an arena of at most `room`, in which each top-level block is the largest that still fits.
 // What's left over is less than the smallest size, and `capacity` leaves it out.
 pub fn Allocator.fitting(take ladder: Ladder, room: Int) -> Allocator fails ArenaError {
-  claim never panics except [too_many_kinds]
+  claim never panics except [too_many_kinds, index_too_large]
   claim terminates
   claim succeeds == (0 <= room <= 1 << 56)
   claim if succeeds {

@@ -24,8 +24,7 @@ const max_roots_per_rung = 32
 
 const leaves_per_cache_line = 512  // In the level above them, where each has a bit.
 
-// That's 32 TiB, so an index that would be larger ends the program as a full heap does.
-const max_words = 1 << 42
+const max_words = 1 << 42  // That's 32 TiB. With more, a Shelf's bias might not fit.
 
 type AnchorShift = u8 where it <= signpost_bits
 type Gap = Int where -(1 << 56) <= it <= 1 << 56
@@ -93,7 +92,7 @@ internal spec fn FreeIndex.holds(self, anchor: Anchor) -> Bool { @layout.holds(@
 
 internal fn FreeIndex.new(sizes: [Size], tags: Tags) -> FreeIndex {
   proved require 1 <= sizes.size <= 1 << 32, is_rising(sizes), tags.format.suits(sizes)
-  claim never panics
+  claim never panics except [index_too_large]
   claim terminates
   claim result.layout.shelves.size == sizes.size and result.layout.slot_count == tags.slot_count
   claim every rung, shelf in result.layout.shelves {
@@ -112,8 +111,8 @@ internal fn FreeIndex.new(sizes: [Size], tags: Tags) -> FreeIndex {
   root_count = add_up(root_counts)
   first_root = root_count.ceil_div(63)
   end_of_roots = first_root + root_count
-  first_leaf = end_of_roots.checked_mul(leaves_per_root / 64) else out_of_memory()
-  if first_leaf >= max_words { out_of_memory() }
+  first_leaf = end_of_roots.checked_mul(leaves_per_root / 64) else index_too_large()
+  if first_leaf >= max_words { index_too_large() }
   prove first_leaf == below(end_of_roots, height - 1) by {
     below_is_a_product(end_of_roots, height - 1)
   }
@@ -139,7 +138,7 @@ internal fn FreeIndex.new(sizes: [Size], tags: Tags) -> FreeIndex {
         )
     }
 
-    if word_count + leaves[rung] >= max_words { out_of_memory() }
+    if word_count + leaves[rung] >= max_words { index_too_large() }
     root = first_roots[rung]
     end = root + root_counts[rung]
     prove end <= end_of_roots
@@ -172,6 +171,8 @@ internal fn FreeIndex.new(sizes: [Size], tags: Tags) -> FreeIndex {
   prove layout.is_summed(words, no_bit)
   FreeIndex { words, height, first_roots, roots, layout: proof_only(layout) }
 }
+
+internal fn index_too_large() -> never { panic("the arena's index wouldn't fit in memory") }
 
 // Returns the lowest height that gives the first rung few enough roots, and the leaves under each.
 fn choose_height(leaves: [Size]) -> (Size, Size) {
