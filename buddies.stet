@@ -205,6 +205,10 @@ pub fn Allocator.fitting(take ladder: Ladder, room: Int) -> Allocator fails Aren
     result.ladder == ladder and result.used == 0 and 0 <= room - result.capacity < ladder.sizes[0]
   }
 
+  claim if succeeds {
+    result.total_requested.total() == 0 and result.total_waste.total() == 0
+  }
+
   var top_level = List<Int>(), remaining = Size.of(room) else fail :capacity_out_of_range
   for done, size in reverse ladder.sizes {
     invariant top_level.sum() + remaining == room
@@ -295,6 +299,9 @@ pub simd fn Allocator.free(edit self, offset: Int) -> ignorable Size fails NotAl
   claim if succeeds {
     (old self).block_at(offset)?.size == result and @used == old @used - result
   }
+
+  // The running totals go on counting a block that has been freed.
+  claim @total_requested == old @total_requested and @total_waste == old @total_waste
 
   // The other blocks stay in use, and a merge only ever undoes a split.
   claim if succeeds {
