@@ -45,6 +45,8 @@ pub data Usage {
 
 // The share of all the space that was handed out that nobody asked for, from 0 to 1.
 pub fn Usage.waste_share(self) -> F64 {
+  claim never panics
+
   granted = F64(@total_requested) + F64(@total_waste)
   if granted == 0.0 { 0.0 } else { F64(@total_waste) / granted }
 }

@@ -44,6 +44,7 @@ pub type Ladder { pub readonly sizes: List<Size>, internal readonly ways: List<W
 // Checks a table, whose sizes and splits may come in any order. A size may have several splits, or
 // none.
 pub fn Ladder.new(sizes: [Int], splits: [Split]) -> Ladder fails LadderError {
+  claim never panics
   claim succeeds
     == (are_valid_sizes(sizes) and every split in splits { is_valid_split(sizes, split) })
 

@@ -4,6 +4,8 @@ part of ladder
 
 // Each size is twice the one before, and splits into halves.
 pub fn Ladder.binary(smallest: Int, up_to: Int) -> Ladder fails LadderError {
+  claim never panics
+
   limit = check_size(up_to)
   var sizes = List<Int>(), splits = List<Split>(), size: Int = check_size(smallest)
   while size <= limit {
@@ -18,6 +20,8 @@ pub fn Ladder.binary(smallest: Int, up_to: Int) -> Ladder fails LadderError {
 // Each size after the second is the sum of the two before it, and splits into those. The first two
 // may be equal.
 pub fn Ladder.fibonacci(first: Int, second: Int, up_to: Int) -> Ladder fails LadderError {
+  claim never panics
+
   limit = check_size(up_to)
   var older: Int = check_size(first), newer: Int = check_size(second)
   var sizes = [older, newer].filter(size => size <= limit), splits = List<Split>()
@@ -34,6 +38,8 @@ pub fn Ladder.fibonacci(first: Int, second: Int, up_to: Int) -> Ladder fails Lad
 // The sizes are 1, 2, 3, 4, 6, 8, 12, 16 and so on, times `unit`. They split unevenly, as 12 does
 // into 8 + 4 and 16 into 12 + 4. They also split into halves, which shortens many routes.
 pub fn Ladder.weighted(unit: Int, up_to: Int) -> Ladder fails LadderError {
+  claim never panics
+
   limit = check_size(up_to)
   var sizes = List<Int>(), splits = List<Split>(), n: Int = check_size(unit)
   while n <= limit {
