@@ -75,7 +75,7 @@ These hold for every ladder, arena and order of calls, on the tuned code itself.
 - **Restoring.** Once everything has been freed, in any order, the blocks are exactly the top-level ones.
 - **Figures.** `block_at` and `blocks` report the blocks as they are, and `usage` gives the space in use, the space that's free and the largest free block. An allocation's waste is its size less the request, and the running totals start at 0 and change by just those amounts.
 - **Work.** No call splits or merges more times than the ladder is deep. `allocate` and `free` never use the heap.
-- **No panics.** Every call ends. None panics, unless its tables are too large, as above, or a running total passes 2^127. Most indexes and sums are still checked at run time, but no other check can fail.
+- **No panics.** Every call ends. None panics, unless a running total passes 2^127, or a new arena's tables are vast. For that, the ladder's sizes, with two more for each split, have to number 2^32. Or that count, or the number of smallest blocks that the arena could hold, has to reach 2^44 when multiplied by the number of sizes. Most indexes and sums are still checked at run time, but no other check can fail.
 
 The proofs take the claims of Stet's own library on trust, and suppose that memory doesn't run out.
 

@@ -13,7 +13,7 @@ import ./agreement { Tables }
 import ./arena { Arena, Carved, is_best_route, is_goal_for }
 import ./forest { Forest, Span, Status }
 import ./free_index { Anchor, FreeIndex, index_too_large }
-import ./kinds { Design, Kind, KindNumbers, list_kinds, too_many_kinds }
+import ./kinds { Design, Kind, KindNumbers, count_kinds, list_kinds, too_many_kinds }
 import ./ladder as ladders
 import ./ladder { find_rung }
 import ./plan { Plan }
@@ -114,6 +114,8 @@ internal spec fn Allocator.forest(self) -> Forest { @arena.forest }
 // never merge with each other.
 pub fn Allocator.new(take ladder: Ladder, top_level: [Int]) -> Allocator fails ArenaError {
   claim never panics except [too_many_kinds, index_too_large]
+  claim before too_many_kinds() { count_kinds(ladder) >= 1 << 32 }
+  claim before index_too_large() { is_vast(ladder, top_level.sum()) }
   claim terminates
   claim succeeds
     == ((every size in top_level { ladder.has_size(size) }) and top_level.sum() <= 1 << 56)
@@ -201,6 +203,8 @@ fn total_size(ladder: Ladder, top_level: [Int]) -> Size fails ArenaError {
 // What's left over is less than the smallest size, and `capacity` leaves it out.
 pub fn Allocator.fitting(take ladder: Ladder, room: Int) -> Allocator fails ArenaError {
   claim never panics except [too_many_kinds, index_too_large]
+  claim before too_many_kinds() { count_kinds(ladder) >= 1 << 32 }
+  claim before index_too_large() { is_vast(ladder, room) }
   claim terminates
   claim succeeds == (0 <= room <= 1 << 56)
   claim if succeeds {
@@ -416,6 +420,11 @@ internal spec fn Block.span(self) -> Span { Span { offset: @offset, size: @size 
 
 internal spec fn Block.is_in(self, forest: Forest) -> Bool {
   forest.status(@span()) == if @is_free { :free } else { :used }
+}
+
+// The tables have something for each size and each smallest block, and for each size and each kind.
+spec fn is_vast(ladder: Ladder, capacity: Int) -> Bool {
+  ladder.sizes.size * max(capacity / ladder.sizes[0], count_kinds(ladder)) >= 1 << 44
 }
 
 spec fn lie_end_to_end(spans: [Span], end: Int) -> Bool {

@@ -93,6 +93,7 @@ internal spec fn FreeIndex.holds(self, anchor: Anchor) -> Bool { @layout.holds(@
 internal fn FreeIndex.new(sizes: [Size], tags: Tags) -> FreeIndex {
   proved require 1 <= sizes.size <= 1 << 32, is_rising(sizes), tags.format.suits(sizes)
   claim never panics except [index_too_large]
+  claim before index_too_large() { sizes.size * tags.slot_count >= 1 << 46 }
   claim terminates
   claim result.layout.shelves.size == sizes.size and result.layout.slot_count == tags.slot_count
   claim every rung, shelf in result.layout.shelves {
@@ -111,6 +112,7 @@ internal fn FreeIndex.new(sizes: [Size], tags: Tags) -> FreeIndex {
   root_count = add_up(root_counts)
   first_root = root_count.ceil_div(63)
   end_of_roots = first_root + root_count
+  proof index_fits(sizes.size, tags.slot_count, leaves[0], end_of_roots, leaves_per_root / 64)
   first_leaf = end_of_roots.checked_mul(leaves_per_root / 64) else index_too_large()
   if first_leaf >= max_words { index_too_large() }
   prove first_leaf == below(end_of_roots, height - 1) by {
@@ -126,6 +128,7 @@ internal fn FreeIndex.new(sizes: [Size], tags: Tags) -> FreeIndex {
     invariant first_roots[rung] == first_root + root_counts[..rung].sum() and is_rising(first_roots)
     invariant roots.size == if rung == 0 { 0 } else { first_roots[rung] }
     invariant first_leaf <= word_count < max_words and are_in_order(shelves)
+    invariant word_count <= first_leaf + rung * leaves[0]
     invariant are_labeled(roots, first_roots, shelves)
     invariant every done, shelf in shelves {
       shelf.rung == done
@@ -138,6 +141,7 @@ internal fn FreeIndex.new(sizes: [Size], tags: Tags) -> FreeIndex {
         )
     }
 
+    proof mul_monotonic(rung + 1, sizes.size, leaves[0])
     if word_count + leaves[rung] >= max_words { index_too_large() }
     root = first_roots[rung]
     end = root + root_counts[rung]
@@ -181,6 +185,7 @@ fn choose_height(leaves: [Size]) -> (Size, Size) {
   claim result.0 >= 1
     and result.1 == below(1, result.0)
     and leaves[0] <= max_roots_per_rung * result.1
+  claim result.1 <= max(64, 2 * leaves[0])
 
   var height: Size = 1, leaves_per_root: Size = 64
   while leaves[0] > max_roots_per_rung * leaves_per_root {
@@ -208,7 +213,8 @@ fn add_up(root_counts: [Size]) -> Size {
   proved require root_counts.size <= 1 << 32,
     every count in root_counts { 1 <= count <= max_roots_per_rung }
   claim never panics
-  claim result == root_counts.sum() and root_counts.size <= result <= 1 << 37
+  claim result == root_counts.sum()
+    and root_counts.size <= result <= max_roots_per_rung * root_counts.size
 
   var total: Size = 0
   for count in root_counts { total += count }

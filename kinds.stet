@@ -38,7 +38,8 @@ internal data KindNumbers {
 
 internal fn KindNumbers.new(ladder: Ladder) -> KindNumbers {
   claim never panics except [too_many_kinds]
-  claim result.are_for(ladder)
+  claim before too_many_kinds() { count_kinds(ladder) >= 1 << 32 }
+  claim result.are_for(ladder) and result.count == count_kinds(ladder)
 
   if ladder.sizes.size + 2 * ladder.ways.size > u32.max_value() { too_many_kinds() }
 
@@ -91,6 +92,8 @@ internal fn KindNumbers.new(ladder: Ladder) -> KindNumbers {
 
   KindNumbers { top_level, pieces, count, most_roles }
 }
+
+internal spec fn count_kinds(ladder: Ladder) -> Int { ladder.sizes.size + 2 * ladder.ways.size }
 
 internal fn too_many_kinds() -> never { panic("a ladder's sizes and pieces have to fit a u32") }
 

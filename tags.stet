@@ -90,6 +90,9 @@ internal fn Tags.new(sizes: [Size], capacity: Size, kinds: Size, roles: Size) ->
   claim result.format.suits(sizes) and result.marks.size == result.format.slot(capacity)
   claim every mark in result.marks { mark == :blank(0) }
   claim every role in result.roles { role == 0 }
+  claim result.slot_count <= max(2 * (capacity / sizes[0]) + 1, 4 * kinds) by {
+    slots_are_few(capacity, sizes[0], kinds, result.slot_shift)
+  }
 
   unit_shift = common_shift(sizes)
 

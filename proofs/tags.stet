@@ -54,3 +54,9 @@ proof fn Tags.decode(self, slot: Int) {
     @format.tag_has_parts(@format.counted_kind(start), @format.boundary(place))
   }
 }
+
+proof fn slots_are_few(capacity: Size, smallest: Size, kinds: Size, shift: Shift) {
+  require smallest > 0, 1 <= kinds <= 1 << 32
+  require shift == smallest.bit_width() - 1 or shift >= 56 - (2 * kinds).bit_width()
+  claim capacity >> shift <= max(2 * (capacity / smallest) + 1, 4 * kinds) by { cases shift }
+}
