@@ -70,7 +70,7 @@ These hold for every ladder, arena and order of calls, on the tuned code itself.
 - **New arenas.** An arena is made exactly when its top-level sizes are on the ladder and total at most 2^56. It starts with just those blocks, in order and free. `fitting` leaves out less than the smallest size.
 - **No overlap.** The blocks fill the arena, with no gap or overlap. A new block holds its request, has a size on the ladder, and is cut from a free block by the ladder's splits. A block that's in use stays as it is until it's freed.
 - **Fewest splits.** No route from any free block gives a smaller size that holds the request, or the same size in fewer splits. `splits` is how many were made.
-- **Refusals.** A request is out of range exactly when it's negative or above every size. Any other is refused exactly when no free block is large enough. `free` accepts exactly the offsets where a block in use starts, so a new block can be freed, and not twice in a row. A refused call changes nothing.
+- **Refusals.** A request is out of range exactly when it's negative or above every size. Any other is refused exactly when no free block is large enough. `free` accepts exactly the offsets where a block in use starts, so a new block can be freed, and not twice in a row. A refused call changes nothing, and its error holds the request or the offset.
 - **Merging.** A merge only ever undoes a split, so neighbors from different splits stay apart, as do top-level blocks. A split's two pieces are never both left free.
 - **Restoring.** Once everything has been freed, in any order, the blocks are exactly the top-level ones.
 - **Figures.** `block_at` and `blocks` report the blocks as they are, and `usage` gives the space in use, the space that's free and the largest free block. An allocation's waste is its size less the request, and the running totals start at 0 and change by just those amounts.
@@ -85,7 +85,7 @@ To read them, start with the claims in buddies.stet, and the rules about several
 
 - Which of several equally good blocks or routes is taken (see NOTES.md).
 - The sizes and splits of the binary, Fibonacci and weighted ladders, and that `fitting` takes the largest blocks first.
-- Which error a bad table or arena gets, what each error holds and says, and `waste_share()`.
+- Which error a bad table or arena gets and what that holds, the wording of every error, and the value of `waste_share()`.
 - That choosing a block takes at most two masks for each size, and that the classic ladders take only a few bits for each smallest block. The times and the other memory figures are only measured.
 
 The tests compare every call with a slow, plain model, on random ladders and on a message buffer's traffic. A script checks the benchmark's full loads against recorded answers. The tests also fill large arenas and empty them in several orders, and check the classic ladders by example.

@@ -241,6 +241,7 @@ pub simd fn Allocator.allocate(edit self, request: Int) -> Allocation fails Allo
   claim succeeds
     == (request >= 0
       and any block: Span { before.status(block) is :free and block.size >= request })
+  claim if fails :no_room(refused) | :out_of_range(refused) { refused == request }
   claim if fails { identical(self, old self) }
 
   // The block is cut from a free one. It's then in use, as are all that were.
@@ -301,6 +302,7 @@ pub simd fn Allocator.free(edit self, offset: Int) -> ignorable Size fails NotAl
   // It accepts exactly the blocks that are in use. Otherwise nothing changes.
   claim succeeds == any block: Span { before.status(block) is :used and block.offset == offset }
   claim succeeds == ((old self).block_at(offset) is some(block) and not block.is_free)
+  claim if fails NotAllocated { offset: refused } { refused == offset }
   claim if fails { identical(self, old self) }
   claim if succeeds {
     (old self).block_at(offset)?.size == result and @used == old @used - result
