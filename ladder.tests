@@ -68,6 +68,52 @@ test "a weighted ladder splits unevenly or in half" {
   expect splits_of(ladder) == "2=1+1 3=2+1 4=3+1 4=2+2 6=3+3 6=4+2 8=6+2 8=4+4"
 }
 
+type ValidSize = Int where 1 <= it <= 1 << 56
+
+test "a binary or weighted ladder has all its sizes up to any limit" (a: ValidSize, b: ValidSize) {
+  (unit, up_to) = (min(a, b), max(a, b))
+  powers = List.filled_by(57, n => Int(1) << n)
+  binary = Ladder.binary(unit, up_to)
+  expect binary.sizes == multiples(unit, powers, up_to)
+  expect binary.depth() == binary.sizes.size - 1
+
+  weights = (powers + powers.map(power => 3 * power)).sorted()
+  expect Ladder.weighted(unit, up_to).sizes == multiples(unit, weights, up_to)
+}
+
+test "a weighted ladder has every split that adds up" (a: ValidSize, b: ValidSize) {
+  ladder = Ladder.weighted(min(a, b), up_to: max(a, b))
+  sizes = ladder.sizes
+  var expected = List<Way>()
+  for left, size in sizes {
+    for right in 0..=left {
+      if sizes.find_where(sum => sum == size + sizes[right]) is some(whole) {
+        expected.push(Way { whole, left, right })
+      }
+    }
+  }
+
+  expect ladder.ways.size == expected.size and expected.all(way => ladder.ways.has(way))
+}
+
+test "a Fibonacci ladder has all its sums up to any limit" (
+  a: ValidSize,
+  b: ValidSize,
+  c: ValidSize,
+) {
+  rising = [a, b, c].sorted()
+  (first, second) = each((rising[0], rising[1]), (rising[1], rising[0]), (rising[0], rising[0]))
+  var terms: List<Int> = [first, second], splits = List<Text>()
+  while terms.last_items(2) is [older, newer] and older + newer <= rising[2] {
+    splits.push("{older + newer}={newer}+{older}")
+    terms.push(older + newer)
+  }
+
+  ladder = Ladder.fibonacci(first, second, up_to: rising[2])
+  expect ladder.sizes.map(size => Int(size)) == Set.of(terms).keys().sorted()
+  expect splits_of(ladder) == splits.join(" ")
+}
+
 test "the classic ladders reach the largest size" {
   expect Ladder.binary(1, up_to: 1 << 56).depth() == 56
   expect Ladder.weighted(1, up_to: 1 << 56).sizes.size == 112
@@ -84,6 +130,10 @@ test "the classic ladders refuse bad sizes" {
   expect Ladder.fibonacci(8, bad, 64) fails :size_out_of_range(_)
   expect Ladder.fibonacci(8, 8, bad) fails :size_out_of_range(_)
   expect Ladder.binary(16, up_to: 15) fails :no_sizes
+}
+
+fn multiples(unit: ValidSize, factors: [Int], up_to: ValidSize) -> List<Size> {
+  factors.filter(factor => factor <= up_to / unit).map(factor => Size(factor * unit))
 }
 
 fn splits_of(ladder: Ladder) -> Text {
