@@ -1,9 +1,13 @@
 # Notes
 
 ## Open questions
-- **Fewest splits from which block?** We compare the routes from every free block, so a large block that is one split away is cut before a smaller one that is two away. The other reading takes the smallest block first.
+- **Is it enough that the depth bounds the splits and merges?** SPEC.md says that it bounds the work, and we take the depth to be the longest chain of splits. But choosing the free block takes up to two tests of a bit mask for each *size*. On a ladder of depth 1, an allocation and a free took 0.14 µs with 20 sizes, and 5 µs with 4,000. The classic ladders are about as deep as they are long, so they meet the bound. We know no way to meet it for every ladder while taking the best of all free blocks.
+- **Should a request that can never be met have its own error?** `Allocator.fitting(Ladder.fibonacci(16, 24, 1_000_000), 65_536)` has no block above 54,120, so 60,000 gets `:no_room` even when nothing is in use. A caller that waits and retries would wait for ever. It could be `:out_of_range` instead, which would then depend on the arena as well as the ladder.
+- **Should an allocator be impossible to copy?** After `radio = Radio { arena }`, a caller that goes on using `arena` has two allocators, which hand out the same offsets with no warning. A `unique type` would stop that at compile time, but would rule out snapshots and break callers that copy.
+- **Should an arena that's too large for memory be an error?** Today it ends the program. The tags are sized for an arena that's full of the smallest size, even if no split can make it, so one block of 2^40 on the ladder [1, 2^40] is enough. An error would need a limit from the caller.
+- **Should a stale offset be caught?** Once an offset has been handed out again, freeing it a second time frees the new owner's block. Catching that needs a serial number for each block, which is more than a few bits.
+- **Fewest splits from which block?** We compare the routes from every free block, so a large block that is one split away is cut before a smaller one that is two away. That can cost a later request: with a free 4 that only halves and a free 9 = 8 + 1, a request for 1 cuts the 9, and one for 9 is then refused. The other reading takes the smallest block first.
 - **What if no free block can be split to the needed size?** With the sizes 8, 13 and 21, a free 13 can't yield an 8. We give the next size that can be made, and report the extra as waste, since refusing would leave room unused.
-- **What is the ladder's depth?** We take it to be the longest chain of splits, which bounds the splits or merges of one call. Choosing the free block also takes a few tests of a bit mask, and at worst two for each size.
 - **Which waste figures?** We report each block's waste, and the total since the allocator was made. The waste of just the blocks in use would need each request to be stored, which is more than a few bits.
 
 ## Rules that always hold

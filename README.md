@@ -41,9 +41,11 @@ demo/main.stet shows blocks splitting and merging, and compares ladders on a rad
 
 An offset is only a number. Freeing it twice is refused, unless it has been handed out again in between, and then it frees the new block. Offsets are multiples of whatever divides every size, so choose the sizes for the alignment that you need.
 
+A request that's larger than every top-level block gets `:no_room` however much is freed, so don't wait and retry for it. An `Allocator` is a value, and a copy hands out the same offsets as the original, so keep one and pass it with `edit`.
+
 ## Costs
 
-An `allocate` or a `free` makes at most `ladder.depth()` splits or merges, and never walks a list of blocks. bench/messages.stet passes 10 million messages of awkward sizes through a device's buffer, in bursts. These are the times for a message's two calls, on a shared machine, and the allocator's memory:
+An `allocate` or a `free` makes at most `ladder.depth()` splits or merges, and never walks a list of blocks. Choosing the block to split takes up to two tests of a bit mask for each size, which can reach a few microseconds with thousands of sizes. bench/messages.stet passes 10 million messages of awkward sizes through a device's buffer, in bursts. These are the times for a message's two calls, on a shared machine, and the allocator's memory:
 
 | Ladder, from 16 bytes up | Arena of 256 KiB | Arena of 64 MiB |
 |-|-|-|
@@ -54,11 +56,14 @@ An `allocate` or a `free` makes at most `ladder.depth()` splits or merges, and n
 
 bench/main.stet times the extremes, in an arena of 1 GiB. The pair takes about 400 ns when a million blocks are freed at random, since it mostly waits for memory. It takes 70 ns (Fibonacci) to 460 ns (binary) when each call goes from the top of the ladder or back.
 
-All the memory is set aside at the start, and an arena for which it doesn't fit ends the program. So does a ladder whose sizes, with two more for each split, number 2^32 or more.
+Each new arena works out its own routes, in time that grows with the sizes times the splits. That takes over a second for 1,000 sizes with every split that adds up.
+
+All the memory is asked for at the start, though the system may only supply a page when it's first used. An arena for which it doesn't fit ends the program.
 
 - Most of it is for tags, one or two for each smallest block that the arena could hold. A tag has 16 bits, unless the ladder has hundreds of splits, or its smallest size is many times the largest power of two that divides them all. Then tags are wider, and calls are slower.
 - Each size has one or two bits for every block of that size that the arena could hold, and at least one for every 256 tags.
 - The routes take 4 to 12 bytes for each pair of sizes, and 160 for each split.
+- While it runs, `fitting` also takes 8 bytes for each top-level block. That's more than the tags if the ladder's largest size is only a few times its smallest.
 
 `stet add` takes about a minute, since it proves that the package's guards can't fail.
 
@@ -75,7 +80,9 @@ These hold for every ladder, arena and order of calls, on the tuned code itself.
 - **Restoring.** Once everything has been freed, in any order, the blocks are exactly the top-level ones.
 - **Figures.** `block_at` and `blocks` report the blocks as they are, and `usage` gives the space in use, the space that's free and the largest free block. An allocation's waste is its size less the request, and the running totals start at 0 and change by just those amounts.
 - **Work.** No call splits or merges more times than the ladder is deep. `allocate` and `free` never use the heap.
-- **No panics.** Every call ends. None panics, unless a running total passes 2^127, or a new arena's tables are vast. For that, the ladder's sizes, with two more for each split, have to number 2^32. Or that count, or the number of smallest blocks that the arena could hold, has to reach 2^44 when multiplied by the number of sizes. Most indexes and sums are still checked at run time, but no other check can fail.
+- **No panics.** Every call ends. Most indexes and sums are still checked at run time, but none of those checks can fail, apart from the 128-bit sum of a running total. The only other panic is for a new arena whose tables would be vast, which takes one of these:
+  - The ladder's *kinds*, which are one for each size and two for each split, number 2^32 or more.
+  - Its sizes times its kinds, or its sizes times the smallest blocks that the arena could hold, come to 2^44 or more.
 
 The proofs take the claims of Stet's own library on trust, and suppose that memory doesn't run out.
 
@@ -86,6 +93,7 @@ To read them, start with the claims in buddies.stet, and the rules about several
 - Which of several equally good blocks or routes is taken (see NOTES.md).
 - The sizes and splits of the binary, Fibonacci and weighted ladders, and that `fitting` takes the largest blocks first.
 - Which error a bad table or arena gets and what that holds, the wording of every error, and the value of `waste_share()`.
+- That a running total can grow past an Int without a panic. Its limit is 2^127.
 - That choosing a block takes at most two masks for each size, and that the classic ladders take only a few bits for each smallest block. The times and the other memory figures are only measured.
 
 The tests compare every call with a slow, plain model, on random ladders and on a message buffer's traffic. A script checks the benchmark's full loads against recorded answers. The tests also fill large arenas and empty them in several orders, and check the classic ladders against their definitions, from random starting sizes and limits.
