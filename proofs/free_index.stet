@@ -450,8 +450,4 @@ proof fn index_fits(rungs: Int, slots: Int, leaves: Int, roots: Int, words_per_r
   require 1 <= rungs <= 1 << 32, 1 <= leaves <= slots / 64 + 1, slots >= 0
   require 0 <= roots <= 33 * rungs, 0 <= words_per_root <= leaves / 32 + 1
   claim if rungs * slots < 1 << 46 { roots * words_per_root + rungs * leaves < max_words }
-
-  mul_monotonic(64 * leaves, slots + 64, rungs)
-  mul_monotonic(roots, 33 * rungs, words_per_root)
-  mul_monotonic(32 * words_per_root, leaves + 32, rungs)
 }

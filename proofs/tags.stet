@@ -58,5 +58,5 @@ proof fn Tags.decode(self, slot: Int) {
 proof fn slots_are_few(capacity: Size, smallest: Size, kinds: Size, shift: Shift) {
   require smallest > 0, 1 <= kinds <= 1 << 32
   require shift == smallest.bit_width() - 1 or shift >= 56 - (2 * kinds).bit_width()
-  claim capacity >> shift <= max(2 * (capacity / smallest) + 1, 4 * kinds) by { cases shift }
+  claim capacity >> shift <= max(2 * (capacity / smallest) + 1, 4 * kinds)
 }
