@@ -7,6 +7,16 @@ fn fibonacci_arena(top_level: [Int]) -> Allocator {
   Allocator(Ladder.fibonacci(8, 13, up_to: 144), top_level)
 }
 
+// Its largest block is 54,120, though the ladder goes on above that.
+fn fitted_arena() -> Allocator {
+  Allocator.fitting(Ladder.fibonacci(16, 24, up_to: 1_000_000), 65_536)
+}
+
+fn readme_ladder() -> Ladder {
+  splits = [Split(100, 60, 40), Split(100, 80, 20), Split(60, 40, 20), Split(40, 20, 20)]
+  Ladder([20, 40, 60, 80, 100], splits)
+}
+
 test "a request gets the next size up, and the rest stays free" {
   var arena = fibonacci_arena([144])
   expect arena.allocate(20) == Allocation { offset: 123, size: 21, waste: 1, splits: 2 }
@@ -41,6 +51,58 @@ test "a request that can't be met changes nothing" {
   expect arena.allocate(144) fails :no_room(144)
   expect arena.allocate(each(-1, 145, Int.min_value(), Int.max_value())) fails :out_of_range(_)
   expect arena.picture() == "55 34"
+}
+
+test "a request above every top-level block is out of range, and changes nothing" {
+  var arena = fitted_arena()
+  expect arena.allocate(60_000) fails :out_of_range(60_000)
+  expect arena.allocate(54_121) fails :out_of_range(54_121)
+  expect arena.allocate(2_000_000) fails :out_of_range(2_000_000)
+  expect arena.picture() == "54120 7896 3016 440 64"
+  expect arena.usage().total_requested == 0 and arena.usage().total_waste == 0
+}
+
+test "a request for the largest top-level block has no room only until that's freed" {
+  var arena = fitted_arena()
+  expect arena.allocate(54_120) == Allocation { offset: 0, size: 54_120, waste: 0, splits: 0 }
+  expect arena.allocate(54_120) fails :no_room(54_120)
+  arena.free(0)
+  expect arena.allocate(54_120).offset == 0
+}
+
+test "the largest top-level block sets the range, wherever it lies and whatever is in use" {
+  var arena = Allocator(readme_ladder(), [40, 60])
+  expect arena.allocate(61) fails :out_of_range(61)
+  expect arena.allocate(100) fails :out_of_range(100)
+  expect arena.allocate(101) fails :out_of_range(101)
+  expect arena.allocate(60).offset == 40
+  expect arena.allocate(41) fails :no_room(41)
+  expect arena.allocate(60) fails :no_room(60)
+  expect arena.allocate(61) fails :out_of_range(61)
+}
+
+test "a full arena has no room for any request that's in range" {
+  var arena = Allocator(readme_ladder(), [100, 100])
+  expect arena.allocate(100).offset == 0
+  expect arena.allocate(100).offset == 100
+  expect arena.allocate(100) fails :no_room(100)
+  expect arena.allocate(0) fails :no_room(0)
+  expect arena.allocate(101) fails :out_of_range(101)
+  expect arena.allocate(-1) fails :out_of_range(-1)
+}
+
+test "every request is out of range in an arena with no blocks" {
+  var arena = each(Allocator(readme_ladder(), []), Allocator.fitting(readme_ladder(), 19))
+  expect arena.allocate(0) fails :out_of_range(0)
+  expect arena.allocate(1) fails :out_of_range(1)
+  expect arena.allocate(20) fails :out_of_range(20)
+}
+
+test "a request is in range even if the top-level block can't be split to its size" {
+  var arena = Allocator(Ladder([8, 13, 21], [Split(21, 13, 8)]), [13])
+  expect arena.allocate(14) fails :out_of_range(14)
+  expect arena.allocate(8) == Allocation { offset: 0, size: 13, waste: 5, splits: 0 }
+  expect arena.allocate(8) fails :no_room(8)
 }
 
 test "an arena may be empty" {
