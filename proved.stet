@@ -1,7 +1,7 @@
 // The rules in NOTES.md that span several calls, in a caller's own terms. Each function makes the
 // real calls, and is proved for every arena and every argument.
 
-import ./buddies { Allocator, Ladder }
+import ./buddies { AllocateError, Allocator, Ladder }
 import ./forest { Span }
 
 // No two blocks overlap, whether they're free or in use, and none leaves the arena.
@@ -98,6 +98,46 @@ pub fn is_restored(take ladder: Ladder, top_level: [Int], calls: [Call]) -> Bool
   }
 
   held != 0 or arena.blocks() == original
+}
+
+// A request that's told `no_room` is worth waiting for: after any calls at all, it succeeds if
+// nothing is in use.
+pub fn no_room_is_only_for_now(edit arena: Allocator, request: Int, calls: [Call]) -> Bool {
+  claim result
+
+  if try_request(edit arena, request) is not some(:no_room(_)) { return true }
+  make_calls(edit arena, calls)
+  proof arena.is_whole_when_unused()
+  arena.usage().used > 0 or try_request(edit arena, request) is none
+}
+
+// A request that's told `out_of_range` is told so again, after any calls at all.
+pub fn out_of_range_is_for_ever(edit arena: Allocator, request: Int, calls: [Call]) -> Bool {
+  claim result
+
+  if try_request(edit arena, request) is not some(:out_of_range(_)) { return true }
+  make_calls(edit arena, calls)
+  try_request(edit arena, request) is some(:out_of_range(_))
+}
+
+// Returns the error, if the request is refused.
+fn try_request(edit arena: Allocator, request: Int) -> AllocateError? {
+  _ = arena.allocate(request) catch error { return error }
+  none
+}
+
+fn make_calls(edit arena: Allocator, calls: [Call]) {
+  spec top_level = (old arena).forest().top_level
+  claim arena.forest().top_level == top_level
+
+  for call in calls {
+    invariant arena.forest().top_level == top_level
+
+    match call {
+      :allocate(request) => _ = try_request(edit arena, request)
+      :free(offset) => arena.free(offset) catch _ {}
+    }
+  }
 }
 
 // Each split that's in the arena is one of the ladder's, and its pieces are never both free.

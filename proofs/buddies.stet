@@ -177,6 +177,14 @@ proof fn sizes_fit(in_use: [Size], count: Int, end: Int) {
   }
 }
 
+internal proof fn Allocator.is_whole_when_unused(self) {
+  claim every top in @forest().top_level {
+    if @used == 0 { @forest().status(top) is :free }
+  } by {
+    if @used == 0 { @forest().is_restored(top) }
+  }
+}
+
 proof fn Allocator.is_restored(self, blocks: [Block]) {
   spec spans = blocks.map(block => block.span())
   spec top_level = @forest().top_level

@@ -1,16 +1,30 @@
 // Runs the allocator beside the model, on random ladders and random calls.
-import buddies { Allocation, Allocator, Block, Ladder, NotAllocated, Split }
+import buddies { AllocateError, Allocation, Allocator, Block, Ladder, NotAllocated, Split }
 import random { Rng }
 import ../bench/traffic
 import ./model { Model }
 
-type Trial { arena: Allocator, model: Model, held: List<Allocation> = [] }
+type Trial {
+  arena: Allocator,
+  model: Model,
+  held: List<Allocation> = [],
+  refusals: List<AllocateError> = [],
+}
 
 test "small ladders with many ways to split" (seed: u32) {
   var rng = random.new(seed)
   unit = [1, 1, 8, 1500, (1 << 40) + 1][rng.below(5)]
   sizes = rng.sample(List.filled_by(24, n => (n + 1) * unit), 1 + rng.below(16))
   run_trial(edit rng, sizes, every_split(sizes).filter(_ => rng.chance(0.4)), calls: 100)
+}
+
+test "arenas that may lack the ladder's largest sizes, or have no blocks" (seed: u32) {
+  var rng = random.new(seed)
+  unit = [1, 8, 1500][rng.below(3)]
+  sizes = rng.sample(List.filled_by(24, n => (n + 1) * unit), 1 + rng.below(16))
+  splits = every_split(sizes).filter(_ => rng.chance(0.4))
+  top_level = List.filled_by(rng.below(4), _ => sizes[rng.below(sizes.size)])
+  run_in_arena(edit rng, sizes, splits, top_level, calls: 50)
 }
 
 test "ladders with more than 64 sizes" (seed: u32) {
@@ -98,10 +112,11 @@ fn run_in_arena(edit rng: Rng, sizes: [Int], splits: [Split], top_level: [Int], 
   expect trial.arena.ladder.depth() == trial.model.depth()
   original = trial.model.blocks()
   for _ in 0..calls {
-    match rng.below(10) {
+    match rng.below(11) {
       0 => trial.free(rng.below(top_level.sum() + 2) - 1)
       1..=3 => if rng.choice(trial.held) is some(block) { trial.free(block.offset) }
       4 => trial.allocate(sizes[rng.below(sizes.size)])
+      5 => trial.allocate(if rng.chance(0.2) { -1 } else { sizes[rng.below(sizes.size)] + 1 })
       else => trial.allocate(rng.below(rising[rng.below(rising.size.ceil_div(2))] + 1))
     }
 
@@ -113,10 +128,15 @@ fn run_in_arena(edit rng: Rng, sizes: [Int], splits: [Split], top_level: [Int], 
   for offset in offsets { trial.free(offset) }
   trial.compare()
   expect trial.arena.blocks() == original
+  trial.retry_refusals()
 
   // The restored blocks can be used, and nothing else is left in the arena.
   for size in top_level { expect trial.arena.allocate(size).splits == 0 }
-  expect trial.arena.allocate(0) fails :no_room(0)
+  if top_level.is_empty() {
+    expect trial.arena.allocate(0) fails :out_of_range(0)
+  } else {
+    expect trial.arena.allocate(0) fails :no_room(0)
+  }
 }
 
 fn Trial.compare(self) {
@@ -130,9 +150,14 @@ fn Trial.compare(self) {
 }
 
 fn Trial.allocate(edit self, request: Int) {
-  expected = @model.allocate(request) else {
-    expect @arena.allocate(request) fails :no_room(_)
-    expect not @arena.blocks().any(block => block.is_free and block.size >= request)
+  expected = @model.allocate(request) catch refusal {
+    match refusal {
+      :no_room(_) => expect @arena.allocate(request) fails :no_room(request)
+      :out_of_range(_) => expect @arena.allocate(request) fails :out_of_range(request)
+    }
+
+    expect request < 0 or not @arena.blocks().any(block => block.is_free and block.size >= request)
+    @refusals.push(refusal)
     return
   }
 
@@ -145,6 +170,16 @@ fn Trial.allocate(edit self, request: Int) {
   expect @held.all(other => end <= other.offset or other.offset + other.size <= block.offset)
   expect block.splits <= @arena.ladder.depth()
   @held.push(block)
+}
+
+// With everything freed, a request succeeds if it had no room, and not if it was out of range.
+fn Trial.retry_refusals(edit self) {
+  for refusal in @refusals {
+    match refusal {
+      :no_room(request) => @arena.free(@arena.allocate(request).offset)
+      :out_of_range(request) => expect @arena.allocate(request) fails :out_of_range(_)
+    }
+  }
 }
 
 fn Trial.free(edit self, offset: Int) {

@@ -1,16 +1,22 @@
 // A slow, plain allocator, written from SPEC.md and NOTES.md. It uses none of the package's logic.
 // It searches for a route on each call, and each block remembers every split that led to it.
-import buddies { Allocation, Block, Split }
+import buddies { AllocateError, Allocation, Block, Split }
 
 // `history` has a serial number for each split that led to the block, with the latest last.
 data Part { offset: Int, size: Int, is_free: Bool = true, history: List<Int> = [] }
 
-pub type Model { sizes: List<Int>, splits: List<Split>, parts: List<Part>, serial: Int = 0 }
+pub type Model {
+  sizes: List<Int>,
+  splits: List<Split>,
+  top_level: List<Int>,
+  parts: List<Part>,
+  serial: Int = 0,
+}
 
 pub fn Model.new(sizes: [Int], splits: [Split], top_level: [Int]) -> Model {
   var parts = List<Part>()
   for at, size in top_level { parts.push(Part { offset: top_level[..at].sum(), size }) }
-  Model { sizes: sizes.sorted(), splits, parts }
+  Model { sizes: sizes.sorted(), splits, top_level, parts }
 }
 
 pub fn Model.blocks(self) -> List<Block> {
@@ -28,7 +34,8 @@ pub fn Model.depth(self) -> Int {
   depths.values().max() else 0
 }
 
-pub fn Model.allocate(edit self, request: Int) -> Allocation? {
+pub fn Model.allocate(edit self, request: Int) -> Allocation fails AllocateError {
+  if request < 0 or @top_level.all(size => size < request) { fail :out_of_range(request) }
   for size in @sizes.filter(size => size >= request) {
     distances = @distances_to(size)
     usable = @parts.filter(part => part.is_free and distances.has(part.size))
@@ -41,7 +48,7 @@ pub fn Model.allocate(edit self, request: Int) -> Allocation? {
     return Allocation { offset: @parts[at].offset, size, waste: size - request, splits }
   }
 
-  none
+  fail :no_room(request)
 }
 
 // Returns the fewest splits to the goal from each size that can reach it, by a breadth-first
