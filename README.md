@@ -41,7 +41,9 @@ demo/main.stet shows blocks splitting and merging, and compares ladders on a rad
 
 An offset is only a number. Freeing it twice is refused, unless it has been handed out again in between, and then it frees the new block. Offsets are multiples of whatever divides every size, so choose the sizes for the alignment that you need.
 
-A request that's larger than every top-level block gets `:no_room` however much is freed, so don't wait and retry for it. An `Allocator` is a value, and a copy hands out the same offsets as the original, so keep one and pass it with `edit`.
+A request is `:out_of_range` exactly when it's negative or larger than every top-level block of its arena, whatever is in use, so it never succeeds there. In an arena with no blocks, that's every request, even 0. Any other request that's refused gets `:no_room`, which means "full for now": it succeeds once everything has been freed, if not before.
+
+An `Allocator` is a value, and a copy hands out the same offsets as the original, so keep one and pass it with `edit`.
 
 ## Costs
 
@@ -75,7 +77,8 @@ These hold for every ladder, arena and order of calls, on the tuned code itself.
 - **New arenas.** An arena is made exactly when its top-level sizes are on the ladder and total at most 2^56. It starts with just those blocks, in order and free. `fitting` leaves out less than the smallest size.
 - **No overlap.** The blocks fill the arena, with no gap or overlap. A new block holds its request, has a size on the ladder, and is cut from a free block by the ladder's splits. A block that's in use stays as it is until it's freed.
 - **Fewest splits.** No route from any free block gives a smaller size that holds the request, or the same size in fewer splits. `splits` is how many were made.
-- **Refusals.** A request is out of range exactly when it's negative or above every size. Any other is refused exactly when no free block is large enough. `free` accepts exactly the offsets where a block in use starts, so a new block can be freed, and not twice in a row. A refused call changes nothing, and its error holds the request or the offset.
+- **Refusals.** A request is out of range exactly when it's negative or larger than every top-level block. Any other is refused exactly when no free block is large enough. `free` accepts exactly the offsets where a block in use starts, so a new block can be freed, and not twice in a row. A refused call changes nothing, and its error holds the request or the offset.
+- **Retrying.** Whatever calls come in between, a request that got `:no_room` succeeds if nothing is in use, and one that got `:out_of_range` gets it again.
 - **Merging.** A merge only ever undoes a split, so neighbors from different splits stay apart, as do top-level blocks. A split's two pieces are never both left free.
 - **Restoring.** Once everything has been freed, in any order, the blocks are exactly the top-level ones.
 - **Figures.** `block_at` and `blocks` report the blocks as they are, and `usage` gives the space in use, the space that's free and the largest free block. An allocation's waste is its size less the request, and the running totals start at 0 and change by just those amounts.

@@ -62,14 +62,16 @@ ArenaError is Shown {
   }
 }
 
-// Each case holds the request. Only `no_room` can be cured by freeing blocks.
+// Each case holds the request. One that gets `no_room` succeeds once enough has been freed, and one
+// that's `out_of_range` never succeeds in that arena.
 pub type AllocateError = no_room(Int) | out_of_range(Int)
 
 AllocateError is Shown {
   fn text(self) -> Text {
     match self {
       :no_room(request) => "no free block can hold {request}"
-      :out_of_range(request) => "a request for {request} is negative, or above the ladder's sizes"
+      :out_of_range(request) =>
+        "a request for {request} is negative, or larger than every top-level block"
     }
   }
 }
@@ -84,6 +86,7 @@ NotAllocated is Shown {
 pub type Allocator {
   pub readonly ladder: Ladder,
   pub readonly capacity: Size,  // The total size of the top-level blocks.
+  largest_top_level: Int?,      // It's none if the arena has no blocks.
   rounding: Rounding,
   plans: List<Plan>,  // One for each rung that a request can need.
   kinds: List<Kind>,
@@ -97,6 +100,7 @@ pub type Allocator {
 }
   claim @arena.forest.is_at_rest() and lists_used(@in_use, @arena.forest) and @used == @in_use.sum()
   claim @arena.forest.capacity == @capacity and lie_end_to_end(@arena.forest.top_level, @capacity)
+  claim @largest_top_level == @arena.forest.top_level.map(top => top.size).max()
   claim @arena.tables.design.ladder == @ladder and @arena.tables.kinds == @kinds
   claim @rounding.is_for(@ladder.sizes) and @shape_class == @arena.shape().class()
   claim @plans.size == @ladder.sizes.size
@@ -170,6 +174,7 @@ pub fn Allocator.new(take ladder: Ladder, top_level: [Int]) -> Allocator fails A
   Allocator {
     ladder,
     capacity,
+    largest_top_level: top_level.max(),
     rounding,
     plans,
     kinds,
@@ -236,8 +241,9 @@ pub simd fn Allocator.allocate(edit self, request: Int) -> Allocation fails Allo
   claim never panics except [Tally.total]
   claim terminates
 
-  // It's refused only if no size, or no free block, is large enough. Then nothing changes.
-  claim (fails :out_of_range(_)) == (request < 0 or every size in @ladder.sizes { size < request })
+  // It's refused only if it's negative, or no free block is large enough. Then nothing changes.
+  claim (fails :out_of_range(_))
+    == (request < 0 or every top in before.top_level { top.size < request })
   claim succeeds
     == (request >= 0
       and any block: Span { before.status(block) is :free and block.size >= request })
@@ -270,6 +276,7 @@ pub simd fn Allocator.allocate(edit self, request: Int) -> Allocation fails Allo
 
   spec was = self
   proof @blocks_are_on_the_ladder()
+  proof @blocks_are_within_the_top_level()
   need = @rounding.rung_for(@ladder.sizes, request) else fail :out_of_range(request)
   found = match @shape_class {
     :small => @arena.carve(small_shape, @plans[need], @kinds, @ladder)
@@ -277,7 +284,12 @@ pub simd fn Allocator.allocate(edit self, request: Int) -> Allocation fails Allo
     :other => @arena.carve_in_any_shape(@plans[need], @kinds, @ladder)
   }
 
-  carved = found else fail :no_room(request)
+  // Only a refusal asks whether a top-level block is large enough, so a success doesn't pay for it.
+  carved = found else {
+    is_in_range = @largest_top_level is some(largest) and request <= largest
+    fail if is_in_range { :no_room(request) } else { :out_of_range(request) }
+  }
+
   Carved { place, size, splits } = carved
   spec block = Span { offset: @arena.tags.format.offset_of(place), size }
   proof was.carving_is_best(@arena, request, need, carved)

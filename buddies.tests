@@ -47,10 +47,13 @@ test "a block that can't be split is handed out whole, if nothing fits better" {
 
 test "a request that can't be met changes nothing" {
   var arena = fibonacci_arena([55, 34])
-  expect arena.allocate(56) fails :no_room(56)
-  expect arena.allocate(144) fails :no_room(144)
+  expect arena.allocate(56) fails :out_of_range(56)
+  expect arena.allocate(144) fails :out_of_range(144)
   expect arena.allocate(each(-1, 145, Int.min_value(), Int.max_value())) fails :out_of_range(_)
   expect arena.picture() == "55 34"
+  _ = arena.allocate(55)
+  expect arena.allocate(35) fails :no_room(35)
+  expect arena.picture() == "[55] 34"
 }
 
 test "a request above every top-level block is out of range, and changes nothing" {
@@ -108,7 +111,7 @@ test "a request is in range even if the top-level block can't be split to its si
 test "an arena may be empty" {
   var arena = fibonacci_arena([])
   expect arena.blocks() == []
-  expect arena.allocate(0) fails :no_room(0)
+  expect arena.allocate(0) fails :out_of_range(0)
 }
 
 test "the top-level blocks are checked" {
@@ -191,8 +194,8 @@ test "a failure's message says what was wrong" {
     == "a top-level block has the size 56, which isn't on the ladder"
   expect "{ArenaError.capacity_out_of_range}" == "an arena's size has to be between 0 and 2^56"
   expect "{AllocateError.no_room(56)}" == "no free block can hold 56"
-  expect "{AllocateError.out_of_range(-1)}"
-    == "a request for -1 is negative, or above the ladder's sizes"
+  expect "{AllocateError.out_of_range(60_000)}"
+    == "a request for 60000 is negative, or larger than every top-level block"
   expect "{NotAllocated { offset: 34 }}" == "no block that's in use starts at 34"
 }
 

@@ -212,6 +212,17 @@ internal proof fn Forest.nesting_of(self, outer: Span, inner: Span) {
   }
 }
 
+// No block is larger than the top-level one that it was split from.
+internal proof fn Forest.fits_a_top_level_block(self, block: Span) {
+  require @is_sound(), @has(block)
+  decreases @capacity - block.size
+  claim any top in @top_level { block.size <= top.size }
+
+  @links_of(block)
+  @links_of(@parent(block))
+  if @parent(block) != block { @fits_a_top_level_block(@parent(block)) }
+}
+
 // Nothing overlaps a whole block, except the blocks that it was split from.
 pub proof fn Forest.stands_alone(self, block: Span, other: Span) {
   require @is_sound()

@@ -10,6 +10,18 @@ proof fn Allocator.blocks_are_on_the_ladder(self) {
   }
 }
 
+// A request that's too large for the top-level blocks is too large for every block.
+proof fn Allocator.blocks_are_within_the_top_level(self) {
+  claim every top in @forest().top_level { @forest().has(top) } by { @forest().links_of(top) }
+  claim every block: Span {
+    if @forest().has(block) {
+      any top in @forest().top_level { block.size <= top.size }
+    }
+  } by {
+    if @forest().has(block) { @forest().fits_a_top_level_block(block) }
+  }
+}
+
 internal proof fn Allocator.split_has_a_way(self, block: Span) {
   spec (forest, tables) = (@forest(), @arena.tables)
   claim if forest.status(block) is :split {
