@@ -218,8 +218,6 @@ internal proof fn Forest.fits_a_top_level_block(self, block: Span) {
   decreases @capacity - block.size
   claim any top in @top_level { block.size <= top.size }
 
-  @links_of(block)
-  @links_of(@parent(block))
   if @parent(block) != block { @fits_a_top_level_block(@parent(block)) }
 }
 

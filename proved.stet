@@ -131,8 +131,6 @@ fn make_calls(edit arena: Allocator, calls: [Call]) {
   claim arena.forest().top_level == top_level
 
   for call in calls {
-    invariant arena.forest().top_level == top_level
-
     match call {
       :allocate(request) => _ = try_request(edit arena, request)
       :free(offset) => arena.free(offset) catch _ {}

@@ -12,7 +12,7 @@ proof fn Allocator.blocks_are_on_the_ladder(self) {
 
 // A request that's too large for the top-level blocks is too large for every block.
 proof fn Allocator.blocks_are_within_the_top_level(self) {
-  claim every top in @forest().top_level { @forest().has(top) } by { @forest().links_of(top) }
+  claim every top in @forest().top_level { @forest().has(top) }
   claim every block: Span {
     if @forest().has(block) {
       any top in @forest().top_level { block.size <= top.size }
