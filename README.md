@@ -43,7 +43,7 @@ An offset is only a number. Freeing it twice is refused, unless it has been hand
 
 A request is `:out_of_range` exactly when it's negative or larger than every top-level block of its arena, whatever is in use, so it never succeeds there. In an arena with no blocks, that's every request, even 0. Any other request that's refused gets `:no_room`, which means "full for now": it succeeds once everything has been freed, if not before.
 
-An `Allocator` is a value, and a copy hands out the same offsets as the original, so keep one and pass it with `edit`.
+An `Allocator` is a value, so you can try out a batch of requests on a copy. But a copy hands out the same offsets as the original, so keep one for real use and pass it with `edit`.
 
 ## Costs
 
