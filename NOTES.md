@@ -12,6 +12,11 @@ None.
 6. A ladder whose splits would lose or invent space is never accepted.
 7. No call splits or merges more times than the ladder's depth, which is its longest chain of splits. Choosing the block may grow with the number of sizes.
 8. If I'm told `:no_room`, the same request succeeds once everything has been freed. If I'm told `:out_of_range`, it never succeeds in that arena.
+9. If I fit an arena to the room that sizing or designing gave me, on that ladder, and play my recording through it myself, nothing is refused. With one of the ladder's largest blocks fewer, something is.
+10. A designed ladder keeps all three of my limits: the alignment, the least size and the most splits.
+11. A design never needs more room than sizing gives for a binary, weighted or Fibonacci ladder that starts from my smallest allowed size, ends at its first size that holds my largest message, and is within my limit on splits.
+12. A ladder that I make from another's sizes and splits gives the same answers as that one.
+13. The same inputs always give the same answers.
 
 ## Other rules
 - The fewest splits are counted from every free block, so a large block that's one split away is cut before a smaller one that's two away.
@@ -24,3 +29,7 @@ None.
 - Sizes and splits may come in any order. A repeated split is harmless, but a repeated size is refused as a likely slip.
 - An arena may be empty, and can't be larger than 2^56, which is the range of an offset.
 - Top-level blocks never merge with each other.
+- A recording may hold a message of any size from 0 up, even one that no arena could hold. Its peak and a trial's waste are exact, even beyond an Int.
+- A message of size 0 adds nothing to the peak, but takes a block.
+- If a design is refused for several reasons, the error is the first of these: no arrivals, the alignment, the least size, the limit on splits, and passing 2^56.
+- Of designs that need the same room, the one that was tried first is kept, so a ladder of one size is never given up for an equal one with splits.
