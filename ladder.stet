@@ -119,6 +119,15 @@ internal spec fn Ladder.has_size(self, size: Int) -> Bool {
   any other in @sizes { other == size }
 }
 
+// The splits, by rising whole size, and otherwise as they were given, repeats included.
+pub fn Ladder.splits(self) -> List<Split> {
+  claim never panics
+  claim result.size == @ways.size
+    and every at, split in result { stands_for(@sizes, @ways[at], split) }
+
+  @ways.map(way => Split(@sizes[way.whole], @sizes[way.left], @sizes[way.right]))
+}
+
 // The longest chain of splits. No call of an allocator makes more splits or merges than this.
 pub fn Ladder.depth(self) -> Size {
   claim never panics

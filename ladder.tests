@@ -1,7 +1,31 @@
+import random
+
 test "a table may come in any order" {
   ladder = Ladder([21, 8, 34, 13], [Split(34, 13, 21), Split(21, 13, 8)])
   expect ladder.sizes == [8, 13, 21, 34]
   expect ladder.ways == [Way { whole: 2, left: 1, right: 0 }, Way { whole: 3, left: 1, right: 2 }]
+}
+
+test "a ladder gives back its splits by rising whole size" {
+  splits = [Split(100, 60, 40), Split(100, 80, 20), Split(60, 40, 20), Split(40, 20, 20)]
+  expect Ladder([20, 40, 60, 80, 100], splits).splits()
+    == [Split(40, 20, 20), Split(60, 40, 20), Split(100, 60, 40), Split(100, 80, 20)]
+
+  expect Ladder.fibonacci(16, 24, up_to: 64).splits() == [Split(40, 24, 16), Split(64, 40, 24)]
+  expect Ladder([8], []).splits() == []
+}
+
+test "splits of the same size come back as they were given, repeats included" (seed: u32) {
+  var rng = random.new(seed)
+  sizes = List.filled_by(6, n => n + 1)
+  splits = List.filled_by(rng.below(100), _ => {
+    (left, right) = (1 + rng.below(3), 1 + rng.below(3))
+    Split(left + right, left, right)
+  })
+
+  ladder = Ladder(sizes, splits)
+  expect ladder.splits() == sizes.flat_map(size => splits.filter(split => split.whole == size))
+  expect Ladder(ladder.sizes, ladder.splits()) == ladder
 }
 
 test "bad sizes are refused" {
@@ -137,8 +161,7 @@ fn multiples(unit: ValidSize, factors: [Int], up_to: ValidSize) -> List<Size> {
 }
 
 fn splits_of(ladder: Ladder) -> Text {
-  sizes = ladder.sizes
-  ladder.ways.map(way => "{sizes[way.whole]}={sizes[way.left]}+{sizes[way.right]}").join(" ")
+  ladder.splits().map(split => "{split.whole}={split.left}+{split.right}").join(" ")
 }
 
 fn refusal(sizes: [Int], splits: [Split]) -> Text? {
