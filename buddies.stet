@@ -17,6 +17,7 @@ import ./kinds { Design, Kind, KindNumbers, count_kinds, list_kinds, too_many_ki
 import ./ladder as ladders
 import ./ladder { find_rung }
 import ./plan { Plan }
+import ./recording
 import ./rounding { Rounding, is_lowest_fit }
 import ./routes { Step, follow, no_route_is_better, route_goes_on }
 import ./shape { ShapeClass, large_shape, small_shape }
@@ -26,6 +27,10 @@ import ./tally { Tally }
 pub type Ladder = ladders.Ladder
 pub type LadderError = ladders.LadderError
 pub type Split = ladders.Split
+
+pub type RecordedStep = recording.RecordedStep
+pub type Recording = recording.Recording
+pub type RecordingError = recording.RecordingError
 
 // The block that a request was given. `waste` is how much larger it is than the request, and
 // `splits` is how many splits it took to make.

@@ -1,0 +1,32 @@
+// Recordings and ladders that several tests use.
+import buddies { Ladder, RecordedStep, Recording, Split }
+import random { Rng }
+
+pub fn readme_ladder() -> Ladder {
+  splits = [Split(100, 60, 40), Split(100, 80, 20), Split(60, 40, 20), Split(40, 20, 20)]
+  Ladder([20, 40, 60, 80, 100], splits)
+}
+
+pub fn short_recording() -> Recording {
+  Recording([:arrive(33), :arrive(60), :arrive(15), :leave(0), :leave(2), :arrive(45), :arrive(0)])
+}
+
+// Messages of these sizes arrive, and none leaves.
+pub fn arrivals(sizes: [Int]) -> Recording {
+  Recording(sizes.map(size => RecordedStep.arrive(size)))
+}
+
+pub fn random_recording(edit rng: Rng, sizes: [Int], length: Int) -> Recording {
+  var steps = List<RecordedStep>(), held = List<Int>(), arrived = 0
+  for _ in 0..length {
+    if not held.is_empty() and rng.chance(0.4) {
+      steps.push(:leave(held.remove(rng.below(held.size))))
+    } else {
+      steps.push(:arrive(sizes[rng.below(sizes.size)]))
+      held.push(arrived)
+      arrived += 1
+    }
+  }
+
+  Recording(steps)
+}
