@@ -1,5 +1,10 @@
 // A checked record of a device's traffic.
 
+part playing
+
+import ./buddies { Allocator, ArenaError }
+import ./ladder { Ladder }
+
 // A message of this size arrives, or the message with this number leaves. Messages are numbered
 // from 0 as they arrive.
 pub type RecordedStep = arrive(Int) | leave(Int)

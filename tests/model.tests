@@ -1,6 +1,6 @@
 // A slow, plain allocator, written from SPEC.md and NOTES.md. It uses none of the package's logic.
 // It searches for a route on each call, and each block remembers every split that led to it.
-import buddies { AllocateError, Allocation, Block, Split }
+import buddies { AllocateError, Allocation, Block, RecordedStep, Split, Trial }
 
 // `history` has a serial number for each split that led to the block, with the latest last.
 data Part { offset: Int, size: Int, is_free: Bool = true, history: List<Int> = [] }
@@ -108,4 +108,31 @@ fn Model.find_free_buddies(self) -> Int? {
   }
 
   none
+}
+
+// Plays a recording's steps through the largest blocks that fit in the room.
+pub fn play(sizes: [Int], splits: [Split], room: Int, steps: [RecordedStep]) -> Trial {
+  var top_level = List<Int>()
+  while sizes.filter(size => top_level.sum() + size <= room).max() is some(size) {
+    top_level.push(size)
+  }
+
+  var model = Model(sizes, splits, top_level)
+  var given = Map<Int, Allocation>()
+  var refused = List<Size>()
+  for at, step in steps {
+    match step {
+      :arrive(size) => {
+        message = given.size + refused.size
+        given[message] = model.allocate(size) catch _ {
+          refused.push(at)
+          continue
+        }
+      }
+      :leave(message) => if given.get(message) is some(block) { _ = model.free(block.offset) }
+    }
+  }
+
+  total_waste = given.values().sum(block => i128(block.waste))
+  Trial { refused: refused.size, first_refused: refused.first(), total_waste }
 }

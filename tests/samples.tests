@@ -30,3 +30,10 @@ pub fn random_recording(edit rng: Rng, sizes: [Int], length: Int) -> Recording {
 
   Recording(steps)
 }
+
+// Some multiples of the unit, up to 24 times it, with some of the splits that add up.
+pub fn random_ladder(edit rng: Rng, unit: Int) -> Ladder {
+  sizes = rng.sample(List.filled_by(24, n => (n + 1) * unit), 1 + rng.below(16))
+  sums = sizes.flat_map(left => sizes.map(right => Split(left + right, left, right)))
+  Ladder(sizes, sums.filter(split => sizes.has(split.whole) and rng.chance(0.4)))
+}
