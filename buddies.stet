@@ -31,6 +31,7 @@ pub type Split = ladders.Split
 pub type RecordedStep = recording.RecordedStep
 pub type Recording = recording.Recording
 pub type RecordingError = recording.RecordingError
+pub type SizingError = recording.SizingError
 pub type Trial = recording.Trial
 
 // The block that a request was given. `waste` is how much larger it is than the request, and

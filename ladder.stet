@@ -119,6 +119,8 @@ internal spec fn Ladder.has_size(self, size: Int) -> Bool {
   any other in @sizes { other == size }
 }
 
+internal fn Ladder.largest(self) -> Size { @sizes[@sizes.size - 1] }
+
 // The splits, by rising whole size, and otherwise as they were given, repeats included.
 pub fn Ladder.splits(self) -> List<Split> {
   claim never panics

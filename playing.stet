@@ -19,6 +19,16 @@ pub fn Recording.try_on(self, ladder: Ladder, room: Int) -> Trial fails ArenaErr
   Trial { refused, first_refused, total_waste: player.arena.usage().total_waste }
 }
 
+// Whether a trial would refuse nothing. It stops at the first refusal, which makes searches faster.
+fn Recording.fits(self, ladder: Ladder, room: Size) -> Bool {
+  var player = Player(ladder, room) catch _ { never }
+  for step in @steps {
+    if not player.play(step) { return false }
+  }
+
+  true
+}
+
 // `offsets` has an item for each message that has arrived, which is none unless it's in the arena.
 type Player { arena: Allocator, offsets: List<Size?> }
 

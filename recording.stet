@@ -1,6 +1,6 @@
 // A checked record of a device's traffic.
 
-part playing
+part playing, sizing
 
 import ./buddies { Allocator, ArenaError }
 import ./ladder { Ladder }

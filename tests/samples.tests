@@ -1,5 +1,5 @@
 // Recordings and ladders that several tests use.
-import buddies { Ladder, RecordedStep, Recording, Split }
+import buddies { Allocator, Ladder, RecordedStep, Recording, Split }
 import random { Rng }
 
 pub fn readme_ladder() -> Ladder {
@@ -36,4 +36,25 @@ pub fn random_ladder(edit rng: Rng, unit: Int) -> Ladder {
   sizes = rng.sample(List.filled_by(24, n => (n + 1) * unit), 1 + rng.below(16))
   sums = sizes.flat_map(left => sizes.map(right => Split(left + right, left, right)))
   Ladder(sizes, sums.filter(split => sizes.has(split.whole) and rng.chance(0.4)))
+}
+
+// Plays the recording as its owner would, with none of the package's code for recordings.
+pub fn refuses_nothing(recording: Recording, ladder: Ladder, room: Int) -> Bool {
+  var arena = Allocator.fitting(ladder, room), offsets = List<Int>()
+  for step in recording.steps {
+    match step {
+      :arrive(size) => offsets.push(arena.allocate(size).offset catch _ { return false })
+      :leave(message) => arena.free(offsets[message])
+    }
+  }
+
+  true
+}
+
+// The room is a whole number of the largest size, and is enough, though one block fewer isn't.
+pub fn is_just_enough(recording: Recording, ladder: Ladder, room: Int) -> Bool {
+  top = ladder.sizes[ladder.sizes.size - 1]
+  room % top == 0
+    and refuses_nothing(recording, ladder, room)
+    and (room == 0 or not refuses_nothing(recording, ladder, room - top))
 }

@@ -1,0 +1,81 @@
+import buddies { Ladder, Recording, SizingError, Split }
+import random
+import ../bench/streams { packets, stream }
+import ./samples {
+  arrivals, is_just_enough, random_ladder, random_recording, readme_ladder, short_recording,
+}
+
+test "the room is a whole number of the largest size" {
+  expect short_recording().room_on(readme_ladder()) == 200
+  expect stream(packets).room_on(Ladder.binary(16, up_to: 2048)) == 362_496
+}
+
+test "only a recording with no arrivals needs no room" {
+  expect Recording([]).room_on(readme_ladder()) == 0
+  expect arrivals([0]).room_on(readme_ladder()) == 100
+  expect arrivals(List.filled(9, 0)).room_on(Ladder.binary(16, up_to: 64)) == 192
+}
+
+test "the first message that's larger than every size is named by its step" {
+  expect short_recording().room_on(Ladder.binary(16, up_to: 32)) fails :message_too_large_at(0)
+
+  recording = Recording([:arrive(100), :leave(0), :arrive(101), :arrive(Int.max_value())])
+  expect recording.room_on(readme_ladder()) fails :message_too_large_at(2)
+}
+
+test "a room that's enough may not be with one more block" {
+  ladder = Ladder([1, 2, 5, 7, 8, 12], [Split(8, 7, 1), Split(12, 7, 5)])
+  recording = Recording([
+    :arrive(8),
+    :arrive(1),
+    :arrive(1),
+    :arrive(2),
+    :arrive(2),
+    :arrive(2),
+    :leave(0),
+    :arrive(5),
+    :leave(4),
+    :leave(1),
+    :arrive(1),
+    :arrive(5),
+    :leave(7),
+    :arrive(12),
+  ])
+
+  expect recording.room_on(ladder) == 48 and is_just_enough(recording, ladder, 48)
+  expect recording.try_on(ladder, 60).refused == 1
+}
+
+test "a room may be 2^56, and no more" {
+  ladder = Ladder.binary(1 << 50, up_to: 1 << 53)
+  expect arrivals(List.filled(64, 1)).room_on(ladder) == 1 << 56
+  expect arrivals(List.filled(each(65, 100_000), 1)).room_on(ladder) fails :room_too_large
+  expect arrivals([1, 1]).room_on(Ladder([(1 << 55) + 1], [])) fails :room_too_large
+}
+
+test "stranded space can take the room past 2^56" {
+  // The small size can't be made, so each message takes a large block.
+  ladder = Ladder([1 << 46, 1 << 50], [])
+  expect arrivals(List.filled(64, 1)).room_on(ladder) == 1 << 56
+  expect arrivals(List.filled(65, 1)).room_on(ladder) fails :room_too_large
+}
+
+test "no arena is made for a peak that's already past 2^56" {
+  expect arrivals([1 << 56, 1]).room_on(Ladder.binary(1, up_to: 1 << 56)) fails :room_too_large
+}
+
+test "a sizing error's message says what was wrong" {
+  expect "{SizingError.message_too_large_at(2)}"
+    == "the message that arrives at step 2 is larger than every size on the ladder"
+  expect "{SizingError.room_too_large}" == "the recording would need a room of more than 2^56"
+}
+
+test "the room is just enough, on any ladder" (seed: u32) {
+  var rng = random.new(seed)
+  unit = [1, 8, 1500, (1 << 40) + 1][rng.below(4)]
+  ladder = random_ladder(edit rng, unit)
+  top = ladder.sizes[ladder.sizes.size - 1]
+  sizes = List.filled_by(6, _ => rng.below(top + 1))
+  recording = random_recording(edit rng, sizes, rng.below(300))
+  expect is_just_enough(recording, ladder, recording.room_on(ladder))
+}
