@@ -28,6 +28,8 @@ pub type Ladder = ladders.Ladder
 pub type LadderError = ladders.LadderError
 pub type Split = ladders.Split
 
+pub type DesignError = recording.DesignError
+pub type LadderDesign = recording.LadderDesign
 pub type RecordedStep = recording.RecordedStep
 pub type Recording = recording.Recording
 pub type RecordingError = recording.RecordingError

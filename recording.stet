@@ -1,6 +1,6 @@
 // A checked record of a device's traffic.
 
-part playing, sizing
+part playing, sizing, designing
 
 import ./buddies { Allocator, ArenaError }
 import ./ladder { Ladder }

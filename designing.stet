@@ -1,0 +1,97 @@
+// Chooses a ladder for a recording, by sizing some and keeping the one that needs the least room.
+
+part of recording
+
+// `room` is what `room_on` gives for the ladder. It's only promised for the same recording.
+pub data LadderDesign { ladder: Ladder, room: Size }
+
+// The cases that name a limit hold the value that was given.
+pub type DesignError =
+  | no_arrivals
+  | alignment_out_of_range(Int)
+  | least_size_out_of_range(Int)
+  | negative_max_splits(Int)
+  | design_too_large
+
+DesignError is Shown {
+  fn text(self) -> Text {
+    match self {
+      :no_arrivals => "a design needs a recording in which a message arrives"
+      :alignment_out_of_range(alignment) => "the alignment {alignment} isn't between 1 and 2^56"
+      :least_size_out_of_range(size) => "the least size {size} isn't between 1 and 2^56"
+      :negative_max_splits(count) => "the limit of {count} splits is negative"
+      :design_too_large => "no design was found whose sizes and room stay within 2^56"
+    }
+  }
+}
+
+// Returns a ladder whose sizes are multiples of `alignment` and at least `least_size`, and whose
+// table has at most `max_splits` splits. It needs no more room than a classic ladder that keeps
+// those limits, though it may not be the best possible.
+pub fn Recording.design(self, alignment: Int, least_size: Int, max_splits: Int) -> LadderDesign
+    fails DesignError {
+  largest = @sizes.max() else fail :no_arrivals
+  limits = Limits(alignment, least_size, max_splits)
+  single = limits.size_for(largest) else fail :design_too_large
+
+  var best: LadderDesign? = none
+  @keep_better(edit best, Ladder([single], []) catch _ { never }, limits)
+  for scheme in Classic.all {
+    if scheme.ladder(limits.smallest, largest) is some(ladder) {
+      @keep_better(edit best, ladder, limits)
+    }
+  }
+
+  best else fail :design_too_large
+}
+
+// Replaces the best design with this ladder, if it keeps the limits and needs less room.
+fn Recording.keep_better(self, edit best: LadderDesign?, take ladder: Ladder, limits: Limits) {
+  if not limits.allow(ladder) { return }
+
+  // This saves time, and spares a hopeless ladder of tiny sizes its vast arena.
+  if best is some(rival) and @least_room_on(ladder) >= rival.room { return }
+
+  room = @room_on(ladder) catch _ { return }
+  if best is some(rival) and rival.room <= room { return }
+  best = LadderDesign { ladder, room }
+}
+
+type Classic = binary | weighted | fibonacci
+
+// The ladder from `smallest` to its first size that holds `largest`, if that's within 2^56.
+fn Classic.ladder(self, smallest: Size, largest: Int) -> Ladder? {
+  full = try @up_to(smallest, Size.largest())
+  @up_to(smallest, try full.sizes.first_where(size => size >= largest))
+}
+
+fn Classic.up_to(self, smallest: Size, limit: Size) -> Ladder? {
+  match self {
+    :binary => Ladder.binary(smallest, limit)
+    :weighted => Ladder.weighted(smallest, limit)
+    :fibonacci => Ladder.fibonacci(smallest, 2 * smallest, limit)
+  } catch _ {
+    none
+  }
+}
+
+// `smallest` is the smallest size that the alignment and the least size allow.
+data Limits { alignment: Size, smallest: Size, max_splits: Int }
+
+fn Limits.new(alignment: Int, least_size: Int, max_splits: Int) -> Limits fails DesignError {
+  if not 1 <= alignment <= Size.largest() { fail :alignment_out_of_range(alignment) }
+  if not 1 <= least_size <= Size.largest() { fail :least_size_out_of_range(least_size) }
+  if max_splits < 0 { fail :negative_max_splits(max_splits) }
+  smallest = Size.of(least_size.round_up(alignment)) else fail :design_too_large
+  Limits { alignment, smallest, max_splits }
+}
+
+// The smallest allowed size that holds the message, if that's within 2^56.
+fn Limits.size_for(self, message: Int) -> Size? {
+  Size.of(max(try Size.of(message), @smallest).round_up(@alignment))
+}
+
+fn Limits.allow(self, ladder: Ladder) -> Bool {
+  ladder.ways.size <= @max_splits
+    and ladder.sizes.all(size => size % @alignment == 0 and size >= @smallest)
+}

@@ -1,0 +1,120 @@
+import buddies { DesignError, Ladder, LadderDesign, Recording }
+import random
+import ../bench/streams { packets, radio, spread, stream }
+import ./samples { arrivals, is_just_enough, random_recording, short_recording }
+
+// Designs, and checks all that's promised of any design.
+fn checked_design(
+  recording: Recording,
+  alignment: Int,
+  least: Int,
+  max_splits: Int,
+) -> LadderDesign {
+  design = recording.design(alignment, least, max_splits)
+  ladder = design.ladder
+  expect ladder.sizes.all(size => size % alignment == 0 and size >= least)
+  expect ladder.splits().size <= max_splits
+  expect design.room == recording.room_on(ladder)
+  expect is_just_enough(recording, Ladder(ladder.sizes, ladder.splits()), design.room)
+  expect classic_rooms(recording, least.round_up(alignment), max_splits)
+    .all(room => design.room <= room)
+  design
+}
+
+// What sizing gives for each classic ladder that has few enough splits, and stays within 2^56.
+fn classic_rooms(recording: Recording, unit: Int, max_splits: Int) -> List<Size> {
+  largest = largest_message(recording)
+  var binary = unit, fibonacci = (unit, 2 * unit)
+  while binary < largest { binary *= 2 }
+  while fibonacci.0 < largest { fibonacci = (fibonacci.1, fibonacci.0 + fibonacci.1) }
+  weighted = if binary >= 4 * unit and binary / 4 * 3 >= largest { binary / 4 * 3 } else { binary }
+  ladders = [
+    Ladder.binary(unit, binary),
+    Ladder.weighted(unit, weighted),
+    Ladder.fibonacci(unit, 2 * unit, fibonacci.0),
+  ]
+
+  ladders
+    .filter(ladder => ladder.splits().size <= max_splits)
+    .filter_map(ladder => recording.room_on(ladder) catch :room_too_large { none })
+}
+
+fn largest_message(recording: Recording) -> Int {
+  sizes = recording.steps.filter_map(step => if step is :arrive(size) { size } else { none })
+  sizes.max() else panic("a message arrives")
+}
+
+test "with no splits, a design has the smallest allowed size that holds every message" {
+  expect short_recording().design(alignment: 8, least_size: 16, max_splits: 0)
+    == LadderDesign { ladder: Ladder([64], []), room: 192 }
+  expect short_recording().design(alignment: 8, least_size: 100, max_splits: 0)
+    == LadderDesign { ladder: Ladder([104], []), room: 312 }
+  expect arrivals([0, 0]).design(8, 1, 0) == LadderDesign { ladder: Ladder([8], []), room: 16 }
+
+  // The Fibonacci ladder from 16 and 32 has no splits either.
+  expect arrivals([1, 32]).design(16, 16, 0) == LadderDesign { ladder: Ladder([32], []), room: 64 }
+}
+
+test "each bad input to a design has its own error" {
+  expect Recording([]).design(8, 16, 64) fails :no_arrivals
+
+  bad = each(0, -1, (1 << 56) + 1, Int.min_value(), Int.max_value())
+  expect short_recording().design(bad, 16, 0) fails :alignment_out_of_range(bad)
+  expect short_recording().design(8, bad, 0) fails :least_size_out_of_range(bad)
+  expect short_recording().design(8, 16, -1) fails :negative_max_splits(-1)
+}
+
+test "a design may reach 2^56, and no more" {
+  max_splits = each(0, 1000)
+  whole = LadderDesign { ladder: Ladder([1 << 56], []), room: 1 << 56 }
+  expect arrivals([1 << 56]).design(1, 1, max_splits) == whole
+  expect arrivals([1]).design(1 << 56, 1 << 56, max_splits) == whole
+
+  expect arrivals([(1 << 56) + 1]).design(1, 1, max_splits) fails :design_too_large
+  expect arrivals([Int.max_value()]).design(8, 1, max_splits) fails :design_too_large
+  expect arrivals([1 << 56]).design(3, 1, max_splits) fails :design_too_large
+  expect arrivals([1]).design(3, 1 << 56, max_splits) fails :design_too_large
+  expect arrivals([1 << 56, 1]).design(1, 1, max_splits) fails :design_too_large
+  expect arrivals([1, 1]).design(1, 1 << 56, max_splits) fails :design_too_large
+}
+
+test "splits may keep a design within 2^56 where one size can't" {
+  recording = arrivals([1 << 55, 1 << 54, 1 << 54])
+  expect recording.design(1 << 50, 1, 0) fails :design_too_large
+  expect checked_design(recording, 1 << 50, 1, 64).room == 1 << 56
+}
+
+test "a design error's message says what was wrong" {
+  expect "{DesignError.no_arrivals}" == "a design needs a recording in which a message arrives"
+  expect "{DesignError.alignment_out_of_range(0)}" == "the alignment 0 isn't between 1 and 2^56"
+  expect "{DesignError.least_size_out_of_range(0)}" == "the least size 0 isn't between 1 and 2^56"
+  expect "{DesignError.negative_max_splits(-1)}" == "the limit of -1 splits is negative"
+  expect "{DesignError.design_too_large}"
+    == "no design was found whose sizes and room stay within 2^56"
+}
+
+test "the classic ladders need what the owner measured" {
+  expect classic_rooms(stream(packets), 16, 64).min() == 274_944
+  expect classic_rooms(stream(radio), 16, 64).min() == 72_240
+  expect classic_rooms(stream(spread), 16, 64).min() == 519_168
+  expect classic_rooms(stream(spread), 16, 7) == [634_880]
+}
+
+test "with few splits, the spread needs no more than on the binary ladder" {
+  expect checked_design(stream(spread), 8, 16, 7).room <= 634_880
+}
+
+test "a design keeps its promises, whatever the traffic and the limits" (seed: u32) {
+  var rng = random.new(seed)
+  unit = [1, 1, 7, 1 << 30][rng.below(4)]
+  sizes = List.filled_by(1 + rng.below(20), _ => rng.below(unit << rng.below(12)))
+  recording = random_recording(edit rng, sizes, 1 + rng.below(80))
+  (alignment, least) = (unit * (1 + rng.below(12)), 1 + rng.below(40 * unit))
+  max_splits = [0, 1, 2, rng.below(20), 64, Int.max_value()][rng.below(6)]
+
+  design = checked_design(recording, alignment, least, max_splits)
+  expect recording.design(alignment, least, max_splits) == design
+  if max_splits == 0 {
+    expect design.ladder.sizes == [max(largest_message(recording), least).round_up(alignment)]
+  }
+}
