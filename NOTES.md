@@ -32,4 +32,4 @@ None.
 - A recording may hold a message of any size from 0 up, even one that no arena could hold. Its peak and a trial's waste are exact, even beyond an Int.
 - A message of size 0 adds nothing to the peak, but takes a block.
 - If a design is refused for several reasons, the error is the first of these: no arrivals, the alignment, the least size, the limit on splits, and passing 2^56.
-- Of designs that need the same room, the one that was tried first is kept, so a ladder of one size is never given up for an equal one with splits.
+- Of designs that need the same room, a ladder of one size or a classic one is taken if it has fewer splits.

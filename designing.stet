@@ -34,7 +34,8 @@ pub fn Recording.design(self, alignment: Int, least_size: Int, max_splits: Int) 
   limits = Limits(alignment, least_size, max_splits)
   single = limits.size_for(largest) else fail :design_too_large
 
-  var best: LadderDesign? = none
+  // The proposals come first, since a good one saves sizing the others.
+  var best = if max_splits == 0 { none } else { @best_proposal(limits) }
   @keep_better(edit best, Ladder([single], []) catch _ { never }, limits)
   for scheme in Classic.all {
     if scheme.ladder(limits.smallest, largest) is some(ladder) {
@@ -45,16 +46,46 @@ pub fn Recording.design(self, alignment: Int, least_size: Int, max_splits: Int) 
   best else fail :design_too_large
 }
 
-// Replaces the best design with this ladder, if it keeps the limits and needs less room.
+fn Recording.best_proposal(self, limits: Limits) -> LadderDesign? {
+  least = max(limits.smallest, try @least_useful_size())
+  var best: LadderDesign? = none
+  for ladder in take propose(list_demands(self), limits.alignment, least, limits.max_splits) {
+    if @is_promising(ladder, best) { @keep_better(edit best, ladder, limits) }
+  }
+
+  best
+}
+
+// Rounding every message up to this adds at most 1/256 to the peak. A smaller size would save
+// little, and could make the arena's tags vast.
+fn Recording.least_useful_size(self) -> Size? {
+  most_held = peak_of(@steps, @sizes.map(_ => 1))
+  Size.of(@peak / (256 * most_held))
+}
+
+// Shows by one play at most whether a proposal is worth sizing, which takes many. One that strands
+// three quarters of its arena never is, and sizing it could take a vast one.
+fn Recording.is_promising(self, ladder: Ladder, best: LadderDesign?) -> Bool {
+  (least, top) = (@least_room_on(ladder), ladder.largest())
+  to_beat = if best is some(rival) { rival.room - 1 } else { Size.largest() }
+  least <= to_beat and @fits(ladder, min(4 * Int(least), to_beat) / top * top)
+}
+
+// Replaces the best design with this ladder, if it keeps the limits, and needs less room or as much
+// with fewer splits.
 fn Recording.keep_better(self, edit best: LadderDesign?, take ladder: Ladder, limits: Limits) {
   if not limits.allow(ladder) { return }
 
   // This saves time, and spares a hopeless ladder of tiny sizes its vast arena.
-  if best is some(rival) and @least_room_on(ladder) >= rival.room { return }
+  if best is some(rival) and not rival.loses_to(ladder, @least_room_on(ladder)) { return }
 
   room = @room_on(ladder) catch _ { return }
-  if best is some(rival) and rival.room <= room { return }
+  if best is some(rival) and not rival.loses_to(ladder, room) { return }
   best = LadderDesign { ladder, room }
+}
+
+fn LadderDesign.loses_to(self, ladder: Ladder, room: i128) -> Bool {
+  room < @room or (room == @room and ladder.ways.size < @ladder.ways.size)
 }
 
 type Classic = binary | weighted | fibonacci

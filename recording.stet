@@ -3,7 +3,9 @@
 part playing, sizing, designing
 
 import ./buddies { Allocator, ArenaError }
+import ./demand { list_demands }
 import ./ladder { Ladder }
+import ./proposals { propose }
 
 // A message of this size arrives, or the message with this number leaves. Messages are numbered
 // from 0 as they arrive.
@@ -25,7 +27,7 @@ RecordingError is Shown {
 pub type Recording {
   pub readonly steps: List<RecordedStep>,
   pub readonly peak: i128,  // The largest total size of the messages that are held at once.
-  sizes: List<Int>,         // The size of each message.
+  internal readonly sizes: List<Int>,  // The size of each message.
 }
 
 // Checks the steps. Messages may still be held after the last.

@@ -28,7 +28,7 @@ pub fn Recording.room_on(self, ladder: Ladder) -> Size fails SizingError {
   // twice the room that it returns.
   most = Size.largest() / top
   var blocks: Int = (Size.of(@least_room_on(ladder)) else fail :room_too_large) / top
-  var too_few = blocks - 1, stride = 1
+  var too_few = blocks - 1, stride = 1 + blocks / 16
   while not @fits(ladder, blocks * top) {
     if blocks == most { fail :room_too_large }
     too_few = blocks

@@ -100,6 +100,35 @@ test "the classic ladders need what the owner measured" {
   expect classic_rooms(stream(spread), 16, 7) == [634_880]
 }
 
+test "a few awkward sizes need little more than their peak" {
+  max_splits = each(64, Int.max_value())
+  expect checked_design(stream(packets), 8, 16, max_splits).room <= 250_000
+  expect checked_design(stream(radio), 2, 16, max_splits).room <= 58_000
+}
+
+test "a wide spread needs less than on any classic ladder" {
+  expect checked_design(stream(spread), 8, 16, each(64, Int.max_value())).room <= 500_000
+}
+
+test "other awkward sizes come within 15% of their peak too" {
+  sizes: List<Int> =
+    each([37, 37, 101, 101, 263, 709, 1117], [100, 100, 100, 170], [64, 64, 330, 1514])
+  recording = stream(sizes, arrivals: 5000)
+  expect checked_design(recording, 1, 1, 64).room <= recording.peak * 115 / 100
+}
+
+test "huge messages beside tiny ones don't need a vast arena, even if every size is allowed" {
+  recording = arrivals([(1 << 40) + 1, 1, 0, (1 << 40) + 1])
+  design = recording.design(1, 1, 1000)
+  expect design.room <= 3 * ((1 << 40) + (1 << 32))
+  expect is_just_enough(recording, design.ladder, design.room)
+}
+
+test "one size is kept if splits save nothing" {
+  expect arrivals([100, 100, 100]).design(1, 1, 64)
+    == LadderDesign { ladder: Ladder([100], []), room: 300 }
+}
+
 test "with few splits, the spread needs no more than on the binary ladder" {
   expect checked_design(stream(spread), 8, 16, 7).room <= 634_880
 }
