@@ -1,6 +1,6 @@
 // Sums up a recording as a few sizes that its messages could be rounded up to.
 
-import ./recording { Recording }
+import ./recording { Recording, arrivals_rise, count_arrivals }
 
 // Some messages, none of which is larger than `size`. `weight` is the total number of steps for
 // which they're held, since a message that stays longer is likelier to be there when room is short.
@@ -9,10 +9,15 @@ internal data Demand { size: Size, weight: F64 }
 // Sizes that differ by less than this fraction are counted as one.
 const resolution = 128
 
-// Returns the demands by rising size. No message may be larger than 2^56.
+// Returns the demands by rising size.
 internal fn list_demands(recording: Recording) -> List<Demand> {
+  proved require every size in recording.sizes { size <= 1 << 56 }
+
   var messages = recording.sizes.map(size => Demand { size, weight: 0.0 }), arrived = 0
   for at, step in recording.steps {
+    invariant arrived == count_arrivals(recording.steps, at)
+
+    proof arrivals_rise(recording.steps, at + 1, recording.steps.size)
     steps_left = F64(recording.steps.size - at)
     match step {
       :arrive(_) => {
@@ -38,6 +43,9 @@ internal fn list_demands(recording: Recording) -> List<Demand> {
 // one past 2^56.
 internal fn round_demands(demands: [Demand], step: Size, least: Size) -> List<Demand>? {
   proved require step > 0
+  claim if result is some(rounded) {
+    every demand in rounded { demand.size >= least }
+  }
 
   var rounded = List<Demand>()
   for demand in demands {
@@ -57,6 +65,9 @@ fn add(edit demands: List<Demand>, demand: Demand, joins_last: Bool) {
 // Until only `count` are left, joins a demand to the next larger one, where that wastes least.
 internal fn thin_demands(edit demands: List<Demand>, count: Size) {
   proved require count > 0
+  claim every demand in demands {
+    any other in old demands { other.size == demand.size }
+  }
 
   while demands.size > count {
     wastes = List.filled_by(demands.size - 1, at => demands[at].waste_in(demands[at + 1].size))

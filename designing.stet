@@ -30,14 +30,46 @@ DesignError is Shown {
 // those limits, though it may not be the best possible.
 pub fn Recording.design(self, alignment: Int, least_size: Int, max_splits: Int) -> LadderDesign
     fails DesignError {
+  spec are_in_range = 1 <= alignment <= 1 << 56 and 1 <= least_size <= 1 << 56 and max_splits >= 0
+  claim never panics except [too_many_kinds, index_too_large, Tally.total]
+
+  // The ladder keeps all three limits, and the room is what sizing gives for it.
+  claim if succeeds {
+    every size in result.ladder.sizes { size % alignment == 0 and size >= least_size }
+  }
+
+  claim if succeeds { result.ladder.splits().size <= max_splits }
+  claim if succeeds {
+    @room_if_any(result.ladder) == result.room and @fits(result.ladder, result.room)
+  }
+
+  // No classic ladder that keeps the limits needs less.
+  claim if succeeds and @sizes.max() is some(largest) {
+    every scheme: Classic {
+      if scheme.ladder(least_size.round_up(alignment), largest) is some(classic) {
+        @is_no_worse(result, classic, Limits(alignment, least_size, max_splits))
+      }
+    }
+  }
+
+  claim (fails :no_arrivals) == @sizes.is_empty()
+  claim if not @sizes.is_empty() { are_in_range == (succeeds or fails :design_too_large) }
+
   largest = @sizes.max() else fail :no_arrivals
   limits = Limits(alignment, least_size, max_splits)
   single = limits.size_for(largest) else fail :design_too_large
 
   // The proposals come first, since a good one saves sizing the others.
   var best = if max_splits == 0 { none } else { @best_proposal(limits) }
-  @keep_better(edit best, Ladder([single], []) catch _ { never }, limits)
-  for scheme in Classic.all {
+  @keep_better(edit best, Ladder.of_one_size(single), limits)
+  for done, scheme in Classic.all {
+    invariant @is_sound(best, limits)
+    invariant every earlier in Classic.all[..done] {
+      if earlier.ladder(limits.smallest, largest) is some(classic) {
+        @is_no_worse(best, classic, limits)
+      }
+    }
+
     if scheme.ladder(limits.smallest, largest) is some(ladder) {
       @keep_better(edit best, ladder, limits)
     }
@@ -47,9 +79,15 @@ pub fn Recording.design(self, alignment: Int, least_size: Int, max_splits: Int) 
 }
 
 fn Recording.best_proposal(self, limits: Limits) -> LadderDesign? {
+  proved require not @sizes.is_empty(), every size in @sizes { size <= 1 << 56 }
+  claim never panics except [too_many_kinds, index_too_large, Tally.total]
+  claim @is_sound(result, limits)
+
   least = max(limits.smallest, try @least_useful_size())
   var best: LadderDesign? = none
   for ladder in take propose(list_demands(self), limits.alignment, least, limits.max_splits) {
+    invariant @is_sound(best, limits)
+
     if @is_promising(ladder, best) { @keep_better(edit best, ladder, limits) }
   }
 
@@ -59,33 +97,61 @@ fn Recording.best_proposal(self, limits: Limits) -> LadderDesign? {
 // Rounding every message up to this adds at most 1/256 to the peak. A smaller size would save
 // little, and could make the arena's tags vast.
 fn Recording.least_useful_size(self) -> Size? {
-  most_held = peak_of(@steps, @sizes.map(_ => 1))
+  proved require not @sizes.is_empty()
+
+  ones = @sizes.map(_ => 1)
+  proof step_changes_held(@steps, 0, ones)
+  prove held_sizes(@steps, 1, ones).sum() == 1
+  most_held = peak_of(@steps, ones)
   Size.of(@peak / (256 * most_held))
 }
 
 // Shows by one play at most whether a proposal is worth sizing, which takes many. One that strands
 // three quarters of its arena never is, and sizing it could take a vast one.
 fn Recording.is_promising(self, ladder: Ladder, best: LadderDesign?) -> Bool {
-  (least, top) = (@least_room_on(ladder), ladder.largest())
+  least = @least_room_on(ladder) catch _ { return false }
+  top = ladder.largest()
   to_beat = if best is some(rival) { rival.room - 1 } else { Size.largest() }
-  least <= to_beat and @fits(ladder, min(4 * Int(least), to_beat) / top * top)
+  least <= to_beat and @fits(ladder, min(4 * least, to_beat) / top * top)
 }
 
 // Replaces the best design with this ladder, if it keeps the limits, and needs less room or as much
 // with fewer splits.
 fn Recording.keep_better(self, edit best: LadderDesign?, take ladder: Ladder, limits: Limits) {
+  spec offered = old ladder
+  claim never panics except [too_many_kinds, index_too_large, Tally.total]
+  claim if @is_sound(old best, limits) { @is_sound(best, limits) }
+  claim @is_no_worse(best, offered, limits)
+  claim if old best is some(before) { best is some(after) and after.room <= before.room }
+
   if not limits.allow(ladder) { return }
 
   // This saves time, and spares a hopeless ladder of tiny sizes its vast arena.
-  if best is some(rival) and not rival.loses_to(ladder, @least_room_on(ladder)) { return }
+  least = @least_room_on(ladder) catch _ { return }
+  if best is some(rival) and not rival.loses_to(ladder, least) { return }
 
-  room = @room_on(ladder) catch _ { return }
+  room = @room_if_any(ladder) else return
   if best is some(rival) and not rival.loses_to(ladder, room) { return }
   best = LadderDesign { ladder, room }
 }
 
-fn LadderDesign.loses_to(self, ladder: Ladder, room: i128) -> Bool {
+fn LadderDesign.loses_to(self, ladder: Ladder, room: Size) -> Bool {
   room < @room or (room == @room and ladder.ways.size < @ladder.ways.size)
+}
+
+fn Recording.room_if_any(self, ladder: Ladder) -> Size? {
+  @room_on(ladder) catch _ { none }
+}
+
+spec fn Recording.is_sound(self, best: LadderDesign?, limits: Limits) -> Bool {
+  design = best else return true
+  limits.allow(design.ladder) and @room_if_any(design.ladder) == design.room
+}
+
+// If the ladder keeps the limits and can be sized, there's a design that needs no more room.
+spec fn Recording.is_no_worse(self, best: LadderDesign?, ladder: Ladder, limits: Limits) -> Bool {
+  room = @room_if_any(ladder) else return true
+  not limits.allow(ladder) or (best is some(design) and design.room <= room)
 }
 
 type Classic = binary | weighted | fibonacci
@@ -108,6 +174,7 @@ fn Classic.up_to(self, smallest: Size, limit: Size) -> Ladder? {
 
 // `smallest` is the smallest size that the alignment and the least size allow.
 data Limits { alignment: Size, smallest: Size, max_splits: Int }
+  where alignment > 0 and smallest > 0
 
 fn Limits.new(alignment: Int, least_size: Int, max_splits: Int) -> Limits fails DesignError {
   if not 1 <= alignment <= Size.largest() { fail :alignment_out_of_range(alignment) }
@@ -119,6 +186,8 @@ fn Limits.new(alignment: Int, least_size: Int, max_splits: Int) -> Limits fails 
 
 // The smallest allowed size that holds the message, if that's within 2^56.
 fn Limits.size_for(self, message: Int) -> Size? {
+  claim if result is some(size) { size >= max(message, @smallest) }
+
   Size.of(max(try Size.of(message), @smallest).round_up(@alignment))
 }
 

@@ -62,16 +62,46 @@ pub fn Ladder.new(sizes: [Int], splits: [Split]) -> Ladder fails LadderError {
     }
   }
 
+  // A table that's already in order is kept as it is.
+  claim if succeeds and is_rising(sizes) { result.sizes == sizes }
+  claim if succeeds and are_by_rising_whole(splits) {
+    result.ways.size == splits.size
+      and every at, split in splits { stands_for(result.sizes, result.ways[at], split) }
+  }
+
   rising = check_sizes(sizes)
   var ways = List<Way>()
-  for split in splits { ways.push(check_split(rising, split)) }
+  for done, split in splits {
+    invariant ways.size == done and every at, way in ways {
+      is_sound(rising, way) and stands_for(rising, way, splits[at])
+    }
+
+    ways.push(check_split(rising, split))
+  }
+
+  spec given = ways
   ways.sort_by(way => way.whole)
+  prove if are_by_rising_whole(splits) { ways == given } by {
+    prove every j in 0..given.size {
+      every i in 0..j { given[i].whole <= given[j].whole }
+    }
+
+    stable_sorts_agree(ways, given, given, (a, b) => a.whole < b.whole)
+  }
+
   Ladder { sizes: rising, ways }
+}
+
+internal fn Ladder.of_one_size(size: Size) -> Ladder {
+  require size > 0
+
+  Ladder { sizes: [size], ways: [] }
 }
 
 fn check_sizes(sizes: [Int]) -> List<Size> fails LadderError {
   claim succeeds == are_valid_sizes(sizes)
   claim if succeeds { is_rising(result) and is_permutation(result, sizes) }
+  claim if succeeds and is_rising(sizes) { result == sizes }
 
   if sizes.is_empty() { fail :no_sizes }
 
@@ -224,6 +254,12 @@ spec fn is_valid_split(sizes: [Int], split: Split) -> Bool {
 internal spec fn is_rising(sizes: [Int]) -> Bool {
   every j in 0..sizes.size {
     sizes[j] > 0 and every i in 0..j { sizes[i] < sizes[j] }
+  }
+}
+
+spec fn are_by_rising_whole(splits: [Split]) -> Bool {
+  every j in 0..splits.size {
+    every i in 0..j { splits[i].whole <= splits[j].whole }
   }
 }
 

@@ -9,8 +9,15 @@ pub data Trial { refused: Size, first_refused: Size?, total_waste: i128 }
 // Plays the recording through a new arena that's fitted to the room. A message that's refused is
 // dropped, and its leaving is skipped.
 pub fn Recording.try_on(self, ladder: Ladder, room: Int) -> Trial fails ArenaError {
+  claim never panics except [too_many_kinds, index_too_large, Tally.total]
+  claim succeeds == (0 <= room <= 1 << 56)
+  claim if succeeds { (result.refused == 0) == (result.first_refused is none) }
+
   var player = Player(ladder, room), refused: Size = 0, first_refused: Size? = none
   for at, step in @steps {
+    invariant player.offsets.size == count_arrivals(@steps, at)
+    invariant refused <= at and (refused == 0) == (first_refused is none)
+
     if player.play(step) { continue }
     refused += 1
     first_refused = first_refused else at
@@ -21,34 +28,84 @@ pub fn Recording.try_on(self, ladder: Ladder, room: Int) -> Trial fails ArenaErr
 
 // Whether a trial would refuse nothing. It stops at the first refusal, which makes searches faster.
 fn Recording.fits(self, ladder: Ladder, room: Size) -> Bool {
+  spec needs = @needs_on(ladder)
+  claim never panics except [too_many_kinds, index_too_large, Tally.total]
+  claim if result {
+    every done in 0..@steps.size + 1 { held_sizes(@steps, done, needs).sum() <= room }
+  }
+
   var player = Player(ladder, room) catch _ { never }
-  for step in @steps {
+  for at, step in @steps {
+    invariant player.arena.ladder == ladder and player.arena.capacity <= room
+    invariant player.held.size == count_arrivals(@steps, at)
+    invariant every message, need in held_sizes(@steps, at, needs) { need <= player.held[message] }
+    invariant every done in 0..at + 1 { held_sizes(@steps, done, needs).sum() <= room }
+
+    proof step_changes_held(@steps, at, needs)
     if not player.play(step) { return false }
+    prove every message, need in held_sizes(@steps, at + 1, needs) { need <= player.held[message] }
+    proof sums_are_in_order(held_sizes(@steps, at + 1, needs), player.held)
+    proof player.arena.used_is_within_capacity()
   }
 
   true
 }
 
-// `offsets` has an item for each message that has arrived, which is none unless it's in the arena.
-type Player { arena: Allocator, offsets: List<Size?> }
+// The lists have an item for each message that has arrived. Unless it's in the arena, its offset is
+// none, and the size of the block that it holds is 0.
+type Player { arena: Allocator, offsets: List<Size?>, held: ProofOnly<List<Size>> }
+  claim @held.size == @offsets.size and @held.sum() == @arena.used
+  claim every message, size in @held {
+    if @offsets[message] is some(offset) {
+      @arena.forest().status(Span { offset, size }) is :used
+    } else {
+      size == 0
+    }
+  }
+  claim every j in 0..@offsets.size {
+    every i in 0..j { @offsets[i] is none or @offsets[i] != @offsets[j] }
+  }
 
 fn Player.new(ladder: Ladder, room: Int) -> Player fails ArenaError {
-  Player { arena: Allocator.fitting(ladder, room), offsets: [] }
+  Player { arena: Allocator.fitting(ladder, room), offsets: [], held: proof_only([]) }
 }
 
 // Returns false if the step is an arrival that's refused.
 fn Player.play(edit self, step: RecordedStep) -> Bool {
+  proved require if step is :leave(message) { 0 <= message < @offsets.size }
+  claim never panics except [Tally.total]
+  claim @arena.ladder == old @arena.ladder and @arena.capacity == old @arena.capacity
+  claim if step is :leave(message) { result and @held == (old @held).with_item_at(message, 0) }
+  claim if step is :arrive(size) {
+    @held.last() is some(given)
+      and @held == old @held + [given]
+      and if result { given >= size and @arena.ladder.sizes.has(given) }
+  }
+
   match step {
     :arrive(size) => {
       block = @arena.allocate(size) catch _ {
         @offsets.push(none)
+        @held = proof_only(@held + [0])
         return false
       }
 
+      prove every message, other in @offsets { other != block.offset } by {
+        @arena.forest()
+          .stands_alone(block.span(), Span { offset: block.offset, size: @held[message] })
+      }
+
       @offsets.push(block.offset)
+      @held = proof_only(@held + [block.size])
     }
     :leave(message) => if @offsets[message].take() is some(offset) {
-      @arena.free(offset) catch _ { never }
+      spec before = @arena.forest()
+      size = @arena.free(offset) catch _ { never }
+      prove size == @held[message] by {
+        before.stands_alone(Span { offset, size }, Span { offset, size: @held[message] })
+      }
+
+      @held = proof_only(@held.with_item_at(message, 0))
     }
   }
 

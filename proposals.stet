@@ -30,6 +30,8 @@ internal fn propose(
   least: Size,
   max_splits: Int,
 ) -> List<Ladder> {
+  proved require alignment > 0, least > 0
+
   var ladders = List<Ladder>()
   for step in grid_steps(demands, alignment) {
     var rounded = round_demands(demands, step, least) else continue
@@ -49,6 +51,9 @@ internal fn propose(
 
 // The finest grid is the alignment's own, which suits a few awkward sizes.
 fn grid_steps(demands: [Demand], alignment: Size) -> List<Size> {
+  proved require alignment > 0
+  claim every step in result { step > 0 }
+
   largest = demands.last()?.size else return []
   coarse = grid_lengths.filter_map(length => Size.of(largest.ceil_div(length).round_up(alignment)))
   [alignment] + coarse.filter(step => step > alignment)
@@ -65,6 +70,8 @@ fn tops_for(wanted: [Size]) -> List<Size> {
 // Splits the top toward the wanted sizes, and then each piece, from the largest down. Returns none
 // if that takes too many splits or sizes.
 fn ladder_for(wanted: [Size], top: Size, max_splits: Int) -> Ladder? {
+  proved require every size in wanted { size > 0 }
+
   var sizes: List<Size> = [top], splits = List<Split>(), whole = top
   loop {
     if piece_of(whole, wanted) is some(piece) {
@@ -85,9 +92,18 @@ fn ladder_for(wanted: [Size], top: Size, max_splits: Int) -> Ladder? {
 // Returns the largest wanted size that leaves room for another in the block. If it's far smaller
 // than the block, it's doubled until it isn't, which keeps the chain of splits short.
 fn piece_of(whole: Size, wanted: [Size]) -> Size? {
+  proved require every size in wanted { size > 0 }
+  claim if result is some(piece) { 0 < piece < whole }
+
   smallest = try wanted.first()
   var piece = try wanted.last_where(size => size + smallest <= whole)
-  while 3 * piece <= whole { piece *= 2 }
+  while 3 * piece <= whole {
+    invariant 0 < piece < whole
+    decreases whole - piece
+
+    piece *= 2
+  }
+
   piece
 }
 

@@ -138,6 +138,12 @@ fn make_calls(edit arena: Allocator, calls: [Call]) {
   }
 }
 
+// A ladder that's made from another's sizes and splits is the same ladder, so it gives the same
+// answers.
+pub proof fn ladder_is_rebuilt(ladder: Ladder) {
+  claim Ladder(ladder.sizes, ladder.splits()) == ladder
+}
+
 // Each split that's in the arena is one of the ladder's, and its pieces are never both free.
 pub proof fn splits_are_the_ladders(arena: Allocator, block: Span) {
   spec (forest, sizes) = (arena.forest(), arena.ladder.sizes)

@@ -19,17 +19,32 @@ SizingError is Shown {
 // such block fewer something is. A spare block changes which blocks are split, so more room can be
 // worse, and this may not be the least room that works.
 pub fn Recording.room_on(self, ladder: Ladder) -> Size fails SizingError {
-  top = ladder.largest()
-  if @steps.find_where(step => step is :arrive(size) and size > top) is some(at) {
-    fail :message_too_large_at(at)
+  spec block = ladder.largest()
+  claim never panics except [too_many_kinds, index_too_large, Tally.total]
+  claim if succeeds { result % block == 0 and @fits(ladder, result) }
+  claim if succeeds { result == 0 or not @fits(ladder, result - block) }
+  claim if succeeds { @least_room_on(ladder) returns least and least <= result }
+
+  // It's refused only for the first message that's too large, or if the largest arena won't do.
+  claim (fails :message_too_large_at(_)) == any step in @steps { is_above(step, block) }
+  claim if fails :message_too_large_at(at) {
+    @steps.find_where(step => is_above(step, block)) == at
   }
 
+  claim if fails :room_too_large { not @fits(ladder, Size.largest() / block * block) }
+
   // The search starts low and takes longer and longer strides, so that it never makes an arena of
-  // twice the room that it returns.
+  // more than twice the room that it returns.
+  top = ladder.largest()
   most = Size.largest() / top
-  var blocks: Int = (Size.of(@least_room_on(ladder)) else fail :room_too_large) / top
+  var blocks: Int = @least_room_on(ladder) / top
+  spec fewest = blocks
   var too_few = blocks - 1, stride = 1 + blocks / 16
   while not @fits(ladder, blocks * top) {
+    invariant fewest - 1 <= too_few < blocks <= most and 1 <= stride <= most + 1
+    invariant too_few < 0 or not @fits(ladder, too_few * top)
+    decreases most - blocks
+
     if blocks == most { fail :room_too_large }
     too_few = blocks
     blocks = min(blocks + stride, most)
@@ -37,6 +52,10 @@ pub fn Recording.room_on(self, ladder: Ladder) -> Size fails SizingError {
   }
 
   while blocks - too_few > 1 {
+    invariant fewest - 1 <= too_few < blocks <= most and @fits(ladder, blocks * top)
+    invariant too_few < 0 or not @fits(ladder, too_few * top)
+    decreases blocks - too_few
+
     middle = too_few + (blocks - too_few) / 2
     if @fits(ladder, middle * top) { blocks = middle } else { too_few = middle }
   }
@@ -44,11 +63,27 @@ pub fn Recording.room_on(self, ladder: Ladder) -> Size fails SizingError {
   blocks * top
 }
 
-// The room that would do if no space were ever stranded, in whole blocks of the largest size. That
-// size has to hold every message.
-fn Recording.least_room_on(self, ladder: Ladder) -> i128 {
-  rungs = ladder.sizes
-  rounded = @sizes.map(size => Int(rungs[rungs.partition_point(other => other < size)]))
-  top = ladder.largest()
-  (peak_of(@steps, rounded) + top - 1) / top * top
+// The room that would do if no space were ever stranded, in whole blocks of the largest size.
+fn Recording.least_room_on(self, ladder: Ladder) -> Size fails SizingError {
+  spec block = ladder.largest()
+  claim never panics
+  claim if succeeds {
+    result % block == 0 and (result == 0 or not @fits(ladder, result - block))
+  }
+
+  claim if fails :room_too_large { not @fits(ladder, Size.largest() / block * block) }
+
+  (rungs, top) = (ladder.sizes, ladder.largest())
+  if @steps.find_where(step => is_above(step, top)) is some(at) { fail :message_too_large_at(at) }
+  needs = @sizes.map(size => Int(rungs[rungs.partition_point(other => other < size)]))
+  prove needs == @needs_on(ladder)
+  peak = Size.of(peak_of(@steps, needs)) else fail :room_too_large
+  Size.of(peak.round_up(top)) else fail :room_too_large
+}
+
+fn is_above(step: RecordedStep, limit: Size) -> Bool { step is :arrive(size) and size > limit }
+
+// The smallest of the ladder's sizes that holds each message, or 0 if none does.
+spec fn Recording.needs_on(self, ladder: Ladder) -> [Int] {
+  @sizes.map(size => Int(ladder.sizes.first_where(other => other >= size) else 0))
 }

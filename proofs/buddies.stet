@@ -189,6 +189,12 @@ proof fn sizes_fit(in_use: [Size], count: Int, end: Int) {
   }
 }
 
+internal proof fn Allocator.used_is_within_capacity(self) {
+  claim @used <= @capacity
+
+  used_space_fits(@in_use, @arena.forest)
+}
+
 internal proof fn Allocator.is_whole_when_unused(self) {
   claim every top in @forest().top_level {
     if @used == 0 { @forest().status(top) is :free }
