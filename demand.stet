@@ -1,6 +1,6 @@
 // Sums up a recording as a few sizes that its messages could be rounded up to.
 
-import ./recording { Recording, arrivals_rise, count_arrivals }
+import ./recording { Recording, count_arrivals }
 
 // Some messages, none of which is larger than `size`. `weight` is the total number of steps for
 // which they're held, since a message that stays longer is likelier to be there when room is short.
@@ -17,7 +17,6 @@ internal fn list_demands(recording: Recording) -> List<Demand> {
   for at, step in recording.steps {
     invariant arrived == count_arrivals(recording.steps, at)
 
-    proof arrivals_rise(recording.steps, at + 1, recording.steps.size)
     steps_left = F64(recording.steps.size - at)
     match step {
       :arrive(_) => {

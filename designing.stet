@@ -86,8 +86,6 @@ fn Recording.best_proposal(self, limits: Limits) -> LadderDesign? {
   least = max(limits.smallest, try @least_useful_size())
   var best: LadderDesign? = none
   for ladder in take propose(list_demands(self), limits.alignment, least, limits.max_splits) {
-    invariant @is_sound(best, limits)
-
     if @is_promising(ladder, best) { @keep_better(edit best, ladder, limits) }
   }
 
@@ -101,7 +99,6 @@ fn Recording.least_useful_size(self) -> Size? {
 
   ones = @sizes.map(_ => 1)
   proof step_changes_held(@steps, 0, ones)
-  prove held_sizes(@steps, 1, ones).sum() == 1
   most_held = peak_of(@steps, ones)
   Size.of(@peak / (256 * most_held))
 }

@@ -81,14 +81,7 @@ pub fn Ladder.new(sizes: [Int], splits: [Split]) -> Ladder fails LadderError {
 
   spec given = ways
   ways.sort_by(way => way.whole)
-  prove if are_by_rising_whole(splits) { ways == given } by {
-    prove every j in 0..given.size {
-      every i in 0..j { given[i].whole <= given[j].whole }
-    }
-
-    stable_sorts_agree(ways, given, given, (a, b) => a.whole < b.whole)
-  }
-
+  prove if are_by_rising_whole(splits) { ways == given }
   Ladder { sizes: rising, ways }
 }
 

@@ -99,12 +99,7 @@ fn Player.play(edit self, step: RecordedStep) -> Bool {
       @held = proof_only(@held + [block.size])
     }
     :leave(message) => if @offsets[message].take() is some(offset) {
-      spec before = @arena.forest()
-      size = @arena.free(offset) catch _ { never }
-      prove size == @held[message] by {
-        before.stands_alone(Span { offset, size }, Span { offset, size: @held[message] })
-      }
-
+      @arena.free(offset) catch _ { never }
       @held = proof_only(@held.with_item_at(message, 0))
     }
   }

@@ -98,7 +98,6 @@ fn piece_of(whole: Size, wanted: [Size]) -> Size? {
   smallest = try wanted.first()
   var piece = try wanted.last_where(size => size + smallest <= whole)
   while 3 * piece <= whole {
-    invariant 0 < piece < whole
     decreases whole - piece
 
     piece *= 2

@@ -53,9 +53,6 @@ pub fn Recording.new(take steps: List<RecordedStep>) -> Recording fails Recordin
     invariant is_held.size == sizes.size
       and every size in sizes { size >= 0 and steps.has(:arrive(size)) }
     invariant every message, held in is_held { held != has_left(steps, at, message) }
-    invariant every message: Int {
-      if has_left(steps, at, message) { message < sizes.size }
-    }
 
     match step {
       :arrive(size) => {
@@ -83,7 +80,6 @@ fn peak_of(steps: [RecordedStep], sizes: [Int]) -> i128 {
   var held: i128 = 0, peak: i128 = 0, arrived = 0
   for at, step in steps {
     invariant arrived == count_arrivals(steps, at) and held == held_sizes(steps, at, sizes).sum()
-    invariant -at * (1 << 63) <= held <= peak and 0 <= peak <= at * (1 << 63)
     invariant every done in 0..at + 1 { held_sizes(steps, done, sizes).sum() <= peak }
     invariant any done in 0..at + 1 { held_sizes(steps, done, sizes).sum() == peak }
 

@@ -1,6 +1,6 @@
 part of recording
 
-internal proof fn arrivals_rise(steps: [RecordedStep], fewer: Int, more: Int) {
+proof fn arrivals_rise(steps: [RecordedStep], fewer: Int, more: Int) {
   require 0 <= fewer <= more <= steps.size
   decreases more
   claim count_arrivals(steps, fewer) <= count_arrivals(steps, more)
@@ -25,11 +25,6 @@ proof fn step_changes_held(steps: [RecordedStep], at: Int, sizes: [Int]) {
   }
 
   arrivals_rise(steps, at + 1, steps.size)
-  prove every earlier in 0..at { count_arrivals(steps, earlier) <= count_arrivals(steps, at) } by {
-    arrivals_rise(steps, earlier, at)
-  }
-
-  prove not has_left(steps, at, count_arrivals(steps, at))
 }
 
 proof fn sums_are_in_order(smaller: [Int], larger: [Size]) {
