@@ -73,7 +73,7 @@ fn ladder_for(wanted: [Size], top: Size, max_splits: Int) -> Ladder? {
   proved require every size in wanted { size > 0 }
 
   var sizes: List<Size> = [top], splits = List<Split>(), whole = top
-  loop {
+  for _ in 0..max_sizes {
     if piece_of(whole, wanted) is some(piece) {
       rest = whole - piece
       splits.push(Split(whole, max(piece, rest), min(piece, rest)))
@@ -81,12 +81,14 @@ fn ladder_for(wanted: [Size], top: Size, max_splits: Int) -> Ladder? {
       sizes.push_unique(rest)
     }
 
-    if splits.size > max_splits or sizes.size > max_sizes { return none }
-    whole = sizes.filter(size => size < whole).max() else break
+    if splits.size > max_splits { return none }
+    whole = sizes.filter(size => size < whole).max() else {
+      splits.extend(other_splits(sizes, splits, wanted).first_items(max_splits - splits.size))
+      return Ladder(sizes, splits) catch _ { none }
+    }
   }
 
-  splits.extend(other_splits(sizes, splits, wanted).first_items(max_splits - splits.size))
-  Ladder(sizes, splits) catch _ { none }
+  none
 }
 
 // Returns the largest wanted size that leaves room for another in the block. If it's far smaller
@@ -97,9 +99,10 @@ fn piece_of(whole: Size, wanted: [Size]) -> Size? {
 
   smallest = try wanted.first()
   var piece = try wanted.last_where(size => size + smallest <= whole)
-  while 3 * piece <= whole {
-    decreases whole - piece
 
+  // This limit is never reached. It lets an importer see that the loop ends.
+  for _ in 0..56 {
+    if 3 * piece > whole { break }
     piece *= 2
   }
 
