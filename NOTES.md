@@ -1,7 +1,8 @@
 # Notes
 
 ## Open questions
-None.
+- When is a design one that "can't stay within 2^56"? Today it's refused if none of the ladders that it tries does, so a recording whose peak is near 2^56 may be refused though some ladder would hold it.
+- More room can refuse a message that less room took, so several rooms may meet sizing's rule. Should it give the least? Today it gives the one that its search meets, and refuses if that search reaches 2^56 in vain. Finding the least would take a play for every number of blocks.
 
 ## Rules that always hold
 1. My block is at least as large as I asked for, lies inside the arena, and overlaps nobody else's.
@@ -32,4 +33,5 @@ None.
 - A recording may hold a message of any size from 0 up, even one that no arena could hold. Its peak and a trial's waste are exact, even beyond an Int.
 - A message of size 0 adds nothing to the peak, but takes a block.
 - If a design is refused for several reasons, the error is the first of these: no arrivals, the alignment, the least size, the limit on splits, and passing 2^56.
-- Of designs that need the same room, a ladder of one size or a classic one is taken if it has fewer splits.
+- A design gives way to the ladder of one size, or a classic one, that needs the same room with fewer splits.
+- Allowing more splits usually gives a smaller room, but not always.

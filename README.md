@@ -30,6 +30,7 @@ fn main() {
 | `Ladder.fibonacci(16, 24, up_to: n)` | 16, 24, 40, 64, … |
 | `Ladder.weighted(16, up_to: n)` | 16, 32, 48, 64, 96, 128, … |
 | `ladder.sizes`, `ladder.depth()` | The sizes in order, and the longest chain of splits. |
+| `ladder.splits()` | The splits, by rising whole size, and otherwise as they were given, repeats included. |
 | `Allocator(ladder, top_level)` | Makes an arena from blocks of these sizes, laid end to end. |
 | `Allocator.fitting(ladder, room)` | Makes one from the largest blocks that fit. `arena.capacity` is their total. |
 | `arena.allocate(request)` | Returns the smallest block that fits and can be made, by the fewest splits: its `offset`, `size`, `waste` and `splits`. Fails with `:no_room` or `:out_of_range`. |
@@ -44,6 +45,53 @@ An offset is only a number. Freeing it twice is refused, unless it has been hand
 A request is `:out_of_range` exactly when it's negative or larger than every top-level block of its arena, whatever is in use, so it never succeeds there. In an arena with no blocks, that's every request, even 0. Any other request that's refused gets `:no_room`, which means "full for now": it succeeds once everything has been freed, if not before.
 
 An `Allocator` is a value, so you can try out a batch of requests on a copy. But a copy hands out the same offsets as the original, so keep one for real use and pass it with `edit`.
+
+## Designing a ladder
+
+Low waste is a poor guide to a ladder, since free space can be stranded in pieces that are too small. So record your traffic, and ask for a ladder and the room that it needs:
+
+```stet
+import local/buddies { Allocator, Ladder, Recording }
+
+fn main() {
+  // Messages are numbered from 0 as they arrive, so :leave(0) is the message of 33.
+  recording =
+    Recording([:arrive(33), :arrive(60), :arrive(15), :leave(0), :leave(2), :arrive(45), :arrive(0)])
+
+  design = recording.design(alignment: 8, least_size: 16, max_splits: 4)
+  Console.print("{design.room} for a peak of {recording.peak}")  // 128 for a peak of 108
+
+  // These are what to paste into your firmware.
+  (sizes, splits) = (design.ladder.sizes, design.ladder.splits())
+  Console.print("{sizes}")  // [16, 32, 48, 64]
+  for split in splits { Console.print("Split({split.whole}, {split.left}, {split.right}),") }
+
+  // There, this arena refuses none of the recording's messages.
+  var arena = Allocator.fitting(Ladder(sizes, splits), design.room)
+  Console.print("{arena.allocate(33).size}")  // 48
+
+  // A smaller one does.
+  Console.print("{recording.try_on(design.ladder, 64).refused} refused")  // 1 refused
+}
+```
+
+**The room is promised only for that recording.** Other traffic, even the same messages in another order, may be refused in it. So record your worst load, add a margin, and try other recordings on the result. Try the margin too: a spare block changes which blocks are split, so now and then a larger room refuses a message that a smaller one took.
+
+| Call | What it does |
+|-|-|
+| `Recording(steps)` | Checks a list of `:arrive(size)` and `:leave(message)`. Fails with `:negative_size_at` or `:not_held_at`, which hold the first bad step, counted from 0. |
+| `recording.peak`, `recording.steps` | The largest total size of the messages held at once, and the steps. |
+| `recording.try_on(ladder, room)` | Plays it through `Allocator.fitting(ladder, room)`, and returns how many arrivals were `refused`, the `first_refused` step and the `total_waste`. A refused message is dropped, and its leaving is skipped. |
+| `recording.room_on(ladder)` | A whole number of the ladder's largest size in which nothing is refused, while with one such block fewer something is. It's 0 with no arrivals. Fails with `:message_too_large_at(step)`, or `:room_too_large` past 2^56. |
+| `recording.design(alignment, least_size, max_splits)` | A `ladder` within those limits, and the `room` that `room_on` gives for it. Fails with `:no_arrivals`, `:alignment_out_of_range`, `:least_size_out_of_range`, `:negative_max_splits` or `:design_too_large`. |
+
+With no splits allowed, a design has one size, the smallest allowed that holds every message. Otherwise it also tries up to 64 ladders that are built around your messages' sizes. It may not be the best possible, but it never needs more room than a classic ladder that's within your limit on splits. Those are the binary and weighted ladders from your smallest allowed size, and the Fibonacci ladder from that and twice that, each ending at its first size that holds your largest message. With 500 messages held, and at most 64 splits:
+
+| Messages | Peak | Design | Best classic ladder |
+|-|-|-|-|
+| Packets of 40, 188, 576 and 1,500 | 230,848 | 240,640 | 274,944 |
+| A radio's five sizes, from 18 to 260 | 49,806 | 54,432 | 72,240 |
+| Every size from 40 to 1,500 | 410,177 | 488,064 | 519,168 |
 
 ## Costs
 
@@ -67,6 +115,10 @@ All the memory is asked for at the start, though the system may only supply a pa
 - The routes take 4 to 12 bytes for each pair of sizes, and 160 for each split.
 - While it runs, `fitting` also takes 8 bytes for each top-level block. That's more than the tags if the ladder's largest size is only a few times its smallest.
 
+A design from a million steps takes about a second, however many splits you allow. It takes 5 s if the queue grows to 100,000 messages, as in bench/design.stet, and up to 20 s if it grows to half a million.
+
+Trying, sizing and designing make real arenas, one at a time, so each has to fit in memory. Sizing's are at most twice the room that it returns. A design may have to size a classic ladder that starts at your least size, so if your messages are huge, don't leave that tiny.
+
 `stet add` takes about a minute, since it proves that the package's guards can't fail.
 
 ## What's proved
@@ -83,20 +135,28 @@ These hold for every ladder, arena and order of calls, on the tuned code itself.
 - **Restoring.** Once everything has been freed, in any order, the blocks are exactly the top-level ones.
 - **Figures.** `block_at` and `blocks` report the blocks as they are, and `usage` gives the space in use, the space that's free and the largest free block. An allocation's waste is its size less the request, and the running totals start at 0 and change by just those amounts.
 - **Work.** No call splits or merges more times than the ladder is deep. `allocate` and `free` never use the heap.
+- **Rebuilding.** A ladder that's made from another's `sizes` and `splits()` is equal to it.
+- **Recordings.** One is accepted exactly when no size is negative and only held messages leave. Otherwise the error holds the first bad step. `peak` is the largest total that's held at once. A trial fails exactly when its room is out of range.
+- **Sizing.** The room is a whole number of the largest size. Playing the recording through an arena that's fitted to it refuses nothing, which is checked on every call, and one block fewer refuses something. Sizing fails only for the first message that's larger than every size, or if the most blocks that 2^56 holds aren't enough.
+- **Designing.** A design keeps all three limits, which is checked on every call, and its room is what sizing gives. It needs no more room than any of the three classic ladders that keeps those limits. With arrivals, and limits that are in range, it can only fail with `:design_too_large`, and with anything else it fails.
 - **No panics.** Every call ends. Most indexes and sums are still checked at run time, but none of those checks can fail, apart from the 128-bit sum of a running total. The only other panic is for a new arena whose tables would be vast, which takes one of these:
   - The ladder's *kinds*, which are one for each size and two for each split, number 2^32 or more.
   - Its sizes times its kinds, or its sizes times the smallest blocks that the arena could hold, come to 2^44 or more.
 
 The proofs take the claims of Stet's own library on trust, and suppose that memory doesn't run out.
 
-To read them, start with the claims in buddies.stet, and the rules about several calls in proved.stet. They speak of a *forest* of splits (forest.stet), which only proofs keep. agreement.stet says when the tags and the free index describe that forest, and each step in arena.stet keeps them in agreement. After a change, `stet prove` takes up to two minutes.
+To read them, start with the claims in buddies.stet, and the rules about several calls in proved.stet. They speak of a *forest* of splits (forest.stet), which only proofs keep. agreement.stet says when the tags and the free index describe that forest, and each step in arena.stet keeps them in agreement. The claims about recordings are in recording.stet and its parts. After a change, `stet prove` takes up to two minutes.
 
 ## What's only tested
 
 - Which of several equally good blocks or routes is taken (see NOTES.md).
 - The sizes and splits of the binary, Fibonacci and weighted ladders, and that `fitting` takes the largest blocks first.
-- Which error a bad table or arena gets and what that holds, the wording of every error, and the value of `waste_share()`.
+- That `splits()` keeps the order and the repeats of a table that wasn't given by rising whole size.
+- A trial's three figures, and that a trial, or a loop of your own, sees the same refusals as the loop that sizing plays.
+- That the classic ladders which a design is compared with start and end where they should, and that a design is found whenever one of them, or a single size, stays within 2^56.
+- That a design with no splits has the one size that it should, and how near its peak any design comes.
+- Which error a bad table, arena, recording or limit gets and what that holds, the wording of every error, and the value of `waste_share()`.
 - That a running total can grow past an Int without a panic. Its limit is 2^127.
 - That choosing a block takes at most two masks for each size, and that the classic ladders take only a few bits for each smallest block. The times and the other memory figures are only measured.
 
-The tests compare every call with a slow, plain model, on random ladders and on a message buffer's traffic. A script checks the benchmark's full loads against recorded answers. The tests also fill large arenas and empty them in several orders, and check the classic ladders against their definitions, from random starting sizes and limits.
+The tests compare every call with a slow, plain model, on random ladders and on a message buffer's traffic. A script checks the benchmark's full loads against recorded answers. The tests also fill large arenas and empty them in several orders, and check the classic ladders against their definitions, from random starting sizes and limits. Trials are compared with the model too, and rooms and designs are played through a plain loop, on random recordings. Another script times designs from a million steps.

@@ -55,6 +55,12 @@ test "with no splits, a design has the smallest allowed size that holds every me
   expect arrivals([1, 32]).design(16, 16, 0) == LadderDesign { ladder: Ladder([32], []), room: 64 }
 }
 
+test "the README's design" {
+  design = checked_design(short_recording(), 8, 16, 4)
+  expect design.room == 128 and design.ladder.sizes == [16, 32, 48, 64]
+  expect short_recording().try_on(design.ladder, 64).refused == 1
+}
+
 test "each bad input to a design has its own error" {
   expect Recording([]).design(8, 16, 64) fails :no_arrivals
 
