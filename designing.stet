@@ -35,10 +35,9 @@ pub fn Recording.design(self, alignment: Int, least_size: Int, max_splits: Int) 
 
   // The ladder keeps all three limits, and the room is what sizing gives for it.
   claim if succeeds {
-    every size in result.ladder.sizes { size % alignment == 0 and size >= least_size }
+    keeps_limits(result.ladder, alignment, least_size, max_splits)
   }
 
-  claim if succeeds { result.ladder.splits().size <= max_splits }
   claim if succeeds {
     @room_if_any(result.ladder) == result.room and @fits(result.ladder, result.room)
   }
@@ -46,8 +45,10 @@ pub fn Recording.design(self, alignment: Int, least_size: Int, max_splits: Int) 
   // No classic ladder that keeps the limits needs less.
   claim if succeeds and @sizes.max() is some(largest) {
     every scheme: Classic {
-      if scheme.ladder(least_size.round_up(alignment), largest) is some(classic) {
-        @is_no_worse(result, classic, Limits(alignment, least_size, max_splits))
+      if scheme.ladder(least_size.round_up(alignment), largest) is some(classic)
+          and keeps_limits(classic, alignment, least_size, max_splits)
+          and @room_if_any(classic) is some(room) {
+        result.room <= room
       }
     }
   }
@@ -138,6 +139,12 @@ fn LadderDesign.loses_to(self, ladder: Ladder, room: Size) -> Bool {
 
 fn Recording.room_if_any(self, ladder: Ladder) -> Size? {
   @room_on(ladder) catch _ { none }
+}
+
+spec fn keeps_limits(ladder: Ladder, alignment: Int, least_size: Int, max_splits: Int) -> Bool {
+  alignment > 0
+    and ladder.ways.size <= max_splits
+    and every size in ladder.sizes { size % alignment == 0 and size >= least_size }
 }
 
 spec fn Recording.is_sound(self, best: LadderDesign?, limits: Limits) -> Bool {
