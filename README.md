@@ -145,7 +145,7 @@ These hold for every ladder, arena and order of calls, on the tuned code itself.
 
 The proofs take the claims of Stet's own library on trust, and suppose that memory doesn't run out.
 
-To read them, start with the claims in buddies.stet, and the rules about several calls in proved.stet. They speak of a *forest* of splits (forest.stet), which only proofs keep. agreement.stet says when the tags and the free index describe that forest, and each step in arena.stet keeps them in agreement. The claims about recordings are in recording.stet and its parts. After a change, `stet prove` takes up to two minutes.
+To read them, start with the claims in buddies.stet, and the rules about several calls in proved.stet. They speak of a *forest* of splits (forest.stet), which only proofs keep. agreement.stet says when the tags and the free index describe that forest, and each step in arena.stet keeps them in agreement. The claims about recordings are in recording.stet and its parts. After a change, `stet prove` can take a little over two minutes.
 
 ## What's only tested
 
