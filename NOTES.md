@@ -1,8 +1,7 @@
 # Notes
 
 ## Open questions
-- When is a design one that "can't stay within 2^56"? Today it's refused if none of the ladders that it tries does, so a recording whose peak is near 2^56 may be refused though some ladder would hold it.
-- More room can refuse a message that less room took, so several rooms may meet sizing's rule. Should it give the least? Today it gives the one that its search meets, and refuses if that search reaches 2^56 in vain. Finding the least would take a play for every number of blocks.
+- Should a margin's room still take my recording? More room can refuse a message that less room took: a recording in the tests fits in 48, and not in the 60 that a margin of 25 comes to. The ticket's arithmetic gives 60, but rule 9 says that nothing is refused. Today the rule wins, so in just such cases the room grows further, here to 72.
 
 ## Rules that always hold
 1. My block is at least as large as I asked for, lies inside the arena, and overlaps nobody else's.
@@ -13,11 +12,13 @@
 6. A ladder whose splits would lose or invent space is never accepted.
 7. No call splits or merges more times than the ladder's depth, which is its longest chain of splits. Choosing the block may grow with the number of sizes.
 8. If I'm told `:no_room`, the same request succeeds once everything has been freed. If I'm told `:out_of_range`, it never succeeds in that arena.
-9. If I fit an arena to the room that sizing or designing gave me, on that ladder, and play my recording through it myself, nothing is refused. With one of the ladder's largest blocks fewer, something is.
+9. If I fit an arena to the room that sizing or designing gave me, with or without a margin, on that ladder, and play my recording through it myself, nothing is refused. With one of the ladder's largest blocks fewer than the room before the margin, something is.
 10. A designed ladder keeps all three of my limits: the alignment, the least size and the most splits.
-11. A design never needs more room than sizing gives for a binary, weighted or Fibonacci ladder that starts from my smallest allowed size, ends at its first size that holds my largest message, and is within my limit on splits.
+11. Before any margin, a design never needs more room than sizing gives for a binary, weighted or Fibonacci ladder that starts from my smallest allowed size, ends at its first size that holds my largest message, and is within my limit on splits.
 12. A ladder that I make from another's sizes and splits gives the same answers as that one.
 13. The same inputs always give the same answers.
+14. The room that I get is a whole number of the ladder's largest size, and exceeds the room without a margin by at least my percentage.
+15. A margin never changes which ladder is designed.
 
 ## Other rules
 - The fewest splits are counted from every free block, so a large block that's one split away is cut before a smaller one that's two away.
@@ -32,6 +33,10 @@
 - Top-level blocks never merge with each other.
 - A recording may hold a message of any size from 0 up, even one that no arena could hold. Its peak and a trial's waste are exact, even beyond an Int.
 - A message of size 0 adds nothing to the peak, but takes a block.
-- If a design is refused for several reasons, the error is the first of these: no arrivals, the alignment, the least size, the limit on splits, and passing 2^56.
+- Sizing needn't find the least room that works. It gives the one that its search meets, and refuses if that search reaches 2^56 in vain.
+- If the room that a margin comes to would refuse a message, the same search goes on from there, starting with one more block.
+- A design is refused if none of the ladders that it tries stays within 2^56, though some other ladder might.
+- A design is refused if the margin takes its room past 2^56, even if a ladder that it passed over would stay within that.
+- If a design is refused for several reasons, the error is the first of these: the margin, no arrivals, the alignment, the least size, the limit on splits, and passing 2^56.
 - A design gives way to the ladder of one size, or a classic one, that needs the same room with fewer splits.
 - Allowing more splits usually gives a smaller room, but not always.
