@@ -33,16 +33,36 @@ pub fn Recording.room_on(self, ladder: Ladder) -> Size fails SizingError {
 
   claim if fails :room_too_large { not @fits(ladder, Size.largest() / block * block) }
 
-  // The search starts low and takes longer and longer strides, so that it never makes an arena of
-  // more than twice the room that it returns.
+  least = @least_room_on(ladder)
+  @search_from(ladder, least, first_stride: 1 + least / ladder.largest() / 16)
+}
+
+// Returns `start` if nothing is refused in it, and otherwise a larger room that's just enough. The
+// search takes longer and longer strides, which are counted in blocks, so that it needs few plays
+// and never makes an arena of more than twice the room that it returns.
+fn Recording.search_from(self, ladder: Ladder, start: Size, first_stride: Int) -> Size
+    fails SizingError {
+  spec block = ladder.largest()
+  proved require start % block == 0, 1 <= first_stride <= start / block + 1
+  claim never panics except [too_many_kinds, index_too_large, Tally.total]
+  claim if succeeds {
+    result >= start and result % block == 0 and @fits(ladder, result)
+  }
+
+  claim if succeeds { result == start or not @fits(ladder, result - block) }
+  claim if @fits(ladder, start) { succeeds and result == start }
+  claim if fails {
+    fails :room_too_large and not @fits(ladder, Size.largest() / block * block)
+  }
+
   top = ladder.largest()
   most = Size.largest() / top
-  var blocks: Int = @least_room_on(ladder) / top
+  var blocks: Int = start / top
   spec fewest = blocks
-  var too_few = blocks - 1, stride = 1 + blocks / 16
+  var too_few = blocks - 1, stride = first_stride
   while not @fits(ladder, blocks * top) {
     invariant fewest - 1 <= too_few < blocks <= most and 1 <= stride <= most + 1
-    invariant too_few < 0 or not @fits(ladder, too_few * top)
+    invariant too_few < fewest or not @fits(ladder, too_few * top)
     decreases most - blocks
 
     if blocks == most { fail :room_too_large }
@@ -53,7 +73,7 @@ pub fn Recording.room_on(self, ladder: Ladder) -> Size fails SizingError {
 
   while blocks - too_few > 1 {
     invariant fewest - 1 <= too_few < blocks <= most and @fits(ladder, blocks * top)
-    invariant too_few < 0 or not @fits(ladder, too_few * top)
+    invariant too_few < fewest or not @fits(ladder, too_few * top)
     decreases blocks - too_few
 
     middle = too_few + (blocks - too_few) / 2
