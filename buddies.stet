@@ -30,6 +30,7 @@ pub type Split = ladders.Split
 
 pub type DesignError = recording.DesignError
 pub type LadderDesign = recording.LadderDesign
+pub type MarginOutOfRange = recording.MarginOutOfRange
 pub type RecordedStep = recording.RecordedStep
 pub type Recording = recording.Recording
 pub type RecordingError = recording.RecordingError

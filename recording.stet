@@ -1,6 +1,6 @@
 // A checked record of a device's traffic.
 
-part playing, sizing, designing, proofs/recording
+part playing, sizing, designing, margin, proofs/recording
 
 import ./buddies { Allocator, ArenaError }
 import ./demand { list_demands }

@@ -11,6 +11,30 @@ pub fn short_recording() -> Recording {
   Recording([:arrive(33), :arrive(60), :arrive(15), :leave(0), :leave(2), :arrive(45), :arrive(0)])
 }
 
+// On its ladder, this recording fits in 48 units, and not in 60.
+pub fn worse_with_more_room(unit: Int = 1) -> (Recording, Ladder) {
+  sizes = [1, 2, 5, 7, 8, 12].map(size => size * unit)
+  splits = [Split(8 * unit, 7 * unit, unit), Split(12 * unit, 7 * unit, 5 * unit)]
+  recording = Recording([
+    :arrive(8 * unit),
+    :arrive(unit),
+    :arrive(unit),
+    :arrive(2 * unit),
+    :arrive(2 * unit),
+    :arrive(2 * unit),
+    :leave(0),
+    :arrive(5 * unit),
+    :leave(4),
+    :leave(1),
+    :arrive(unit),
+    :arrive(5 * unit),
+    :leave(7),
+    :arrive(12 * unit),
+  ])
+
+  (recording, Ladder(sizes, splits))
+}
+
 // Messages of these sizes arrive, and none leaves.
 pub fn arrivals(sizes: [Int]) -> Recording {
   Recording(sizes.map(size => RecordedStep.arrive(size)))

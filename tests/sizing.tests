@@ -1,8 +1,9 @@
-import buddies { Ladder, Recording, SizingError, Split }
+import buddies { Ladder, Recording, SizingError }
 import random
 import ../bench/streams { packets, stream }
 import ./samples {
   arrivals, is_just_enough, random_ladder, random_recording, readme_ladder, short_recording,
+  worse_with_more_room,
 }
 
 test "the room is a whole number of the largest size" {
@@ -24,24 +25,7 @@ test "the first message that's larger than every size is named by its step" {
 }
 
 test "a room that's enough may not be with one more block" {
-  ladder = Ladder([1, 2, 5, 7, 8, 12], [Split(8, 7, 1), Split(12, 7, 5)])
-  recording = Recording([
-    :arrive(8),
-    :arrive(1),
-    :arrive(1),
-    :arrive(2),
-    :arrive(2),
-    :arrive(2),
-    :leave(0),
-    :arrive(5),
-    :leave(4),
-    :leave(1),
-    :arrive(1),
-    :arrive(5),
-    :leave(7),
-    :arrive(12),
-  ])
-
+  (recording, ladder) = worse_with_more_room()
   expect recording.room_on(ladder) == 48 and is_just_enough(recording, ladder, 48)
   expect recording.try_on(ladder, 60).refused == 1
 }
