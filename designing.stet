@@ -2,7 +2,8 @@
 
 part of recording
 
-// `room` is what `room_on` gives for the ladder. It's only promised for the same recording.
+// `room` is what sizing gives for the ladder, with any margin that was asked for. It's only
+// promised for the same recording.
 pub data LadderDesign { ladder: Ladder, room: Size }
 
 // The cases that name a limit hold the value that was given.

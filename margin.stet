@@ -19,6 +19,20 @@ pub fn Recording.room_with_margin(self, ladder: Ladder, margin: Int) -> Size
   @add_margin(ladder, @room_on(ladder), percent)
 }
 
+// Returns the ladder that `design` chooses, and the room that `room_with_margin` gives for it.
+pub fn Recording.design_with_margin(
+  self,
+  alignment: Int,
+  least_size: Int,
+  max_splits: Int,
+  margin: Int,
+) -> LadderDesign fails MarginOutOfRange | DesignError {
+  percent = Percent.of(margin) else fail MarginOutOfRange { margin }
+  LadderDesign { ladder, room: bare } = @design(alignment, least_size, max_splits)
+  room = @add_margin(ladder, bare, percent) catch _ { fail DesignError.design_too_large }
+  LadderDesign { ladder, room }
+}
+
 fn Recording.add_margin(self, ladder: Ladder, room: Size, margin: Percent) -> Size
     fails SizingError {
   spare = (room * margin).ceil_div(100)

@@ -1,4 +1,4 @@
-import buddies { Ladder, MarginOutOfRange, Recording }
+import buddies { Ladder, LadderDesign, MarginOutOfRange, Recording }
 import random
 import ../bench/streams { packets, stream }
 import ./samples {
@@ -90,4 +90,90 @@ test "a margin keeps its promises, on any ladder" (seed: u32) {
   sizes = List.filled_by(6, _ => rng.below(top + 1))
   recording = random_recording(edit rng, sizes, rng.below(300))
   _ = checked_room(recording, ladder, rng.below(101))
+}
+
+test "a design's room gets the margin" {
+  (margin, room) = each((0, 192), (33, 256), (34, 320))
+  expect short_recording().design_with_margin(alignment: 8, least_size: 16, max_splits: 0, margin)
+    == LadderDesign { ladder: Ladder([64], []), room }
+}
+
+test "the packets get the same ladder, whatever the margin" {
+  recording = stream(packets)
+  ladder = recording.design(8, 16, 64).ladder
+  expect ladder.sizes.last() == 1504
+
+  for (margin, room) in [(0, 240_640), (15, 276_736), (16, 279_744)] {
+    expect recording.design_with_margin(8, 16, 64, margin) == LadderDesign { ladder, room }
+  }
+}
+
+test "designing refuses a bad margin before anything else" {
+  bad = each(-1, 101, Int.min_value(), Int.max_value())
+  recording = each(short_recording(), Recording([]), arrivals([1 << 56, 1]))
+  expect recording.design_with_margin(8, 16, 64, bad) fails MarginOutOfRange { margin: bad }
+  expect recording.design_with_margin(0, 0, -1, bad) fails MarginOutOfRange { margin: bad }
+}
+
+test "with a good margin, designing's own errors come through" {
+  expect Recording([]).design_with_margin(8, 16, 64, 100) fails :no_arrivals
+  expect short_recording().design_with_margin(0, 16, 64, 100) fails :alignment_out_of_range(0)
+  expect short_recording().design_with_margin(8, 0, 64, 100) fails :least_size_out_of_range(0)
+  expect short_recording().design_with_margin(8, 16, -1, 100) fails :negative_max_splits(-1)
+}
+
+test "a margin may take a design to 2^56, and no further" {
+  half = 1 << 55
+  expect arrivals([1]).design_with_margin(half, half, 0, 100).room == 1 << 56
+  expect arrivals([1, 1]).design_with_margin(half, half, 0, 0).room == 1 << 56
+  expect arrivals([1, 1]).design_with_margin(half, half, 0, 1) fails :design_too_large
+}
+
+test "a margin never gives a design that refuses the recording" {
+  recording = Recording([
+    :arrive(3),
+    :leave(0),
+    :arrive(2),
+    :leave(1),
+    :arrive(3),
+    :leave(2),
+    :arrive(3),
+    :arrive(3),
+    :leave(3),
+    :arrive(2),
+    :arrive(2),
+    :arrive(3),
+    :leave(4),
+    :arrive(3),
+    :leave(5),
+    :arrive(3),
+    :arrive(3),
+    :arrive(3),
+    :arrive(17),
+    :leave(12),
+    :leave(7),
+    :arrive(13),
+    :arrive(17),
+  ])
+
+  // One, two or three more blocks won't do.
+  LadderDesign { ladder, room } = recording.design(1, 1, 6)
+  expect room == 54 and ladder.sizes.last() == 18
+  expect [72, 90, 108].all(larger => not refuses_nothing(recording, ladder, larger))
+
+  design = recording.design_with_margin(1, 1, 6, margin: 10)
+  expect design == LadderDesign { ladder, room: checked_room(recording, ladder, 10) }
+  expect design.room == 126
+}
+
+test "a margin changes only a design's room, whatever the traffic and the limits" (seed: u32) {
+  var rng = random.new(seed)
+  sizes = List.filled_by(1 + rng.below(8), _ => rng.below(4 << rng.below(8)))
+  recording = random_recording(edit rng, sizes, 1 + rng.below(80))
+  (alignment, least, max_splits) = (1 + rng.below(8), 1 + rng.below(16), rng.below(20))
+  margin = rng.below(101)
+
+  ladder = recording.design(alignment, least, max_splits).ladder
+  expect recording.design_with_margin(alignment, least, max_splits, margin)
+    == LadderDesign { ladder, room: checked_room(recording, ladder, margin) }
 }
