@@ -1,5 +1,5 @@
 // Designs ladders from recordings of a million steps, with no limit on splits, and prints what each
-// needs and how long it took.
+// needs and how long it took. Then it does the same with the largest margin.
 import buddies { RecordedStep, Recording }
 import random
 import ./streams { packets, radio, spread, stream }
@@ -7,7 +7,7 @@ import ./streams { packets, radio, spread, stream }
 const length = 1_000_000
 
 fn main() {
-  Console.print("traffic              peak       room  splits  refused  seconds")
+  Console.print("traffic              peak       room  splits  refused  seconds  margin")
   for (name, sizes) in [("packets", packets), ("radio", radio), ("spread", spread)] {
     report(name, stream(sizes, arrivals: length / 2 + 250))
   }
@@ -16,13 +16,15 @@ fn main() {
 }
 
 fn report(name: Str, recording: Recording) {
-  start = Clock.monotonic()
-  design = recording.design(alignment: 8, least_size: 16, max_splits: Int.max_value())
-  seconds = (Clock.monotonic() - start).float_seconds()
-  refused = recording.try_on(design.ladder, design.room).refused
-  rooms = "{recording.peak}".pad_start(11) + "{design.room}".pad_start(11)
-  counts = "{design.ladder.splits().size}".pad_start(8) + "{refused}".pad_start(9)
-  Console.print("{name.pad_end(14)}{rooms}{counts}{seconds.to_fixed(1).pad_start(9)}")
+  for margin in [0, 100] {
+    start = Clock.monotonic()
+    design = recording.design_with_margin(8, least_size: 16, max_splits: Int.max_value(), margin)
+    seconds = (Clock.monotonic() - start).float_seconds().to_fixed(1).pad_start(9)
+    refused = recording.try_on(design.ladder, design.room).refused
+    rooms = "{recording.peak}".pad_start(11) + "{design.room}".pad_start(11)
+    counts = "{design.ladder.splits().size}".pad_start(8) + "{refused}".pad_start(9)
+    Console.print(name.pad_end(14) + rooms + counts + seconds + "{margin}".pad_start(8))
+  }
 }
 
 // The queue grows to 100,000 messages. That's slow to design for, since a room that's too small
