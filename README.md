@@ -58,8 +58,9 @@ fn main() {
   recording =
     Recording([:arrive(33), :arrive(60), :arrive(15), :leave(0), :leave(2), :arrive(45), :arrive(0)])
 
-  design = recording.design(alignment: 8, least_size: 16, max_splits: 4)
-  Console.print("{design.room} for a peak of {recording.peak}")  // 128 for a peak of 108
+  // It needs 128. The margin adds 15% for other traffic, rounded up to whole blocks of 64.
+  design = recording.design_with_margin(alignment: 8, least_size: 16, max_splits: 4, margin: 15)
+  Console.print("{design.room} for a peak of {recording.peak}")  // 192 for a peak of 108
 
   // These are what to paste into your firmware.
   (sizes, splits) = (design.ladder.sizes, design.ladder.splits())
@@ -70,12 +71,12 @@ fn main() {
   var arena = Allocator.fitting(Ladder(sizes, splits), design.room)
   Console.print("{arena.allocate(33).size}")  // 48
 
-  // A smaller one does.
+  // One that's too small does.
   Console.print("{recording.try_on(design.ladder, 64).refused} refused")  // 1 refused
 }
 ```
 
-**The room is promised only for that recording.** Other traffic, even the same messages in another order, may be refused in it. So record your worst load, add a margin, and try other recordings on the result. Try the margin too: a spare block changes which blocks are split, so now and then a larger room refuses a message that a smaller one took.
+**The room is promised only for that recording.** Other traffic, even the same messages in another order, may be refused in it. So record your worst load, ask for a margin, and try other recordings on the result.
 
 | Call | What it does |
 |-|-|
@@ -84,8 +85,12 @@ fn main() {
 | `recording.try_on(ladder, room)` | Plays it through `Allocator.fitting(ladder, room)`, and returns how many arrivals were `refused`, the `first_refused` step and the `total_waste`. A refused message is dropped, and its leaving is skipped. |
 | `recording.room_on(ladder)` | A whole number of the ladder's largest size in which nothing is refused, while with one such block fewer something is. It's 0 with no arrivals. Fails with `:message_too_large_at(step)`, or `:room_too_large` past 2^56. |
 | `recording.design(alignment, least_size, max_splits)` | A `ladder` within those limits, and the `room` that `room_on` gives for it. Fails with `:no_arrivals`, `:alignment_out_of_range`, `:least_size_out_of_range`, `:negative_max_splits` or `:design_too_large`. |
+| `recording.room_with_margin(ladder, margin)` | What `room_on` gives, plus `margin` percent of it, rounded up to a whole number of the ladder's largest size. Fails with `MarginOutOfRange`, which holds the margin, unless that's from 0 to 100. Otherwise it fails as `room_on` does, and with `:room_too_large` if the margin takes it past 2^56. |
+| `recording.design_with_margin(alignment, least_size, max_splits, margin)` | The `ladder` that `design` chooses, and the `room` that `room_with_margin` gives for it. Fails with `MarginOutOfRange` first, then as `design` does, and with `:design_too_large` if the margin takes it past 2^56. |
 
-With no splits allowed, a design has one size, the smallest allowed that holds every message. Otherwise it also tries up to 64 ladders that are built around your messages' sizes. It may not be the best possible, but it never needs more room than a classic ladder that's within your limit on splits. Those are the binary and weighted ladders from your smallest allowed size, and the Fibonacci ladder from that and twice that, each ending at its first size that holds your largest message. With 500 messages held, and at most 64 splits:
+A spare block changes which blocks are split, so now and then a larger room refuses a message that a smaller one took. If the room that your margin comes to would do that, you get a larger one that takes the whole recording.
+
+With no splits allowed, a design has one size, the smallest allowed that holds every message. Otherwise it also tries up to 64 ladders that are built around your messages' sizes. It may not be the best possible, but before any margin it never needs more room than a classic ladder that's within your limit on splits. Those are the binary and weighted ladders from your smallest allowed size, and the Fibonacci ladder from that and twice that, each ending at its first size that holds your largest message. With 500 messages held, and at most 64 splits:
 
 | Messages | Peak | Design | Best classic ladder |
 |-|-|-|-|
@@ -115,7 +120,7 @@ All the memory is asked for at the start, though the system may only supply a pa
 - The routes take 4 to 12 bytes for each pair of sizes, and 160 for each split.
 - While it runs, `fitting` also takes 8 bytes for each top-level block. That's more than the tags if the ladder's largest size is only a few times its smallest.
 
-A design from a million steps takes about a second, however many splits you allow. It takes 5 s if the queue grows to 100,000 messages, as in bench/design.stet, and up to 20 s if it grows to half a million.
+A design from a million steps takes about a second, however many splits you allow. It takes 5 s if the queue grows to 100,000 messages, as in bench/design.stet, and up to 20 s if it grows to half a million. A margin usually adds just one play of the recording.
 
 Trying, sizing and designing make real arenas, one at a time, so each has to fit in memory. Sizing's are at most twice the room that it returns. A design may have to size a classic ladder that starts at your least size, so if your messages are huge, don't leave that tiny.
 
@@ -137,8 +142,9 @@ These hold for every ladder, arena and order of calls, on the tuned code itself.
 - **Work.** No call splits or merges more times than the ladder is deep. `allocate` and `free` never use the heap.
 - **Rebuilding.** A ladder that's made from another's `sizes` and `splits()` is equal to it.
 - **Recordings.** One is accepted exactly when no size is negative and only held messages leave. Otherwise the error holds the first bad step. `peak` is the largest total that's held at once. A trial fails exactly when its room is out of range.
-- **Sizing.** The room is a whole number of the largest size. Playing the recording through an arena that's fitted to it refuses nothing, which is checked on every call, and one block fewer refuses something. Sizing fails only for the first message that's larger than every size, or if the most blocks that 2^56 holds aren't enough.
-- **Designing.** A design keeps all three limits, which is checked on every call, and its room is what sizing gives. It needs no more room than any of the three classic ladders that keeps those limits. With arrivals, and limits that are in range, it can only fail with `:design_too_large`, and with anything else it fails.
+- **Sizing,** without a margin. The room is a whole number of the largest size. Playing the recording through an arena that's fitted to it refuses nothing, which is checked on every call, and one block fewer refuses something. Sizing fails only for the first message that's larger than every size, or if the most blocks that 2^56 holds aren't enough.
+- **Designing,** without a margin. A design keeps all three limits, which is checked on every call, and its room is what sizing gives. It needs no more room than any of the three classic ladders that keeps those limits. With arrivals, and limits that are in range, it can only fail with `:design_too_large`, and with anything else it fails.
+- **A margin.** The room is a whole number of the largest size, and exceeds the room without a margin by at least the percentage. It refuses nothing, which is checked on every call. It's the least whole number of blocks with that much to spare, unless that refuses something, and then it's a larger room where one block fewer does too. A margin of 0 changes no room. If there's a room without the margin, sizing fails only if the margin passes 2^56, or if neither its room nor the most blocks that 2^56 holds are enough. A design has the ladder that it has without a margin, and the room that sizing gives with it, and is too large if sizing gives none. A margin is refused exactly when it's outside 0 to 100, whatever else is wrong, and the error holds it.
 - **No panics.** Every call ends. Most indexes and sums are still checked at run time, but none of those checks can fail, apart from the 128-bit sum of a running total. The only other panic is for a new arena whose tables would be vast, which takes one of these:
   - The ladder's *kinds*, which are one for each size and two for each split, number 2^32 or more.
   - Its sizes times its kinds, or its sizes times the smallest blocks that the arena could hold, come to 2^44 or more.
@@ -156,7 +162,8 @@ To read them, start with the claims in buddies.stet, and the rules about several
 - That the classic ladders which a design is compared with start and end where they should, and that a design is found whenever one of them, or a single size, stays within 2^56.
 - That a design with no splits has the one size that it should, and how near its peak any design comes.
 - Which error a bad table, arena, recording or limit gets and what that holds, the wording of every error, and the value of `waste_share()`.
+- That sizing's and designing's other errors stay the same with a margin.
 - That a running total can grow past an Int without a panic. Its limit is 2^127.
 - That choosing a block takes at most two masks for each size, and that the classic ladders take only a few bits for each smallest block. The times and the other memory figures are only measured.
 
-The tests compare every call with a slow, plain model, on random ladders and on a message buffer's traffic. A script checks the benchmark's full loads against recorded answers. The tests also fill large arenas and empty them in several orders, and check the classic ladders against their definitions, from random starting sizes and limits. Trials are compared with the model too, and rooms and designs are played through a plain loop, on random recordings. Another script times designs from a million steps.
+The tests compare every call with a slow, plain model, on random ladders and on a message buffer's traffic. A script checks the benchmark's full loads against recorded answers. The tests also fill large arenas and empty them in several orders, and check the classic ladders against their definitions, from random starting sizes and limits. Trials are compared with the model too, and rooms and designs are played through a plain loop, on random recordings. Another script times designs from a million steps, with and without a margin.

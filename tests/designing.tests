@@ -59,6 +59,8 @@ test "the README's design" {
   design = checked_design(short_recording(), 8, 16, 4)
   expect design.room == 128 and design.ladder.sizes == [16, 32, 48, 64]
   expect short_recording().try_on(design.ladder, 64).refused == 1
+  expect short_recording().design_with_margin(8, 16, 4, margin: 15)
+    == LadderDesign { ladder: design.ladder, room: 192 }
 }
 
 test "each bad input to a design has its own error" {
