@@ -43,7 +43,10 @@ pub fn Recording.room_on(self, ladder: Ladder) -> Size fails SizingError {
 fn Recording.search_from(self, ladder: Ladder, start: Size, first_stride: Int) -> Size
     fails SizingError {
   spec block = ladder.largest()
-  proved require start % block == 0, 1 <= first_stride <= start / block + 1
+
+  // With `proved require` for the stride, an importer's `must terminate` rejects the first loop.
+  require 1 <= first_stride <= start / ladder.largest() + 1
+  proved require start % block == 0
   claim never panics except [too_many_kinds, index_too_large, Tally.total]
   claim if succeeds {
     result >= start and result % block == 0 and @fits(ladder, result)
@@ -62,7 +65,7 @@ fn Recording.search_from(self, ladder: Ladder, start: Size, first_stride: Int) -
   var too_few = blocks - 1, stride = first_stride
   while not @fits(ladder, blocks * top) {
     invariant fewest - 1 <= too_few < blocks <= most and 1 <= stride <= most + 1
-    invariant too_few < fewest or not @fits(ladder, too_few * top)
+    invariant too_few < fewest or not @fits(ladder, too_few * top)  // Untried, or it refused.
     decreases most - blocks
 
     if blocks == most { fail :room_too_large }
