@@ -142,23 +142,30 @@ These hold for every ladder, arena and order of calls, on the tuned code itself.
 - **Work.** No call splits or merges more times than the ladder is deep. `allocate` and `free` never use the heap.
 - **Rebuilding.** A ladder that's made from another's `sizes` and `splits()` is equal to it.
 - **Recordings.** One is accepted exactly when no size is negative and only held messages leave. Otherwise the error holds the first bad step. `peak` is the largest total that's held at once. A trial fails exactly when its room is out of range.
-- **Sizing,** without a margin. The room is a whole number of the largest size. Playing the recording through an arena that's fitted to it refuses nothing, which is checked on every call, and one block fewer refuses something. Sizing fails only for the first message that's larger than every size, or if the most blocks that 2^56 holds aren't enough.
-- **Designing,** without a margin. A design keeps all three limits, which is checked on every call, and its room is what sizing gives. It needs no more room than any of the three classic ladders that keeps those limits. With arrivals, and limits that are in range, it can only fail with `:design_too_large`, and with anything else it fails.
-- **A margin.** The room is a whole number of the largest size, and exceeds the room without a margin by at least the percentage. It refuses nothing, which is checked on every call. It's the least whole number of blocks with that much to spare, unless that refuses something, and then it's a larger room where one block fewer does too. A margin of 0 changes no room. If there's a room without the margin, sizing fails only if the margin passes 2^56, or if neither its room nor the most blocks that 2^56 holds are enough. A design has the ladder that it has without a margin, and the room that sizing gives with it, and is too large if sizing gives none. A margin is refused exactly when it's outside 0 to 100, whatever else is wrong, and the error holds it.
 - **No panics.** Every call ends. Most indexes and sums are still checked at run time, but none of those checks can fail, apart from the 128-bit sum of a running total. The only other panic is for a new arena whose tables would be vast, which takes one of these:
   - The ladder's *kinds*, which are one for each size and two for each split, number 2^32 or more.
   - Its sizes times its kinds, or its sizes times the smallest blocks that the arena could hold, come to 2^44 or more.
 
-The proofs take the claims of Stet's own library on trust, and suppose that memory doesn't run out.
+Sizing and designing judge a room by playing the recording through it, in a loop of their own. Below, a room *works* if that loop refuses nothing. That `try_on`, or your own loop, sees the same refusals is only tested.
 
-To read them, start with the claims in buddies.stet, and the rules about several calls in proved.stet. They speak of a *forest* of splits (forest.stet), which only proofs keep. agreement.stet says when the tags and the free index describe that forest, and each step in arena.stet keeps them in agreement. The claims about recordings are in recording.stet and its parts. After a change, `stet prove` can take a little over two minutes.
+- **The room works.** Every room that you get is a whole number of blocks of the ladder's largest size. It works, which is checked on every call.
+- **Sizing.** Without a margin, one block fewer doesn't work. Sizing fails only if a message is larger than every size, and then it names the first, or if the most blocks that fit in 2^56 don't work.
+- **Designing.** A design keeps all three limits, which is checked on every call. Its room is what sizing gives for its ladder, with the same margin. Before any margin, that's no more than any of the three classic ladders needs, if that ladder keeps the limits.
+- **A design's errors.** Without a margin, a design fails if there are no arrivals or a limit is out of range, and otherwise only with `:design_too_large`. Nothing proves that it gives that error only when it has to.
+- **A margin's room.** It exceeds the room without a margin by at least your percentage. It's the fewest blocks that do so, if those work. If they don't, it's a larger room that would stop working with one block fewer. A margin of 0 changes no room.
+- **A margin's ladder.** A margin never changes which ladder is designed.
+- **A margin's errors.** A margin is refused exactly when it's outside 0 to 100, whatever else is wrong, and the error holds it. Any other margin turns a success into a failure only if it takes the room past 2^56, or if neither that room nor the most blocks that fit in 2^56 work.
+
+The proofs take the claims of Stet's own library on trust, and suppose that memory doesn't run out. **If it does, the program ends.** That can happen in a trial, a sizing or a design too, since they make real arenas. Seven steps with messages of 64 and 128 GiB can be enough, if a design's least size is 16 bytes.
+
+To read the proofs, start with the claims in buddies.stet, and the rules about several calls in proved.stet. They speak of a *forest* of splits (forest.stet), which only proofs keep. agreement.stet says when the tags and the free index describe that forest, and each step in arena.stet keeps them in agreement. The claims about recordings are in recording.stet and its parts. After a change, `stet prove` can take a little over two minutes.
 
 ## What's only tested
 
 - Which of several equally good blocks or routes is taken (see NOTES.md).
 - The sizes and splits of the binary, Fibonacci and weighted ladders, and that `fitting` takes the largest blocks first.
 - That `splits()` keeps the order and the repeats of a table that wasn't given by rising whole size.
-- A trial's three figures, and that a trial, or a loop of your own, sees the same refusals as the loop that sizing plays.
+- A trial's three figures.
 - That the classic ladders which a design is compared with start and end where they should, and that a design is found whenever one of them, or a single size, stays within 2^56.
 - That a design with no splits has the one size that it should, and how near its peak any design comes.
 - Which error a bad table, arena, recording or limit gets and what that holds, the wording of every error, and the value of `waste_share()`.
