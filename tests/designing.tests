@@ -4,7 +4,7 @@ import ../bench/streams { packets, radio, spread, stream }
 import ./samples { arrivals, is_just_enough, random_recording, short_recording }
 
 // Designs, and checks all that's promised of any design.
-fn checked_design(
+pub fn checked_design(
   recording: Recording,
   alignment: Int,
   least: Int,
@@ -16,9 +16,16 @@ fn checked_design(
   expect ladder.splits().size <= max_splits
   expect design.room == recording.room_on(ladder)
   expect is_just_enough(recording, Ladder(ladder.sizes, ladder.splits()), design.room)
-  expect classic_rooms(recording, least.round_up(alignment), max_splits)
+  expect classic_rooms(recording, unit_for(recording, alignment, least), max_splits)
     .all(room => design.room <= room)
   design
+}
+
+// This is u in README.md.
+fn unit_for(recording: Recording, alignment: Int, least: Int) -> Int {
+  var unit = least.round_up(alignment)
+  while recording.peak > i128(unit) * (1 << 24) { unit *= 2 }
+  unit
 }
 
 // What sizing gives for each classic ladder that has few enough splits, and stays within 2^56.

@@ -1,0 +1,86 @@
+// Designs for messages that are far larger than the least size.
+import buddies { LadderDesign, RecordedStep, Recording }
+import tasks
+import ../bench/streams { stream }
+import ./designing { checked_design }
+
+// Designs, and fails if that takes more than 768 MiB.
+fn design_in_bounded_memory(
+  recording: Recording,
+  alignment: Int,
+  least: Int,
+  max_splits: Int,
+  margin: Int = 0,
+) -> LadderDesign {
+  tasks.isolated(
+    limits: tasks.Limits { memory: 768 << 20 },
+    () => recording.design_with_margin(alignment, least, max_splits, margin),
+  )
+}
+
+fn checked_room(recording: Recording, alignment: Int, least: Int, max_splits: Int) -> Size {
+  design = design_in_bounded_memory(recording, alignment, least, max_splits)
+  expect design == checked_design(recording, alignment, least, max_splits)
+  design.room
+}
+
+fn arriving(count: Int, size: Int) -> List<RecordedStep> { List.filled(count, :arrive(size)) }
+
+// Some messages arrive, every other one leaves, and then one arrives that fits in none of the gaps.
+fn gaps(count: Int, size: Int, first_message: Int = 0) -> List<RecordedStep> {
+  leaving = List.filled_by(count / 2, n => RecordedStep.leave(first_message + 2 * n))
+  arriving(count, size) + leaving + arriving(1, 2 * size)
+}
+
+// The first messages lead to a proposal whose largest size is only a few splits from the small
+// ones. On that ladder they spread over the arena, however large it is, and seldom leave a block
+// whole for the last message.
+fn scattering(ratio: Int, levels: Int, early: Int, late: Int) -> Recording {
+  large = 1 << 30
+  var passing: List<Int> = [1024], small = large
+  for _ in 0..levels {
+    passing.push(small - small / ratio)
+    small /= ratio
+  }
+
+  var steps = List<RecordedStep>()
+  for message, size in passing { steps += [:arrive(size), :leave(message)] }
+  steps += arriving(1, large) + arriving(early, small) + [:leave(passing.size)]
+  Recording(steps + arriving(late, small) + arriving(1, large))
+}
+
+test "a few huge messages get a design" {
+  (bits, alignment, least, max_splits) = each((36, 8, 16, 64), (32, 1, 1, 33), (53, 1, 1, 64))
+  expect checked_room(Recording(gaps(4, 1 << bits)), alignment, least, max_splits) <= 6 << bits
+}
+
+test "a tiny message among huge ones gets a design" {
+  recording = Recording(arriving(1, 1) + gaps(4, 1 << 36, first_message: 1))
+  expect checked_room(recording, 1, 1, 1000) <= 1 << 39
+}
+
+test "many messages of a MiB get a design" {
+  expect checked_room(Recording(gaps(50_000, 1 << 20)), 1, 1, 64) <= 50_002 << 20
+}
+
+test "streams of large buffers get a design" {
+  buffers = stream(List.filled_by(9, n => 1 << (20 + n)))
+  expect buffers.peak == 35_368_468_480
+  expect checked_room(buffers, 1, 1, 64) <= 36_238_786_560
+
+  extents = stream(List.filled_by(5, n => 1 << (30 + n)))
+  expect extents.peak == 3_825_742_118_912
+  expect checked_room(extents, 8, 16, 64) <= 3_934_190_043_136
+}
+
+test "a proposal that needs hundreds of times the peak doesn't use up the memory" {
+  recording = scattering(ratio: 16, levels: 3, early: 10_000, late: 69)
+  expect checked_room(recording, 1, 1, 64) <= 4 << 30
+}
+
+test "a margin's room may grow far without using up the memory" {
+  recording = scattering(ratio: 64, levels: 4, early: 21_000, late: 239)
+  bare = design_in_bounded_memory(recording, 1, 1, 64)
+  design = design_in_bounded_memory(recording, 1, 1, 64, margin: 10)
+  expect design.ladder == bare.ladder and design.room > 5 * bare.room
+}
