@@ -34,6 +34,9 @@ pub fn Recording.design(self, alignment: Int, least_size: Int, max_splits: Int) 
   spec are_in_range = 1 <= alignment <= 1 << 56 and 1 <= least_size <= 1 << 56 and max_splits >= 0
   claim never panics except [too_many_kinds, index_too_large, Tally.total]
 
+  // However large the messages are, no arena that it makes holds over 2^25 smallest blocks.
+  claim before Allocator.new(ladder, top_level) { top_level.sum() <= ladder.sizes[0] * (1 << 25) }
+
   // The ladder keeps all three limits, and the room is what sizing gives for it.
   claim if succeeds {
     keeps_limits(result.ladder, alignment, least_size, max_splits)

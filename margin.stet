@@ -58,6 +58,9 @@ pub fn Recording.design_with_margin(
   claim (fails MarginOutOfRange { .. }) == not 0 <= margin <= 100
   claim if fails MarginOutOfRange { margin: given } { given == margin }
 
+  // However far the room grows, no arena that it makes holds over 2^25 smallest blocks.
+  claim before Allocator.new(tried, top_level) { top_level.sum() <= tried.sizes[0] * (1 << 25) }
+
   // The margin never changes the ladder.
   claim if succeeds {
     @design(alignment, least_size, max_splits) returns plain and result.ladder == plain.ladder

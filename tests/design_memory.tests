@@ -1,8 +1,10 @@
 // Designs for messages that are far larger than the least size.
 import buddies { LadderDesign, RecordedStep, Recording }
+import random
 import tasks
 import ../bench/streams { stream }
 import ./designing { checked_design }
+import ./samples { random_recording }
 
 // Designs, and fails if that takes more than 768 MiB.
 fn design_in_bounded_memory(
@@ -83,4 +85,19 @@ test "a margin's room may grow far without using up the memory" {
   bare = design_in_bounded_memory(recording, 1, 1, 64)
   design = design_in_bounded_memory(recording, 1, 1, 64, margin: 10)
   expect design.ladder == bare.ladder and design.room > 5 * bare.room
+}
+
+test "a design's memory is bounded, whatever the sizes and the limits" (seed: u32) {
+  var rng = random.new(seed)
+  (alignment, least) = (1 + rng.below(8), 1 + rng.below(16))
+  max_splits = [rng.below(8), rng.below(120), Int.max_value()][rng.below(3)]
+
+  // Sizes that suit a classic ladder make it worth sizing.
+  large = least.round_up(alignment) << rng.below(44)
+  choices = [large, 2 * large, 3 * large, 4 * large, rng.below(4 * large), rng.below(100)]
+  recording = random_recording(edit rng, rng.sample(choices, 1 + rng.below(6)), 1 + rng.below(30))
+
+  bare = checked_room(recording, alignment, least, max_splits)
+  doubled = design_in_bounded_memory(recording, alignment, least, max_splits, margin: 100)
+  expect doubled.room >= 2 * bare
 }
