@@ -14,11 +14,12 @@
 8. If I'm told `:no_room`, the same request succeeds once everything has been freed. If I'm told `:out_of_range`, it never succeeds in that arena.
 9. If I fit an arena to the room that sizing or designing gave me, with or without a margin, on that ladder, and play my recording through it myself, nothing is refused. With one of the ladder's largest blocks fewer than the room before the margin, something is.
 10. A designed ladder keeps all three of my limits: the alignment, the least size and the most splits.
-11. Before any margin, a design never needs more room than sizing gives for a binary, weighted or Fibonacci ladder that starts from my smallest allowed size, ends at its first size that holds my largest message, and is within my limit on splits.
+11. Before any margin, a design never needs more room than sizing gives for a binary, weighted or Fibonacci ladder that starts from u, ends at its first size that holds my largest message, and is within my limit on splits. u is my smallest allowed size, doubled while the peak is more than 2^24 times u.
 12. A ladder that I make from another's sizes and splits gives the same answers as that one.
 13. The same inputs always give the same answers.
 14. The room that I get is a whole number of the ladder's largest size, and exceeds the room without a margin by at least my percentage.
 15. A margin never changes which ladder is designed.
+16. Large messages, or a small least size, never make a design run out of memory.
 
 ## Other rules
 - The fewest splits are counted from every free block, so a large block that's one split away is cut before a smaller one that's two away.
@@ -35,7 +36,7 @@
 - A message of size 0 adds nothing to the peak, but takes a block.
 - Sizing needn't find the least room that works. It gives the one that its search meets, and refuses if that search reaches 2^56 in vain.
 - If the room that a margin comes to would refuse a message, the same search goes on from there, starting with one more block.
-- A design is refused if none of the ladders that it tries stays within 2^56, though some other ladder might.
+- A design is refused if none of the ladders that it tries stays within 2^56, though some other ladder might. Before that it tries finer ones, with 2^32 in place of rule 11's 2^24.
 - A design is refused if the margin takes its room past 2^56, even if a ladder that it passed over would stay within that.
 - If a design is refused for several reasons, the error is the first of these: the margin, no arrivals, the alignment, the least size, the limit on splits, and passing 2^56.
 - A design gives way to the ladder of one size, or a classic one, that needs the same room with fewer splits.

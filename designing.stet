@@ -26,6 +26,13 @@ DesignError is Shown {
   }
 }
 
+// An arena has a tag for each smallest block that it could hold. So that its owner can make the one
+// that's designed, the peak comes to at most this many.
+const max_units = 1 << 24
+
+// The tags for this many take 8 GiB or more. An arena with yet more would be of no use.
+const max_units_as_last_resort = 1 << 32
+
 // Returns a ladder whose sizes are multiples of `alignment` and at least `least_size`, and whose
 // table has at most `max_splits` splits. It needs no more room than a classic ladder that keeps
 // those limits, though it may not be the best possible.
@@ -48,8 +55,9 @@ pub fn Recording.design(self, alignment: Int, least_size: Int, max_splits: Int) 
 
   // No classic ladder that keeps the limits needs less.
   claim if succeeds and @sizes.max() is some(largest) {
+    u = unit_for(Size(@peak), least_size.round_up(alignment), 1 << 24)
     every scheme: Classic {
-      if scheme.ladder(least_size.round_up(alignment), largest) is some(classic)
+      if scheme.ladder(u, largest) is some(classic)
           and keeps_limits(classic, alignment, least_size, max_splits)
           and @room_if_any(classic) is some(room) {
         result.room <= room
@@ -62,33 +70,65 @@ pub fn Recording.design(self, alignment: Int, least_size: Int, max_splits: Int) 
 
   largest = @sizes.max() else fail :no_arrivals
   limits = Limits(alignment, least_size, max_splits)
-  single = limits.size_for(largest) else fail :design_too_large
+  if largest > Size.largest() { fail :design_too_large }
+  peak = Size.of(@peak) else fail :design_too_large
+
+  unit = unit_for(peak, limits.smallest, max_units)
+  if @best_from(unit, largest, limits) is some(design) { return design }
+
+  // Near 2^56, it may be just the rounding up to that unit that leaves no design.
+  finer = unit_for(peak, limits.smallest, max_units_as_last_resort)
+  if finer == unit { fail :design_too_large }
+  @best_from(finer, largest, limits) else fail :design_too_large
+}
+
+// The smallest allowed size, doubled until the peak is at most `most` times it.
+fn unit_for(peak: Size, smallest: Size, most: Size) -> Size {
+  require smallest > 0, most > 1
+  claim result >= smallest and peak <= most * result
+  claim result == smallest or 2 * peak > most * result
+
+  least = peak.ceil_div(most)
+  var unit = smallest
+  while unit < least { unit *= 2 }
+  unit
+}
+
+// The best of the ladder of one size, and of the proposals and the classic ladders that have no
+// size below `unit`.
+fn Recording.best_from(self, unit: Size, largest: Size, limits: Limits) -> LadderDesign? {
+  proved require @sizes.max() == largest, unit > 0
+  claim never panics except [too_many_kinds, index_too_large, Tally.total]
+  claim @is_sound(result, limits)
+  claim every scheme: Classic {
+    if scheme.ladder(unit, largest) is some(classic) { @is_no_worse(result, classic, limits) }
+  }
 
   // The proposals come first, since a good one saves sizing the others.
-  var best = if max_splits == 0 { none } else { @best_proposal(limits) }
-  @keep_better(edit best, Ladder.of_one_size(single), limits)
+  var best = if limits.max_splits == 0 { none } else { @best_proposal(unit, limits) }
+  if limits.size_for(largest) is some(single) {
+    @keep_better(edit best, Ladder.of_one_size(single), limits)
+  }
+
   for done, scheme in Classic.all {
     invariant @is_sound(best, limits)
     invariant every earlier in Classic.all[..done] {
-      if earlier.ladder(limits.smallest, largest) is some(classic) {
-        @is_no_worse(best, classic, limits)
-      }
+      if earlier.ladder(unit, largest) is some(classic) { @is_no_worse(best, classic, limits) }
     }
 
-    if scheme.ladder(limits.smallest, largest) is some(ladder) {
-      @keep_better(edit best, ladder, limits)
-    }
+    if scheme.ladder(unit, largest) is some(ladder) { @keep_better(edit best, ladder, limits) }
   }
 
-  best else fail :design_too_large
+  best
 }
 
-fn Recording.best_proposal(self, limits: Limits) -> LadderDesign? {
+fn Recording.best_proposal(self, unit: Size, limits: Limits) -> LadderDesign? {
+  proved require unit > 0
   proved require not @sizes.is_empty(), every size in @sizes { size <= 1 << 56 }
   claim never panics except [too_many_kinds, index_too_large, Tally.total]
   claim @is_sound(result, limits)
 
-  least = max(limits.smallest, try @least_useful_size())
+  least = max(unit, try @least_useful_size())
   var best: LadderDesign? = none
   for ladder in take propose(list_demands(self), limits.alignment, least, limits.max_splits) {
     if @is_promising(ladder, best) { @keep_better(edit best, ladder, limits) }

@@ -99,6 +99,15 @@ test "splits may keep a design within 2^56 where one size can't" {
   expect checked_design(recording, 1 << 50, 1, 64).room == 1 << 56
 }
 
+test "sizes below u may keep a design within 2^56, if its arena could be made" {
+  // These fill 2^56, so u is 2^32, and the last two can't be rounded up to it.
+  halves = List.filled_by(25, n => 1 << (55 - n))
+  expect checked_design(arrivals(halves + [1 << 31]), 1 << 31, 1, 64).room == 1 << 56
+
+  down_to_one = List.filled_by(56, n => 1 << (55 - n))
+  expect arrivals(down_to_one + [1]).design(1, 1, 64) fails :design_too_large
+}
+
 test "a design error's message says what was wrong" {
   expect "{DesignError.no_arrivals}" == "a design needs a recording in which a message arrives"
   expect "{DesignError.alignment_out_of_range(0)}" == "the alignment 0 isn't between 1 and 2^56"
