@@ -26,13 +26,42 @@ pub fn Recording.try_on(self, ladder: Ladder, room: Int) -> Trial fails ArenaErr
   Trial { refused, first_refused, total_waste: player.arena.usage().total_waste }
 }
 
+// A search for a room makes no Allocator that holds more smallest blocks than this. Each takes 2 to
+// 20 bytes, and from about here a SparseArena is as fast.
+const max_tagged_blocks = 1 << 25
+
 // Whether a trial would refuse nothing. It stops at the first refusal, which makes searches faster.
 fn Recording.fits(self, ladder: Ladder, room: Size) -> Bool {
+  claim never panics except [too_many_kinds, index_too_large, Tally.total]
+  claim if result { @never_holds_more(ladder, room) }
+
+  if room.ceil_div(ladder.sizes[0]) <= max_tagged_blocks { return @fits_allocator(ladder, room) }
+
+  // A SparseArena isn't proved to keep its blocks apart, so their total is checked.
+  @fits_sparse_arena(ladder, room) and @peak_on(ladder) <= room
+}
+
+fn Recording.fits_sparse_arena(self, ladder: Ladder, room: Size) -> Bool {
+  claim never panics
+
+  var arena = SparseArena(ladder, room), blocks = List<SparseBlock>()
+  for at, step in @steps {
+    invariant blocks.size == count_arrivals(@steps, at)
+    invariant every block in blocks { arena.is_in_range(block) }
+
+    match step {
+      :arrive(size) => blocks.push(arena.allocate(size) else return false)
+      :leave(message) => arena.free(blocks[message])
+    }
+  }
+
+  true
+}
+
+fn Recording.fits_allocator(self, ladder: Ladder, room: Size) -> Bool {
   spec needs = @needs_on(ladder)
   claim never panics except [too_many_kinds, index_too_large, Tally.total]
-  claim if result {
-    every done in 0..@steps.size + 1 { held_sizes(@steps, done, needs).sum() <= room }
-  }
+  claim if result { @never_holds_more(ladder, room) }
 
   var player = Player(ladder, room) catch _ { never }
   for at, step in @steps {
@@ -49,6 +78,10 @@ fn Recording.fits(self, ladder: Ladder, room: Size) -> Bool {
   }
 
   true
+}
+
+spec fn Recording.never_holds_more(self, ladder: Ladder, room: Int) -> Bool {
+  every done in 0..@steps.size + 1 { held_sizes(@steps, done, @needs_on(ladder)).sum() <= room }
 }
 
 // The lists have an item for each message that has arrived. Unless it's in the arena, its offset is

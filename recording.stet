@@ -9,6 +9,7 @@ import ./free_index { index_too_large }
 import ./kinds { too_many_kinds }
 import ./ladder { Ladder }
 import ./proposals { propose }
+import ./sparse_arena { SparseArena, SparseBlock }
 import ./tally { Tally }
 
 // A message of this size arrives, or the message with this number leaves. Messages are numbered

@@ -96,12 +96,22 @@ fn Recording.least_room_on(self, ladder: Ladder) -> Size fails SizingError {
 
   claim if fails :room_too_large { not @fits(ladder, Size.largest() / block * block) }
 
-  (rungs, top) = (ladder.sizes, ladder.largest())
+  top = ladder.largest()
   if @steps.find_where(step => is_above(step, top)) is some(at) { fail :message_too_large_at(at) }
-  needs = @sizes.map(size => Int(rungs[rungs.partition_point(other => other < size)]))
-  prove needs == @needs_on(ladder)
-  peak = Size.of(peak_of(@steps, needs)) else fail :room_too_large
+  peak = Size.of(@peak_on(ladder)) else fail :room_too_large
   Size.of(peak.round_up(top)) else fail :room_too_large
+}
+
+// The peak, with each message rounded up to one of the ladder's sizes, or left out if none holds
+// it.
+fn Recording.peak_on(self, ladder: Ladder) -> i128 {
+  claim never panics
+  claim is_peak(@steps, @needs_on(ladder), result) and result >= 0
+
+  rungs = ladder.sizes
+  needs = @sizes.map(size => Int(rungs.get(rungs.partition_point(other => other < size)) else 0))
+  prove needs == @needs_on(ladder)
+  peak_of(@steps, needs)
 }
 
 fn is_above(step: RecordedStep, limit: Size) -> Bool { step is :arrive(size) and size > limit }
