@@ -1,4 +1,4 @@
-import buddies { DesignError, Ladder, LadderDesign, Recording }
+import buddies { DesignError, Ladder, LadderDesign, RecordedStep, Recording }
 import random
 import ../bench/streams { packets, radio, spread, stream }
 import ./samples { arrivals, is_just_enough, random_recording, short_recording }
@@ -153,8 +153,18 @@ test "one size is kept if splits save nothing" {
     == LadderDesign { ladder: Ladder([100], []), room: 300 }
 }
 
-test "with few splits, the spread needs no more than on the binary ladder" {
-  expect checked_design(stream(spread), 8, 16, 7).room <= 634_880
+test "with few splits, a design needs no more than a classic ladder that starts higher" {
+  expect checked_design(stream(packets), 8, 16, 1).room <= 454_208
+  expect checked_design(short_recording(), 8, 16, 1).room <= 144
+  expect checked_design(stream(spread), 8, 16, 7).room <= 525_312
+}
+
+test "one large message doesn't make the small ones take large blocks" {
+  recording = arrivals([1 << 20] + List.filled(100_000, 32))
+  expect checked_design(recording, 8, 16, 14).room <= 8_388_608
+
+  passing = Recording([:arrive(65_536), :leave(0)] + List.filled(4096, RecordedStep.arrive(16)))
+  expect checked_design(passing, 8, 16, 11).room <= 131_072
 }
 
 test "a design keeps its promises, whatever the traffic and the limits" (seed: u32) {
