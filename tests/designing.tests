@@ -1,7 +1,8 @@
 import buddies { DesignError, Ladder, LadderDesign, RecordedStep, Recording }
 import random
 import ../bench/streams { packets, radio, spread, stream }
-import ./samples { arrivals, is_just_enough, random_recording, short_recording }
+import ./classics { classic_ladders, classic_rooms }
+import ./samples { arrivals, is_just_enough, largest_message, random_recording, short_recording }
 
 // Designs, and checks all that's promised of any design.
 pub fn checked_design(
@@ -16,39 +17,8 @@ pub fn checked_design(
   expect ladder.splits().size <= max_splits
   expect design.room == recording.room_on(ladder)
   expect is_just_enough(recording, Ladder(ladder.sizes, ladder.splits()), design.room)
-  expect classic_rooms(recording, unit_for(recording, alignment, least), max_splits)
-    .all(room => design.room <= room)
+  expect classic_rooms(recording, alignment, least, max_splits).all(room => design.room <= room)
   design
-}
-
-// This is u in README.md.
-fn unit_for(recording: Recording, alignment: Int, least: Int) -> Int {
-  var unit = least.round_up(alignment)
-  while recording.peak > i128(unit) * (1 << 24) { unit *= 2 }
-  unit
-}
-
-// What sizing gives for each classic ladder that has few enough splits, and stays within 2^56.
-fn classic_rooms(recording: Recording, unit: Int, max_splits: Int) -> List<Size> {
-  largest = largest_message(recording)
-  var binary = unit, fibonacci = (unit, 2 * unit)
-  while binary < largest { binary *= 2 }
-  while fibonacci.0 < largest { fibonacci = (fibonacci.1, fibonacci.0 + fibonacci.1) }
-  weighted = if binary >= 4 * unit and binary / 4 * 3 >= largest { binary / 4 * 3 } else { binary }
-  ladders = [
-    Ladder.binary(unit, binary),
-    Ladder.weighted(unit, weighted),
-    Ladder.fibonacci(unit, 2 * unit, fibonacci.0),
-  ]
-
-  ladders
-    .filter(ladder => ladder.splits().size <= max_splits)
-    .filter_map(ladder => recording.room_on(ladder) catch :room_too_large { none })
-}
-
-fn largest_message(recording: Recording) -> Int {
-  sizes = recording.steps.filter_map(step => if step is :arrive(size) { size } else { none })
-  sizes.max() else panic("a message arrives")
 }
 
 test "with no splits, a design has the smallest allowed size that holds every message" {
@@ -118,10 +88,21 @@ test "a design error's message says what was wrong" {
 }
 
 test "the classic ladders need what the owner measured" {
-  expect classic_rooms(stream(packets), 16, 64).min() == 274_944
-  expect classic_rooms(stream(radio), 16, 64).min() == 72_240
-  expect classic_rooms(stream(spread), 16, 64).min() == 519_168
-  expect classic_rooms(stream(spread), 16, 7) == [634_880]
+  expect classic_rooms(stream(packets), 8, 16, 64).min() == 274_944
+  expect classic_rooms(stream(radio), 8, 16, 64).min() == 72_240
+  expect classic_rooms(stream(spread), 8, 16, 64).min() == 519_168
+  expect classic_rooms(stream(spread), 8, 16, 7)[..2] == [634_880, 525_312]
+}
+
+test "the classic ladders start where the owner says" {
+  expect classic_ladders(stream(packets), 8, 16, 1)[0].sizes == [752, 1504]
+  expect classic_ladders(stream(spread), 8, 16, 7)[1].sizes[0] == 256
+  expect classic_ladders(short_recording(), 8, 16, 1)[2].sizes == [24, 48, 72]
+  expect classic_ladders(arrivals([1 << 20, 32]), 8, 16, 14)[0].sizes[0] == 64
+
+  huge = List.filled(4, 1 << 36)
+  expect classic_ladders(arrivals(huge), 8, 16, 64)[0].sizes[0] == 16_384
+  expect classic_ladders(arrivals(huge + [1]), 1, 1, 1000)[0].sizes[0] == 32_768
 }
 
 test "a few awkward sizes need little more than their peak" {

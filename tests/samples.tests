@@ -40,6 +40,11 @@ pub fn arrivals(sizes: [Int]) -> Recording {
   Recording(sizes.map(size => RecordedStep.arrive(size)))
 }
 
+pub fn largest_message(recording: Recording) -> Int {
+  sizes = recording.steps.filter_map(step => if step is :arrive(size) { size } else { none })
+  sizes.max() else panic("a message arrives")
+}
+
 pub fn random_recording(edit rng: Rng, sizes: [Int], length: Int) -> Recording {
   var steps = List<RecordedStep>(), held = List<Int>(), arrived = 0
   for _ in 0..length {
