@@ -14,7 +14,7 @@
 8. If I'm told `:no_room`, the same request succeeds once everything has been freed. If I'm told `:out_of_range`, it never succeeds in that arena.
 9. If I fit an arena to the room that sizing or designing gave me, with or without a margin, on that ladder, and play my recording through it myself, nothing is refused. With one of the ladder's largest blocks fewer than the room before the margin, something is.
 10. A designed ladder keeps all three of my limits: the alignment, the least size and the most splits.
-11. Before any margin, a design never needs more room than sizing gives for a binary, weighted or Fibonacci ladder that starts from u, ends at its first size that holds my largest message, and is within my limit on splits. u is my smallest allowed size, doubled while the peak is more than 2^24 times u.
+11. Before any margin, a design never needs more room than sizing gives for any of the three classic ladders (binary, weighted and Fibonacci) that stays within 2^56. Each ends at its first size that holds my largest message, and starts from the smallest multiple of the alignment, u or more, with which it keeps my limit on splits. u is my smallest allowed size, doubled while the peak is more than 2^24 times u.
 12. A ladder that I make from another's sizes and splits gives the same answers as that one.
 13. The same inputs always give the same answers.
 14. The room that I get is a whole number of the ladder's largest size, and exceeds the room without a margin by at least my percentage.

@@ -34,8 +34,8 @@ const max_units = 1 << 24
 const max_units_as_last_resort = 1 << 32
 
 // Returns a ladder whose sizes are multiples of `alignment` and at least `least_size`, and whose
-// table has at most `max_splits` splits. It needs no more room than a classic ladder that keeps
-// those limits, though it may not be the best possible.
+// table has at most `max_splits` splits. It needs no more room than the three classic ladders
+// that README.md gives for those limits, though it may not be the best possible.
 pub fn Recording.design(self, alignment: Int, least_size: Int, max_splits: Int) -> LadderDesign
     fails DesignError {
   spec are_in_range = 1 <= alignment <= 1 << 56 and 1 <= least_size <= 1 << 56 and max_splits >= 0
@@ -53,11 +53,11 @@ pub fn Recording.design(self, alignment: Int, least_size: Int, max_splits: Int) 
     @room_if_any(result.ladder) == result.room and @fits(result.ladder, result.room)
   }
 
-  // No classic ladder that keeps the limits needs less.
+  // None of the three classic ladders needs less.
   claim if succeeds and @sizes.max() is some(largest) {
     u = unit_for(Size(@peak), least_size.round_up(alignment), 1 << 24)
     every scheme: Classic {
-      if scheme.ladder(u, largest) is some(classic)
+      if scheme.ladder(u, largest, alignment, max_splits) is some(classic)
           and keeps_limits(classic, alignment, least_size, max_splits)
           and @room_if_any(classic) is some(room) {
         result.room <= room
@@ -101,7 +101,9 @@ fn Recording.best_from(self, unit: Size, largest: Size, limits: Limits) -> Ladde
   claim never panics except [too_many_kinds, index_too_large, Tally.total]
   claim @is_sound(result, limits)
   claim every scheme: Classic {
-    if scheme.ladder(unit, largest) is some(classic) { @is_no_worse(result, classic, limits) }
+    if scheme.ladder(unit, largest, limits.alignment, limits.max_splits) is some(classic) {
+      @is_no_worse(result, classic, limits)
+    }
   }
 
   // The proposals come first, since a good one saves sizing the others.
@@ -113,10 +115,14 @@ fn Recording.best_from(self, unit: Size, largest: Size, limits: Limits) -> Ladde
   for done, scheme in Classic.all {
     invariant @is_sound(best, limits)
     invariant every earlier in Classic.all[..done] {
-      if earlier.ladder(unit, largest) is some(classic) { @is_no_worse(best, classic, limits) }
+      if earlier.ladder(unit, largest, limits.alignment, limits.max_splits) is some(classic) {
+        @is_no_worse(best, classic, limits)
+      }
     }
 
-    if scheme.ladder(unit, largest) is some(ladder) { @keep_better(edit best, ladder, limits) }
+    if scheme.ladder(unit, largest, limits.alignment, limits.max_splits) is some(ladder) {
+      @keep_better(edit best, ladder, limits)
+    }
   }
 
   best
@@ -204,10 +210,25 @@ spec fn Recording.is_no_worse(self, best: LadderDesign?, ladder: Ladder, limits:
 
 type Classic = binary | weighted | fibonacci
 
-// The ladder from `smallest` to its first size that holds `largest`, if that's within 2^56.
-fn Classic.ladder(self, smallest: Size, largest: Int) -> Ladder? {
-  full = try @up_to(smallest, Size.largest())
-  @up_to(smallest, try full.sizes.first_where(size => size >= largest))
+// The ladder that ends at its first size that holds `largest`, if that's within 2^56. It starts
+// from the smallest multiple of the alignment, `unit` or more, with which it keeps the limit on
+// splits.
+fn Classic.ladder(self, unit: Size, largest: Int, alignment: Size, max_splits: Int) -> Ladder? {
+  require alignment > 0
+
+  least = (try Size.of(largest)).ceil_div(try @reach(max_splits))
+  start = try Size.of(max(unit, least).round_up(alignment))
+  full = try @up_to(start, Size.largest())
+  @up_to(start, try full.sizes.first_where(size => size >= largest))
+}
+
+// How many times its start the ladder's largest size can be, with at most this many splits.
+fn Classic.reach(self, max_splits: Int) -> Size? {
+  claim result != 0
+
+  full = try @up_to(1, Size.largest())
+  first_too_many = full.ways.get(max_splits) else return full.largest()
+  full.sizes[first_too_many.whole - 1]
 }
 
 fn Classic.up_to(self, smallest: Size, limit: Size) -> Ladder? {
