@@ -1,0 +1,45 @@
+#!/bin/sh
+# Adds the package to another project, which compares ladders and designs. The package's own tests
+# can do that even if an importer can't. Run it from the project's top. It takes a few minutes.
+set -eu
+package=$(pwd)
+folder=$(mktemp -d)
+trap 'rm -rf "$folder"' EXIT
+cd "$folder"
+cp "$package/package.stet" .
+
+cat > main.stet <<'END'
+must terminate
+
+import local/buddies { Ladder, Recording, Split }
+
+fn main() {
+  sizes = [20, 40, 60, 80, 100]
+  splits = [Split(100, 60, 40), Split(100, 80, 20), Split(60, 40, 20), Split(40, 20, 20)]
+  ladder = Ladder(sizes, splits)
+  Console.print("rebuilt {ladder == Ladder(ladder.sizes, ladder.splits())}")
+  Console.print("reversed {ladder == Ladder(sizes.reversed(), splits)}")
+  Console.print("swapped {ladder == Ladder(sizes, [splits[1], splits[0], splits[2], splits[3]])}")
+  Console.print("repeated {ladder == Ladder(sizes, ladder.splits() + [splits[3]])}")
+
+  recording =
+    Recording([:arrive(33), :arrive(60), :arrive(15), :leave(0), :leave(2), :arrive(45), :arrive(0)])
+  design = recording.design(8, 16, 4)
+  for margin in [0, 15] {
+    Console.print("margin {margin} {design == recording.design_with_margin(8, 16, 4, margin)}")
+  }
+}
+END
+
+stet add "$package" local/buddies
+stet build main.stet -o main
+./main > answers
+
+diff - answers <<END
+rebuilt true
+reversed true
+swapped false
+repeated false
+margin 0 true
+margin 15 false
+END
