@@ -41,6 +41,9 @@ pub type Ladder { pub readonly sizes: List<Size>, internal readonly ways: List<W
     every i in 0..j { @ways[i].whole <= @ways[j].whole }
   }
 
+// Two ladders are equal exactly when they give back the same sizes and splits, in the same order.
+Ladder is Equal
+
 // Checks a table, whose sizes and splits may come in any order. A size may have several splits, or
 // none.
 pub fn Ladder.new(sizes: [Int], splits: [Split]) -> Ladder fails LadderError {

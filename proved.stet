@@ -144,6 +144,11 @@ pub proof fn ladder_is_rebuilt(ladder: Ladder) {
   claim Ladder(ladder.sizes, ladder.splits()) == ladder
 }
 
+// Comparing two ladders is the same as comparing what they give back.
+pub proof fn ladders_are_equal_by_their_tables(ladder: Ladder, other: Ladder) {
+  claim (ladder == other) == (ladder.sizes == other.sizes and ladder.splits() == other.splits())
+}
+
 // Each split that's in the arena is one of the ladder's, and its pieces are never both free.
 pub proof fn splits_are_the_ladders(arena: Allocator, block: Span) {
   spec (forest, sizes) = (arena.forest(), arena.ladder.sizes)
