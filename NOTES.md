@@ -1,7 +1,7 @@
 # Notes
 
 ## Open questions
-- Should a margin's room still take my recording? More room can refuse a message that less room took: a recording in the tests fits in 48, and not in the 60 that a margin of 25 comes to. The ticket's arithmetic gives 60, but rule 9 says that nothing is refused. Today the rule wins, so in just such cases the room grows further, here to 72.
+- How fine a ladder is worth having, if nothing coarser stays within 2^56? The errors are to stay as they were, but rounding up to u can take a room past 2^56. Today such a design goes on down to sizes of which the peak is 2^32, whose arena takes some 8 GiB, and is refused if those won't do either. On a machine with the memory for a yet finer arena, that refusal is new.
 
 ## Rules that always hold
 1. My block is at least as large as I asked for, lies inside the arena, and overlaps nobody else's.
@@ -35,7 +35,7 @@
 - A recording may hold a message of any size from 0 up, even one that no arena could hold. Its peak and a trial's waste are exact, even beyond an Int.
 - A message of size 0 adds nothing to the peak, but takes a block.
 - Sizing needn't find the least room that works. It gives the one that its search meets, and refuses if that search reaches 2^56 in vain.
-- If the room that a margin comes to would refuse a message, the same search goes on from there, starting with one more block.
+- If the room that a margin comes to would refuse a message, the same search goes on from there, starting with one more block, however far that takes it.
 - A design is refused if none of the ladders that it tries stays within 2^56, though some other ladder might. Before that it tries finer ones, with 2^32 in place of rule 11's 2^24.
 - A design is refused if the margin takes its room past 2^56, even if a ladder that it passed over would stay within that.
 - If a design is refused for several reasons, the error is the first of these: the margin, no arrivals, the alignment, the least size, the limit on splits, and passing 2^56.

@@ -31,6 +31,7 @@ fn main() {
 | `Ladder.weighted(16, up_to: n)` | 16, 32, 48, 64, 96, 128, … |
 | `ladder.sizes`, `ladder.depth()` | The sizes in order, and the longest chain of splits. |
 | `ladder.splits()` | The splits, by rising whole size, and otherwise as they were given, repeats included. |
+| `ladder == other` | True exactly when they give back the same sizes and the same splits, in the same order. |
 | `Allocator(ladder, top_level)` | Makes an arena from blocks of these sizes, laid end to end. |
 | `Allocator.fitting(ladder, room)` | Makes one from the largest blocks that fit. `arena.capacity` is their total. |
 | `arena.allocate(request)` | Returns the smallest block that fits and can be made, by the fewest splits: its `offset`, `size`, `waste` and `splits`. Fails with `:no_room` or `:out_of_range`. |
@@ -45,6 +46,8 @@ An offset is only a number. Freeing it twice is refused, unless it has been hand
 A request is `:out_of_range` exactly when it's negative or larger than every top-level block of its arena, whatever is in use, so it never succeeds there. In an arena with no blocks, that's every request, even 0. Any other request that's refused gets `:no_room`, which means "full for now": it succeeds once everything has been freed, if not before.
 
 An `Allocator` is a value, so you can try out a batch of requests on a copy. But a copy hands out the same offsets as the original, so keep one for real use and pass it with `edit`.
+
+**It needs a heap.** `allocate` and `free` never use one, but making a ladder or an arena does. So a library that makes an arena can't be built with `--freestanding`, for firmware that has no heap.
 
 ## Designing a ladder
 
@@ -62,7 +65,7 @@ fn main() {
   design = recording.design_with_margin(alignment: 8, least_size: 16, max_splits: 4, margin: 15)
   Console.print("{design.room} for a peak of {recording.peak}")  // 192 for a peak of 108
 
-  // These are what to paste into your firmware.
+  // These are what to paste into your device's program.
   (sizes, splits) = (design.ladder.sizes, design.ladder.splits())
   Console.print("{sizes}")  // [16, 32, 48, 64]
   for split in splits { Console.print("Split({split.whole}, {split.left}, {split.right}),") }
@@ -76,7 +79,7 @@ fn main() {
 }
 ```
 
-**The room is promised only for that recording.** Other traffic, even the same messages in another order, may be refused in it. So record your worst load, ask for a margin, and try other recordings on the result.
+**The room is promised only for that recording, and only for this allocator.** Other traffic, even the same messages in another order, may be refused in it. So record your worst load, ask for a margin, and try other recordings on the result. Another allocator may choose other blocks from the same table, and need more room.
 
 | Call | What it does |
 |-|-|
@@ -87,16 +90,24 @@ fn main() {
 | `recording.design(alignment, least_size, max_splits)` | A `ladder` within those limits, and the `room` that `room_on` gives for it. Fails with `:no_arrivals`, `:alignment_out_of_range`, `:least_size_out_of_range`, `:negative_max_splits` or `:design_too_large`. |
 | `recording.room_with_margin(ladder, margin)` | What `room_on` gives, plus `margin` percent of it, rounded up to a whole number of the ladder's largest size. Fails with `MarginOutOfRange`, which holds the margin, unless that's from 0 to 100. Otherwise it fails as `room_on` does, and with `:room_too_large` if the margin takes it past 2^56. |
 | `recording.design_with_margin(alignment, least_size, max_splits, margin)` | The `ladder` that `design` chooses, and the `room` that `room_with_margin` gives for it. Fails with `MarginOutOfRange` first, then as `design` does, and with `:design_too_large` if the margin takes it past 2^56. |
+| `design == other` | True exactly when their ladders and their rooms are equal. |
 
 A spare block changes which blocks are split, so now and then a larger room refuses a message that a smaller one took. If the room that your margin comes to would do that, you get a larger one that takes the whole recording.
 
-With no splits allowed, a design has one size, the smallest allowed that holds every message. Otherwise it also tries up to 64 ladders that are built around your messages' sizes. It may not be the best possible, but before any margin it never needs more room than a classic ladder that's within your limit on splits. Those are the binary and weighted ladders from your smallest allowed size, and the Fibonacci ladder from that and twice that, each ending at its first size that holds your largest message. With 500 messages held, and at most 64 splits:
+With no splits allowed, a design has one size, the smallest allowed that holds every message. Otherwise it also tries up to 64 ladders that are built around your messages' sizes. It may not be the best possible, but before any margin it needs no more room than sizing gives for any of three classic ladders that stays within 2^56:
 
-| Messages | Peak | Design | Best classic ladder |
-|-|-|-|-|
-| Packets of 40, 188, 576 and 1,500 | 230,848 | 240,640 | 274,944 |
-| A radio's five sizes, from 18 to 260 | 49,806 | 54,432 | 72,240 |
-| Every size from 40 to 1,500 | 410,177 | 488,064 | 519,168 |
+- Let u be your smallest allowed size, doubled while the peak is more than 2^24 times u.
+- The three are the binary ladder, the weighted one, and the Fibonacci one from its start and twice that. Each ends at its first size that holds your largest message.
+- Each starts from the smallest multiple of the alignment, u or more, with which it keeps your limit on splits.
+
+A design may still have sizes below u. With 500 messages held, and at most 64 splits:
+
+| Messages | Alignment | Least size | Peak | Design | Best classic ladder |
+|-|-|-|-|-|-|
+| Packets of 40, 188, 576 and 1,500 | 8 | 16 | 230,848 | 240,640 | 274,944 |
+| A radio's five sizes, from 18 to 260 | 2 | 16 | 49,806 | 54,432 | 72,240 |
+| The same radio | 8 | 16 | 49,806 | 57,024 | 72,240 |
+| Every size from 40 to 1,500 | 8 | 16 | 410,177 | 488,064 | 519,168 |
 
 ## Costs
 
@@ -122,9 +133,11 @@ All the memory is asked for at the start, though the system may only supply a pa
 
 A design from a million steps takes about a second, however many splits you allow. It takes 5 s if the queue grows to 100,000 messages, as in bench/design.stet, and up to 20 s if it grows to half a million. A margin usually adds just one play of the recording.
 
-Trying, sizing and designing make real arenas, one at a time, so each has to fit in memory. Sizing's are at most twice the room that it returns. A design may have to size a classic ladder that starts at your least size, so if your messages are huge, don't leave that tiny.
+**A design's memory doesn't depend on how large your messages are, or how small your least size is,** beyond a fixed limit. It plays the recording through one arena at a time. That's a real one only if it holds at most 2^25 smallest blocks, which takes about 80 MB with 16-bit tags, and up to 700 MB with the widest. A larger room is played through a stand-in, which chooses the same blocks and keeps only a record for each. Those records, and the design's own lists, grow with the recording, typically by a few hundred bytes for each step.
 
-`stet add` takes about a minute, since it proves that the package's guards can't fail.
+Sizing plays rooms in the same way. But `try_on` makes a real arena, which has to fit in memory, as your own does. A designed ladder's smallest size is at least 1/2^24 of the peak, so its arena usually takes 300 MB at the most. It takes more if a margin's room has to grow far, or if only a finer ladder stays within 2^56.
+
+Adding the package and building a small program takes about three minutes on four cores. Most of that is `stet add`, which proves that the package's guards can't fail.
 
 ## What's proved
 
@@ -140,23 +153,24 @@ These hold for every ladder, arena and order of calls, on the tuned code itself.
 - **Restoring.** Once everything has been freed, in any order, the blocks are exactly the top-level ones.
 - **Figures.** `block_at` and `blocks` report the blocks as they are, and `usage` gives the space in use, the space that's free and the largest free block. An allocation's waste is its size less the request, and the running totals start at 0 and change by just those amounts.
 - **Work.** No call splits or merges more times than the ladder is deep. `allocate` and `free` never use the heap.
-- **Rebuilding.** A ladder that's made from another's `sizes` and `splits()` is equal to it.
+- **Rebuilding.** A ladder that's made from another's `sizes` and `splits()` is equal to it. Two ladders are equal exactly when those are.
 - **Recordings.** One is accepted exactly when no size is negative and only held messages leave. Otherwise the error holds the first bad step. `peak` is the largest total that's held at once. A trial fails exactly when its room is out of range.
 - **No panics.** Every call ends. Most indexes and sums are still checked at run time, but none of those checks can fail, apart from the 128-bit sum of a running total. The only other panic is for a new arena whose tables would be vast, which takes one of these:
   - The ladder's *kinds*, which are one for each size and two for each split, number 2^32 or more.
   - Its sizes times its kinds, or its sizes times the smallest blocks that the arena could hold, come to 2^44 or more.
 
-Sizing and designing judge a room by playing the recording through it, in a loop of their own. Below, a room *works* if that loop refuses nothing. That `try_on`, or your own loop, sees the same refusals is only tested.
+Sizing and designing judge a room by playing the recording through it, in a loop of their own, and through the stand-in if it holds over 2^25 smallest blocks. Below, a room *works* if that loop refuses nothing. That the stand-in chooses the same blocks as a real arena, and that `try_on`, or your own loop, sees the same refusals, is only tested.
 
 - **The room works.** Every room that you get is a whole number of blocks of the ladder's largest size. It works, which is checked on every call.
 - **Sizing.** Without a margin, one block fewer doesn't work. Sizing fails only if a message is larger than every size, and then it names the first, or if the most blocks that fit in 2^56 don't work.
 - **Designing.** A design keeps all three limits, which is checked on every call. Its room is what sizing gives for its ladder, with the same margin. Before any margin, that's no more than any of the three classic ladders needs, if that ladder keeps the limits.
+- **A design's arenas.** With or without a margin, a design never makes a real arena that holds more than 2^25 smallest blocks. The bytes that it takes in all are only tested.
 - **A design's errors.** Without a margin, a design fails if there are no arrivals or a limit is out of range, and otherwise only with `:design_too_large`. Nothing proves that it gives that error only when it has to.
 - **A margin's room.** It exceeds the room without a margin by at least your percentage. It's the fewest blocks that do so, if those work. If they don't, it's a larger room that would stop working with one block fewer. A margin of 0 changes no room.
 - **A margin's ladder.** A margin never changes which ladder is designed.
 - **A margin's errors.** A margin is refused exactly when it's outside 0 to 100, whatever else is wrong, and the error holds it. Any other margin turns a success into a failure only if it takes the room past 2^56, or if neither that room nor the most blocks that fit in 2^56 work.
 
-The proofs take the claims of Stet's own library on trust, and suppose that memory doesn't run out. **If it does, the program ends.** That can happen in a trial, a sizing or a design too, since they make real arenas. Seven steps with messages of 64 and 128 GiB can be enough, if a design's least size is 16 bytes.
+The proofs take the claims of Stet's own library on trust, and suppose that memory doesn't run out. **If it does, the program ends.** That can happen in a trial too, since it makes a real arena.
 
 To read the proofs, start with the claims in buddies.stet, and the rules about several calls in proved.stet. They speak of a *forest* of splits (forest.stet), which only proofs keep. agreement.stet says when the tags and the free index describe that forest, and each step in arena.stet keeps them in agreement. The claims about recordings are in recording.stet and its parts. After a change, `stet prove` can take a little over two minutes.
 
@@ -166,11 +180,12 @@ To read the proofs, start with the claims in buddies.stet, and the rules about s
 - The sizes and splits of the binary, Fibonacci and weighted ladders, and that `fitting` takes the largest blocks first.
 - That `splits()` keeps the order and the repeats of a table that wasn't given by rising whole size.
 - A trial's three figures.
-- That the classic ladders which a design is compared with start and end where they should, and that a design is found whenever one of them, or a single size, stays within 2^56.
+- That the classic ladders which a design is compared with start and end where they should and keep the limits, and that a design is found whenever one of them, or a single size, stays within 2^56.
+- That a designed ladder is coarse enough for its arena to be made.
 - That a design with no splits has the one size that it should, and how near its peak any design comes.
 - Which error a bad table, arena, recording or limit gets and what that holds, the wording of every error, and the value of `waste_share()`.
 - That sizing's and designing's other errors stay the same with a margin.
 - That a running total can grow past an Int without a panic. Its limit is 2^127.
 - That choosing a block takes at most two masks for each size, and that the classic ladders take only a few bits for each smallest block. The times and the other memory figures are only measured.
 
-The tests compare every call with a slow, plain model, on random ladders and on a message buffer's traffic. A script checks the benchmark's full loads against recorded answers. The tests also fill large arenas and empty them in several orders, and check the classic ladders against their definitions, from random starting sizes and limits. Trials are compared with the model too, and rooms and designs are played through a plain loop, on random recordings. Another script times designs from a million steps, with and without a margin.
+The tests compare every call with a slow, plain model, on random ladders and on a message buffer's traffic. A script checks the benchmark's full loads against recorded answers. The tests also fill large arenas and empty them in several orders, and check the classic ladders against their definitions, from random starting sizes and limits. Trials are compared with the model too, and rooms and designs are played through a plain loop, on random recordings. Another script times designs from a million steps, with and without a margin. slow/importer.sh, which is run by hand, compares ladders and designs from another project.

@@ -105,6 +105,13 @@ test "the classic ladders start where the owner says" {
   expect classic_ladders(arrivals(huge + [1]), 1, 1, 1000)[0].sizes[0] == 32_768
 }
 
+test "the README's table of designs" {
+  expect stream(packets).design(8, 16, 64).room == 240_640
+  expect stream(radio).design(2, 16, 64).room == 54_432
+  expect stream(radio).design(8, 16, 64).room == 57_024
+  expect stream(spread).design(8, 16, 64).room == 488_064
+}
+
 test "a few awkward sizes need little more than their peak" {
   max_splits = each(64, Int.max_value())
   expect checked_design(stream(packets), 8, 16, max_splits).room <= 250_000
