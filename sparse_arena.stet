@@ -43,10 +43,12 @@ internal fn SparseArena.new(take ladder: Ladder, room: Size) -> SparseArena {
   free_blocks = ladder.sizes.map(_ => FreeBlocks {})
   var arena = SparseArena { ladder, routings, free_blocks }, offset: Size = 0
   for rung, size in reverse ladder.sizes {
-    while offset + size <= room {
-      arena.shelve(SparseBlock { rung, offset, cut: none })
-      offset += size
+    count = (room - offset) / size
+    for n in 0..count {
+      arena.shelve(SparseBlock { rung, offset: offset + n * size, cut: none })
     }
+
+    offset += count * size
   }
 
   arena

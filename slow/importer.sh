@@ -32,6 +32,7 @@ fn main() {
 END
 
 stet add "$package" local/buddies
+stet prove main.stet  # This fails if `must terminate` rejects one of the package's loops.
 stet build main.stet -o main
 ./main > answers
 
