@@ -135,7 +135,7 @@ A design from a million steps takes about a second, however many splits you allo
 
 **A design's memory doesn't depend on how large your messages are, or how small your least size is,** beyond a fixed limit. It plays the recording through one arena at a time. That's a real one only if it holds at most 2^25 smallest blocks, which takes about 80 MB with 16-bit tags, and up to 700 MB with the widest. A larger room is played through a stand-in, which chooses the same blocks and keeps only a record for each. Those records, and the design's own lists, grow with the recording, typically by a few hundred bytes for each step.
 
-Sizing plays rooms in the same way. But `try_on` makes a real arena, which has to fit in memory, as your own does. A designed ladder's smallest size is at least 1/2^24 of the peak, so its arena usually takes 300 MB at the most. It takes more if a margin's room has to grow far, or if only a finer ladder stays within 2^56.
+Sizing plays rooms in the same way. But `try_on` makes a real arena, which has to fit in memory, as your own does. A designed ladder's smallest size is at least 1/2^24 of the peak, so its arena usually takes a few hundred MB at the most. It takes more if a margin's room has to grow far, or if only a finer ladder stays within 2^56.
 
 Adding the package and building a small program takes about three minutes on four cores. Most of that is `stet add`, which proves that the package's guards can't fail.
 
@@ -172,7 +172,7 @@ Sizing and designing judge a room by playing the recording through it, in a loop
 
 The proofs take the claims of Stet's own library on trust, and suppose that memory doesn't run out. **If it does, the program ends.** That can happen in a trial too, since it makes a real arena.
 
-To read the proofs, start with the claims in buddies.stet, and the rules about several calls in proved.stet. They speak of a *forest* of splits (forest.stet), which only proofs keep. agreement.stet says when the tags and the free index describe that forest, and each step in arena.stet keeps them in agreement. The claims about recordings are in recording.stet and its parts. After a change, `stet prove` can take a little over two minutes.
+To read the proofs, start with the claims in buddies.stet, and the rules about several calls in proved.stet. They speak of a *forest* of splits (forest.stet), which only proofs keep. agreement.stet says when the tags and the free index describe that forest, and each step in arena.stet keeps them in agreement. The claims about recordings are in recording.stet and its parts. After a change, `stet prove` can take about three minutes.
 
 ## What's only tested
 
