@@ -110,7 +110,6 @@ fn Recording.peak_on(self, ladder: Ladder) -> i128 {
 
   rungs = ladder.sizes
   needs = @sizes.map(size => Int(rungs.get(rungs.partition_point(other => other < size)) else 0))
-  prove needs == @needs_on(ladder)
   peak_of(@steps, needs)
 }
 

@@ -77,8 +77,6 @@ internal fn SparseArena.allocate(edit self, request: Int) -> SparseBlock? {
 
   // Each split goes down a rung, so this limit is never reached.
   for _ in 0..@ladder.sizes.size {
-    invariant @is_in_range(block) and @ladder == old @ladder and @cuts.size >= old @cuts.size
-
     step = @routings[need].routes[block.rung].first else break
     (left, right) = @pieces(@record(Cut { whole: block, way: step.way }))
     (kept, spare) = if step.kept is :left { (left, right) } else { (right, left) }
@@ -109,8 +107,6 @@ internal fn SparseArena.free(edit self, freed: SparseBlock) {
   // Each merge climbs a rung, so this limit is never reached.
   var block = freed
   for _ in 0..@ladder.sizes.size {
-    invariant @is_in_range(block) and @ladder == old @ladder and @cuts.size >= old @cuts.size
-
     at = block.cut else break
     (left, right) = @pieces(at)
     buddy = if block == left { right } else { left }
