@@ -39,6 +39,13 @@ test "a larger block is split if that takes fewer splits" {
   expect arena.picture() == "4 8 [1]"
 }
 
+test "of two splits that give the same pieces, the one that was listed first is used" {
+  splits: List<Split> = [Split(100, 60, 40), Split(100, 40, 60)]
+  (listed, offset) = each((splits, 60), (splits.reversed(), 0))
+  var arena = Allocator(Ladder([40, 60, 100], listed), [100])
+  expect arena.allocate(40).offset == offset
+}
+
 test "a block that can't be split is handed out whole, if nothing fits better" {
   var arena = fibonacci_arena([13, 21])
   expect arena.allocate(5).size == 8
@@ -169,6 +176,29 @@ test "only the start of a block that's in use can be freed" {
   expect arena.picture() == "34 [21]"
   arena.free(34)
   expect arena.free(34) fails NotAllocated { offset: 34 }
+}
+
+test "a copy of an arena goes its own way" {
+  var original = Allocator(readme_ladder(), [100])
+  expect original.allocate(33).offset == 60
+
+  var duplicate = copy original
+  duplicate.free(60)
+  expect duplicate.allocate(100).offset == 0
+  expect duplicate.usage().total_requested == 133
+
+  expect original.usage().used == 40 and original.usage().total_requested == 33
+  expect original.allocate(60).offset == 0
+  expect original.free(60) == 40
+}
+
+test "an offset that has been handed out again frees the new block" {
+  var arena = Allocator(readme_ladder(), [100])
+  expect arena.allocate(60).offset == 0
+  expect arena.free(0) == 60
+  expect arena.allocate(100).offset == 0
+  expect arena.free(0) == 100
+  expect arena.free(0) fails NotAllocated { offset: 0 }
 }
 
 test "the totals count freed blocks, but not refused requests" {

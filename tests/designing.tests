@@ -40,6 +40,13 @@ test "the README's design" {
     == LadderDesign { ladder: design.ladder, room: 192 }
 }
 
+test "designs with the same room differ if their ladders do" {
+  unsplit = short_recording().design(8, 16, 0)
+  split = short_recording().design_with_margin(8, 16, 4, margin: 15)
+  expect unsplit.room == 192 and split.room == 192
+  expect unsplit.ladder != split.ladder and unsplit != split
+}
+
 test "each bad input to a design has its own error" {
   expect Recording([]).design(8, 16, 64) fails :no_arrivals
 
@@ -47,6 +54,13 @@ test "each bad input to a design has its own error" {
   expect short_recording().design(bad, 16, 0) fails :alignment_out_of_range(bad)
   expect short_recording().design(8, bad, 0) fails :least_size_out_of_range(bad)
   expect short_recording().design(8, 16, -1) fails :negative_max_splits(-1)
+}
+
+test "a design that's wrong in several ways is refused for the first" {
+  expect Recording([]).design(0, 0, -1) fails :no_arrivals
+  expect short_recording().design(0, 0, -1) fails :alignment_out_of_range(0)
+  expect short_recording().design(8, 0, -1) fails :least_size_out_of_range(0)
+  expect arrivals([(1 << 56) + 1]).design(8, 16, -1) fails :negative_max_splits(-1)
 }
 
 test "a design may reach 2^56, and no more" {
@@ -76,6 +90,14 @@ test "sizes below u may keep a design within 2^56, if its arena could be made" {
 
   down_to_one = List.filled_by(56, n => 1 << (55 - n))
   expect arrivals(down_to_one + [1]).design(1, 1, 64) fails :design_too_large
+}
+
+test "a design's second try goes down to 1/2^32 of the peak, and no further" {
+  to_2_24 = arrivals(List.filled_by(32, n => 1 << (55 - n)) + [1 << 24])
+  to_2_23 = arrivals(List.filled_by(33, n => 1 << (55 - n)) + [1 << 23])
+  expect to_2_24.peak == 1 << 56 and to_2_23.peak == 1 << 56
+  expect to_2_24.design(1, 1, 64).room == 1 << 56
+  expect to_2_23.design(1, 1, 64) fails :design_too_large
 }
 
 test "a design error's message says what was wrong" {

@@ -1,4 +1,4 @@
-import buddies { Ladder, Recording, SizingError }
+import buddies { Ladder, RecordedStep, Recording, SizingError }
 import random
 import ../bench/streams { packets, stream }
 import ./samples {
@@ -46,6 +46,17 @@ test "stranded space can take the room past 2^56" {
 
 test "no arena is made for a peak that's already past 2^56" {
   expect arrivals([1 << 56, 1]).room_on(Ladder.binary(1, up_to: 1 << 56)) fails :room_too_large
+}
+
+test "sizing gives the same rooms through the stand-in as through a real arena" {
+  // With 2^23, the search starts in a real arena and passes to the stand-in. With 2^50, no real one
+  // would fit in memory.
+  size = each(1 << 23, 1 << 50)
+  four = List.filled(4, RecordedStep.arrive(size))
+  recording = Recording(four + [:leave(0), :leave(2), :arrive(2 * size)])
+  ladder = Ladder.binary(1, up_to: 2 * size)
+  expect recording.room_on(ladder) == 6 * size
+  expect recording.room_with_margin(ladder, 10) == 8 * size
 }
 
 test "a sizing error's message says what was wrong" {
