@@ -2,7 +2,7 @@
 
 part playing, sizing, designing, margin, proofs/recording
 
-import ./buddies { Allocator, ArenaError }
+import ./allocator { Allocator, ArenaError }
 import ./demand { list_demands }
 import ./forest { Span }
 import ./free_index { index_too_large }

@@ -1,5 +1,5 @@
 import random
-import ./buddies { Allocation, Allocator }
+import ./allocator { Allocation, Allocator }
 import ./tests/samples { random_ladder }
 
 test "it chooses the same blocks as an Allocator, on any ladder" (seed: u32) {

@@ -1,4 +1,4 @@
-part of buddies
+part of allocator
 
 proof fn Allocator.blocks_are_on_the_ladder(self) {
   claim every block: Span {

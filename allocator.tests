@@ -1,3 +1,5 @@
+import ./ladder { Split }
+
 // Shows the blocks' sizes in order, with brackets around those in use.
 fn Allocator.picture(self) -> Text {
   @blocks().map(block => if block.is_free { "{block.size}" } else { "[{block.size}]" }).join(" ")
