@@ -2,7 +2,7 @@
 // real calls, and is proved for every arena and every argument.
 
 import ./buddies { AllocateError, Allocator, Ladder }
-import ./forest { Span }
+import ./allocator/proofs/forest { Span }
 
 // No two blocks overlap, whether they're free or in use, and none leaves the arena.
 pub proof fn blocks_never_overlap(arena: Allocator, first: Int, second: Int) {

@@ -4,13 +4,13 @@ part playing, sizing, designing, margin, proofs/recording
 
 import ./allocator { Allocator, ArenaError }
 import ./demand { list_demands }
-import ./forest { Span }
-import ./free_index { index_too_large }
-import ./kinds { too_many_kinds }
+import ./allocator/proofs/forest { Span }
+import ./allocator/free_index { index_too_large }
+import ./allocator/kinds { too_many_kinds }
 import ./ladder { Ladder }
 import ./proposals { propose }
 import ./sparse_arena { SparseArena, SparseBlock }
-import ./tally { Tally }
+import ./allocator/tally { Tally }
 
 // A message of this size arrives, or the message with this number leaves. Messages are numbered
 // from 0 as they arrive.

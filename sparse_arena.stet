@@ -2,7 +2,7 @@
 // record for each split and each free block, so its memory doesn't depend on how large they are.
 
 import ./ladder { Ladder, Rung }
-import ./routes { Route, are_best, best_routes }
+import ./allocator/routes { Route, are_best, best_routes }
 
 // `cut` is the position of the Cut that made the block, unless it's a top-level one.
 internal data SparseBlock { rung: Rung, offset: Size, cut: Size? }

@@ -1,4 +1,4 @@
-import ./ladder { Split }
+import ../ladder { Split }
 import ./tags { Tags }
 
 fn empty_index(ladder: Ladder) -> FreeIndex {

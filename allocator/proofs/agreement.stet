@@ -2,22 +2,17 @@
 // takes has a lemma here, which says that they still do afterward.
 
 import ./forest { Forest, Span, Status }
-import ./free_index { Anchor, Layout }
-import ./kinds { Design, Kind }
+import ../free_index { Anchor, Layout }
+import ../kinds { Design, Kind }
 import ./tag_format { Mark, Start }
 
 // The parts of an arena that never change.
-internal spec data Tables { design: Design, kinds: List<Kind>, layout: Layout }
+pub spec data Tables { design: Design, kinds: List<Kind>, layout: Layout }
 
 // The parts that do: the forest, the tags' marks and roles, and the free index's words.
-internal spec data Contents {
-  forest: Forest,
-  marks: List<Mark>,
-  roles: List<Int>,
-  words: List<u64>,
-}
+pub spec data Contents { forest: Forest, marks: List<Mark>, roles: List<Int>, words: List<u64> }
 
-internal spec fn Tables.are_valid(self) -> Bool {
+pub spec fn Tables.are_valid(self) -> Bool {
   opaque
 
   Design { ladder, numbers, format, shelves } = @design
@@ -33,22 +28,22 @@ internal spec fn Tables.are_valid(self) -> Bool {
     }
 }
 
-internal spec fn Tables.slot(self, offset: Int) -> Int { @design.format.slot(offset) }
+pub spec fn Tables.slot(self, offset: Int) -> Int { @design.format.slot(offset) }
 
-internal spec fn Tables.kind(self, forest: Forest, span: Span) -> Kind? {
+pub spec fn Tables.kind(self, forest: Forest, span: Span) -> Kind? {
   @kinds.get(forest.node(span).kind)
 }
 
-internal spec fn Tables.rung(self, forest: Forest, span: Span) -> Int {
+pub spec fn Tables.rung(self, forest: Forest, span: Span) -> Int {
   @kind(forest, span)?.rung else 0
 }
 
-internal spec fn Tables.anchor(self, forest: Forest, span: Span) -> Anchor {
+pub spec fn Tables.anchor(self, forest: Forest, span: Span) -> Anchor {
   kind = @kind(forest, span) else return Anchor { rung: 0, slot: 0 }
   Anchor { rung: kind.rung, slot: kind.shelf.anchor_of(@slot(span.offset)) }
 }
 
-internal spec fn Tables.agree(self, now: Contents) -> Bool {
+pub spec fn Tables.agree(self, now: Contents) -> Bool {
   opaque
 
   @frame(now)
@@ -57,7 +52,7 @@ internal spec fn Tables.agree(self, now: Contents) -> Bool {
     and every anchor: Anchor { @is_anchor_explained(now, anchor) }
 }
 
-internal spec fn Tables.frame(self, now: Contents) -> Bool {
+pub spec fn Tables.frame(self, now: Contents) -> Bool {
   @are_valid()
     and now.forest.is_sound()
     and @design.format.is_aligned(now.forest.capacity)
@@ -74,7 +69,7 @@ spec fn Tables.is_described(self, now: Contents, span: Span) -> Bool {
   not now.forest.has(span) or @has_records(now, span)
 }
 
-internal spec fn Tables.has_records(self, now: Contents, span: Span) -> Bool {
+pub spec fn Tables.has_records(self, now: Contents, span: Span) -> Bool {
   forest = now.forest
   kind = @kind(forest, span) else return false
   kind.size == span.size
@@ -85,7 +80,7 @@ internal spec fn Tables.has_records(self, now: Contents, span: Span) -> Bool {
     and (forest.status(span) is not :free or @layout.holds(now.words, @anchor(forest, span)))
 }
 
-internal spec fn Tables.has_cut(self, now: Contents, span: Span, kind: Kind) -> Bool {
+pub spec fn Tables.has_cut(self, now: Contents, span: Span, kind: Kind) -> Bool {
   forest = now.forest
   way = @design.ladder.ways.get(forest.node(span).way) else return false
   (left, right) = @design.numbers.pieces.get(forest.node(span).way) else return false
@@ -95,7 +90,7 @@ internal spec fn Tables.has_cut(self, now: Contents, span: Span, kind: Kind) -> 
     and now.roles.get(@slot(forest.right(span).offset)) == Int(kind.role)
 }
 
-internal spec fn Tables.is_marked(self, now: Contents, span: Span) -> Bool {
+pub spec fn Tables.is_marked(self, now: Contents, span: Span) -> Bool {
   node = now.forest.node(span)
   if node.status is not :free | :used { return true }
   (slot, anchor) = (@slot(span.offset), @anchor(now.forest, span).slot)
@@ -123,12 +118,12 @@ spec fn Tables.is_anchor_explained(self, now: Contents, anchor: Anchor) -> Bool 
   }
 }
 
-internal proof fn Tables.frame_of(self, now: Contents) {
+pub proof fn Tables.frame_of(self, now: Contents) {
   require @agree(now)
   claim @frame(now)
 }
 
-internal proof fn Tables.facts_of_kind(self, number: Int) {
+pub proof fn Tables.facts_of_kind(self, number: Int) {
   require @are_valid(), 0 <= number < @kinds.size
 
   spec kind = @kinds[number]
@@ -146,7 +141,7 @@ internal proof fn Tables.facts_of_kind(self, number: Int) {
   format.tag_has_parts(number, 0)
 }
 
-internal proof fn Tables.first_kind_is_top_level(self, rung: Int) {
+pub proof fn Tables.first_kind_is_top_level(self, rung: Int) {
   require @are_valid(), 0 <= rung < @design.ladder.sizes.size
   claim @kinds.get(@design.numbers.first_kind(rung)) is some(kind)
     and kind.role == 0
@@ -155,7 +150,7 @@ internal proof fn Tables.first_kind_is_top_level(self, rung: Int) {
   unfold @are_valid()
 }
 
-internal proof fn Tables.facts_of_way(self, at: Int) {
+pub proof fn Tables.facts_of_way(self, at: Int) {
   require @are_valid(), 0 <= at < @design.ladder.ways.size
 
   spec pair = @design.numbers.pieces[at]
@@ -173,7 +168,7 @@ internal proof fn Tables.facts_of_way(self, at: Int) {
   @design.format.place_has_parts(@kinds[pair.0].size, 0)
 }
 
-internal proof fn Tables.facts_of(self, now: Contents, span: Span) {
+pub proof fn Tables.facts_of(self, now: Contents, span: Span) {
   require @agree(now)
   claim if now.forest.has(span) {
     @has_records(now, span)
@@ -195,7 +190,7 @@ internal proof fn Tables.facts_of(self, now: Contents, span: Span) {
 }
 
 // A whole block has its slots to itself, and no other block starts after the first of them.
-internal proof fn Tables.slots_are_apart(self, now: Contents, block: Span, other: Span) {
+pub proof fn Tables.slots_are_apart(self, now: Contents, block: Span, other: Span) {
   require @agree(now), now.forest.is_whole(block)
   claim if now.forest.has(other) {
     @slot(other.offset) <= @slot(block.offset) or @slot(block.end()) <= @slot(other.offset)
@@ -208,7 +203,7 @@ internal proof fn Tables.slots_are_apart(self, now: Contents, block: Span, other
   now.forest.stands_alone(block, other)
 }
 
-internal proof fn Tables.tag_has_block(self, now: Contents, slot: Int) {
+pub proof fn Tables.tag_has_block(self, now: Contents, slot: Int) {
   require @agree(now)
   claim if now.marks.get(slot) is some(:start(start)) {
     @slot(start.offset) == slot
@@ -216,7 +211,7 @@ internal proof fn Tables.tag_has_block(self, now: Contents, slot: Int) {
   }
 }
 
-internal proof fn Tables.anchor_has_block(self, now: Contents, anchor: Anchor) {
+pub proof fn Tables.anchor_has_block(self, now: Contents, anchor: Anchor) {
   require @agree(now)
   claim if @layout.holds(now.words, anchor) {
     any span: Span {
@@ -225,7 +220,7 @@ internal proof fn Tables.anchor_has_block(self, now: Contents, anchor: Anchor) {
   }
 }
 
-internal proof fn Tables.agree_when_empty(self, now: Contents) {
+pub proof fn Tables.agree_when_empty(self, now: Contents) {
   require @are_valid(), now.forest == Forest.empty(), now.marks.size == now.roles.size
   require every mark in now.marks { mark == :blank(0) }
   require every anchor: Anchor { not @layout.holds(now.words, anchor) }
@@ -233,7 +228,7 @@ internal proof fn Tables.agree_when_empty(self, now: Contents) {
 }
 
 // Adding a top-level block, which is held until it's tagged.
-internal proof fn Tables.agree_after_growing(self, now: Contents, number: Int) {
+pub proof fn Tables.agree_after_growing(self, now: Contents, number: Int) {
   require @agree(now), 0 <= number < @kinds.size, @kinds[number].role == 0
 
   spec size = Int(@kinds[number].size)
@@ -260,7 +255,7 @@ internal proof fn Tables.agree_after_growing(self, now: Contents, number: Int) {
 }
 
 // Changing a whole block's status, with its own tag, signpost and anchor.
-internal proof fn Tables.agree_after_change(
+pub proof fn Tables.agree_after_change(
   self,
   now: Contents,
   after: Contents,
@@ -307,7 +302,7 @@ internal proof fn Tables.agree_after_change(
 }
 
 // The index has a whole block's anchor exactly when it's free.
-internal proof fn Tables.anchor_is_own(self, now: Contents, block: Span) {
+pub proof fn Tables.anchor_is_own(self, now: Contents, block: Span) {
   require @agree(now), now.forest.is_whole(block)
 
   spec own = @anchor(now.forest, block)
@@ -323,7 +318,7 @@ internal proof fn Tables.anchor_is_own(self, now: Contents, block: Span) {
 }
 
 // Splitting a held block by the ladder's way at this position.
-internal spec fn Tables.after_split(self, now: Contents, block: Span, at: Int) -> Contents {
+pub spec fn Tables.after_split(self, now: Contents, block: Span, at: Int) -> Contents {
   (left, right) = @design.numbers.pieces.get(at) else return now
   cut = @kinds.get(left)?.size else return now
   role = @kind(now.forest, block)?.role else return now
@@ -336,7 +331,7 @@ internal spec fn Tables.after_split(self, now: Contents, block: Span, at: Int) -
   }
 }
 
-internal proof fn Tables.agree_after_split(self, now: Contents, block: Span, at: Int) {
+pub proof fn Tables.agree_after_split(self, now: Contents, block: Span, at: Int) {
   require @agree(now), now.forest.status(block) is :held
   require 0 <= at < @design.ladder.ways.size,
     @design.ladder.ways[at].whole == @rung(now.forest, block)
@@ -385,7 +380,7 @@ internal proof fn Tables.agree_after_split(self, now: Contents, block: Span, at:
 }
 
 // Merging two held buddies, which clears the right one's tag.
-internal proof fn Tables.agree_after_merge(self, now: Contents, after: Contents, parent: Span) {
+pub proof fn Tables.agree_after_merge(self, now: Contents, after: Contents, parent: Span) {
   spec (left, right) = (now.forest.left(parent), now.forest.right(parent))
   spec slot = @slot(right.offset)
 
@@ -421,12 +416,12 @@ internal proof fn Tables.agree_after_merge(self, now: Contents, after: Contents,
 }
 
 // The block that a tag describes.
-internal spec fn Tables.span_of(self, start: Start) -> Span {
+pub spec fn Tables.span_of(self, start: Start) -> Span {
   Span { offset: start.offset, size: @kinds.get(start.kind)?.size else 0 }
 }
 
 // An anchor's signpost leads to the tag of its block.
-internal proof fn Tables.anchor_leads_to_block(self, now: Contents, anchor: Anchor) {
+pub proof fn Tables.anchor_leads_to_block(self, now: Contents, anchor: Anchor) {
   require @agree(now), @layout.holds(now.words, anchor)
   claim now.marks.get(anchor.slot) is some(sign)
     and now.marks.get(anchor.slot - sign.steps_back()) is some(:start(start))
@@ -443,7 +438,7 @@ internal proof fn Tables.anchor_leads_to_block(self, now: Contents, anchor: Anch
 }
 
 // Between calls, each tag describes a whole block.
-internal proof fn Tables.tag_is_current(self, now: Contents, slot: Int) {
+pub proof fn Tables.tag_is_current(self, now: Contents, slot: Int) {
   require @agree(now), every span: Span { now.forest.status(span) is not :held }
   claim if now.marks.get(slot) is some(:start(start)) {
     now.forest.status(@span_of(start)) == (if start.is_free { Status.free } else { :used })
@@ -464,7 +459,7 @@ internal proof fn Tables.tag_is_current(self, now: Contents, slot: Int) {
 }
 
 // A piece's kind leads to its buddy, and to its parent's kind.
-internal proof fn Tables.kind_leads_to_buddy(self, now: Contents, block: Span) {
+pub proof fn Tables.kind_leads_to_buddy(self, now: Contents, block: Span) {
   require @agree(now), now.forest.has(block), now.forest.parent(block) != block
 
   spec forest = now.forest
@@ -495,7 +490,7 @@ internal proof fn Tables.kind_leads_to_buddy(self, now: Contents, block: Span) {
 }
 
 // Unless something in it is held, a block is free exactly when its slot has its kind's free tag.
-internal proof fn Tables.tag_shows_if_free(self, now: Contents, block: Span) {
+pub proof fn Tables.tag_shows_if_free(self, now: Contents, block: Span) {
   require @agree(now), now.forest.has(block)
   require every span: Span {
     if block.overlaps(span) { now.forest.status(span) is not :held }

@@ -1,4 +1,4 @@
-import ./ladder { Split }
+import ../ladder { Split }
 
 // Lists the sizes that a route passes through.
 fn path(ladder: Ladder, from: Size, need: Size) -> List<Size> {

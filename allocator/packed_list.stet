@@ -2,20 +2,20 @@
 
 type Width = Size where it is 1 | 2 | 4 | 8 | 16 | 32 | 64
 
-internal type PackedList {
+pub type PackedList {
   words: List<u64>,
   count: Size,
   width: Width,  // It's a power of two, so an item never straddles two words.
   item_mask: u64,
-  internal readonly items: ProofOnly<List<Size>>,
-  internal readonly limit: ProofOnly<Size>,  // Each item is below this.
+  pub readonly items: ProofOnly<List<Size>>,
+  pub readonly limit: ProofOnly<Size>,  // Each item is below this.
 }
   claim @item_mask == u64.max_value() >> (64 - @width) and @limit <= @item_mask + 1
   claim @items.size == @count and @count * @width <= @words.size * 64
   claim every at, item in @items { is_packed(@words, @width, at, item) }
 
 // Returns `count` zeros, each with room for at least `bits` bits.
-internal fn PackedList.new(count: Size, bits: Size) -> PackedList {
+pub fn PackedList.new(count: Size, bits: Size) -> PackedList {
   require bits <= 56
   claim never panics
   claim result.limit == 1 << bits and result.items.size == count
@@ -33,14 +33,14 @@ internal fn PackedList.new(count: Size, bits: Size) -> PackedList {
   }
 }
 
-internal fn PackedList.get(self, at: Int) -> Size? {
+pub fn PackedList.get(self, at: Int) -> Size? {
   claim never panics
   claim result == @items.get(at)
 
   if 0 <= at < @count { @load(at) } else { none }
 }
 
-internal inline fn PackedList.load(self, at: Int) -> Size {
+pub inline fn PackedList.load(self, at: Int) -> Size {
   proved require 0 <= at < @items.size
   claim never panics
   claim result == @items[at]
@@ -49,7 +49,7 @@ internal inline fn PackedList.load(self, at: Int) -> Size {
   Int((@words[bit >> 6] >> (bit & 63)) & @item_mask)
 }
 
-internal inline fn PackedList.store(edit self, at: Int, item: u64) {
+pub inline fn PackedList.store(edit self, at: Int, item: u64) {
   require item <= @item_mask
   proved require 0 <= at < @items.size and item < @limit
   claim never panics

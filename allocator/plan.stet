@@ -5,7 +5,7 @@ part proofs/plan
 
 import ./free_index { FreeIndex, Layout, is_set }
 import ./kinds { KindNumbers }
-import ./ladder { Ladder, Rung }
+import ../ladder { Ladder, Rung }
 import ./routes { Route, are_best, best_routes, is_as_good }
 
 // Some of the free index's roots, whose bits are in one word. Any of them is a better start than
@@ -15,11 +15,11 @@ type Choice { word: u32, mask: u64 }
 // Kind 0 is a top-level block's, so no split makes it.
 const no_split = 0
 
-internal type Plan {
+pub type Plan {
   first_choice: Choice,
   later_choices: List<Choice>,
   kept_kinds: List<u32>,  // For each rung, the piece to go on with, or no_split.
-  internal readonly goal: ProofOnly<Goal>,
+  pub readonly goal: ProofOnly<Goal>,
 }
   claim @goal.is_ranked([@first_choice] + @later_choices)
   claim @kept_kinds.size == @goal.routes.size
@@ -32,21 +32,21 @@ internal type Plan {
   }
 
 // What a plan was made from.
-internal spec data Goal { need: Rung, routes: List<Route>, numbers: KindNumbers, layout: Layout }
+pub spec data Goal { need: Rung, routes: List<Route>, numbers: KindNumbers, layout: Layout }
 
 // The root is of a rung that's large enough.
-internal spec fn Goal.can_use(self, root: Int) -> Bool {
+pub spec fn Goal.can_use(self, root: Int) -> Bool {
   @layout.first_roots.get(@need) is some(first) and first <= root < @layout.end_of_roots()
 }
 
 // The route from the first rung ends lower than that from the second, or as low and is no longer.
-internal spec fn Goal.is_no_worse(self, rung: Int, other: Int) -> Bool {
+pub spec fn Goal.is_no_worse(self, rung: Int, other: Int) -> Bool {
   route = @routes.get(rung) else return false
   rival = @routes.get(other) else return false
   is_as_good(route, rival.end, rival.splits)
 }
 
-internal fn Plan.new(ladder: Ladder, need: Rung, numbers: KindNumbers, index: FreeIndex) -> Plan {
+pub fn Plan.new(ladder: Ladder, need: Rung, numbers: KindNumbers, index: FreeIndex) -> Plan {
   proved require need < ladder.sizes.size, numbers.are_for(ladder)
   proved require index.layout.shelves.size == ladder.sizes.size
   claim never panics
@@ -137,7 +137,7 @@ fn kept_kind(route: Route, numbers: KindNumbers) -> u32 {
 }
 
 // Returns the root with the best route, given a bit for each root that has a free block.
-internal inline fn Plan.best_start(self, stocked: [u64]) -> Size? {
+pub inline fn Plan.best_start(self, stocked: [u64]) -> Size? {
   proved require stocked.size >= @goal.layout.first_root()
   claim never panics
   claim if result is some(root) { @goal.can_use(root) and is_set(stocked, root) }
@@ -175,7 +175,7 @@ inline fn Choice.best_in(self, stocked: [u64]) -> Size? {
 
 // Returns the kind of the piece to keep when a block of this rung is split, or none if it should be
 // handed out whole.
-internal inline fn Plan.step_from(self, rung: Rung) -> u32? {
+pub inline fn Plan.step_from(self, rung: Rung) -> u32? {
   proved require rung < @goal.routes.size
   claim never panics
   claim if @goal.routes[rung].first is some(step) {

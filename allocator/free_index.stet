@@ -14,9 +14,9 @@
 
 part proofs/free_index
 
-import ./ladder { Rung, is_rising }
+import ../ladder { Rung, is_rising }
 import ./shape { Shape }
-import ./tag_format { Start }
+import ./proofs/tag_format { Start }
 import ./tags { Place, State, Tags, signpost_bits }
 
 // More would spare some arenas a level, but push the common rungs' roots out of the first word.
@@ -30,24 +30,24 @@ type AnchorShift = u8 where it <= signpost_bits
 type Gap = Int where -(1 << 56) <= it <= 1 << 56
 
 // Where one rung's leaves are.
-internal type Shelf {
+pub type Shelf {
   anchor_shift: AnchorShift,  // Its anchors are 2^anchor_shift slots apart.
   anchor_mask: u8,  // 2^anchor_shift - 1
   bias: Size,  // Adding this to a slot and shifting it gives the bit of its first anchor.
   // The leaves are packed at the end of `words`, since most roots have room for far more than they
   // need. This leads from where a leaf is to the number that the level above knows it by.
   gap: Gap,
-  internal readonly rung: ProofOnly<Rung>,
+  pub readonly rung: ProofOnly<Rung>,
   first_leaf: ProofOnly<Size>,
   end_leaf: ProofOnly<Size>,
 }
 
-internal spec data Anchor { rung: Int, slot: Int }
+pub spec data Anchor { rung: Int, slot: Int }
 
-internal spec fn Shelf.spacing(self) -> Int { 1 << @anchor_shift }
+pub spec fn Shelf.spacing(self) -> Int { 1 << @anchor_shift }
 
 // The slot of the first anchor of a block that starts in this slot.
-internal spec fn Shelf.anchor_of(self, slot: Int) -> Int {
+pub spec fn Shelf.anchor_of(self, slot: Int) -> Int {
   opaque
 
   claim slot <= result < slot + @spacing() and result - slot < 256 by { cases @anchor_shift }
@@ -55,26 +55,26 @@ internal spec fn Shelf.anchor_of(self, slot: Int) -> Int {
   ((slot + @spacing() - 1) >> @anchor_shift) << @anchor_shift
 }
 
-internal spec fn is_set(words: [u64], bit: Int) -> Bool {
+pub spec fn is_set(words: [u64], bit: Int) -> Bool {
   bit >= 0 and words.get(bit / 64) is some(word) and has_bit(word, bit % 64)
 }
 
-internal data Root { rung: u32, shelf: Shelf }
+pub data Root { rung: u32, shelf: Shelf }
 
-internal type FreeIndex {
-  internal readonly words: List<u64>,
-  internal readonly height: Size,
+pub type FreeIndex {
+  pub readonly words: List<u64>,
+  pub readonly height: Size,
   // Each rung's first root, and then their end. The words before them have a bit for each root.
   first_roots: List<Size>,
-  internal readonly roots: List<Root>,  // Indexed as `words` is, so the first few are unused.
-  internal readonly layout: ProofOnly<Layout>,
+  pub readonly roots: List<Root>,  // Indexed as `words` is, so the first few are unused.
+  pub readonly layout: ProofOnly<Layout>,
 }
   claim @layout.is_valid() and @layout.is_summed(@words, no_bit)
   claim @height == @layout.height and @words.size == @layout.word_count
   claim @first_roots == @layout.first_roots and @roots == @layout.roots
 
 // Where everything is in `words`. It's fixed when the index is made.
-internal spec data Layout {
+pub spec data Layout {
   height: Int,
   first_roots: List<Size>,
   roots: List<Root>,
@@ -83,14 +83,14 @@ internal spec data Layout {
   slot_count: Int,
 }
 
-internal spec fn Layout.first_root(self) -> Int { @first_roots.first() else 0 }
-internal spec fn Layout.end_of_roots(self) -> Int { @first_roots.last() else 0 }
+pub spec fn Layout.first_root(self) -> Int { @first_roots.first() else 0 }
+pub spec fn Layout.end_of_roots(self) -> Int { @first_roots.last() else 0 }
 
-internal spec fn Layout.rung_of(self, root: Int) -> Int { @roots.get(root)?.rung else 0 }
+pub spec fn Layout.rung_of(self, root: Int) -> Int { @roots.get(root)?.rung else 0 }
 
-internal spec fn FreeIndex.holds(self, anchor: Anchor) -> Bool { @layout.holds(@words, anchor) }
+pub spec fn FreeIndex.holds(self, anchor: Anchor) -> Bool { @layout.holds(@words, anchor) }
 
-internal fn FreeIndex.new(sizes: [Size], tags: Tags) -> FreeIndex {
+pub fn FreeIndex.new(sizes: [Size], tags: Tags) -> FreeIndex {
   proved require 1 <= sizes.size <= 1 << 32, is_rising(sizes), tags.format.suits(sizes)
   claim never panics except [index_too_large]
   claim before index_too_large() { sizes.size * tags.slot_count >= 1 << 46 }
@@ -176,7 +176,7 @@ internal fn FreeIndex.new(sizes: [Size], tags: Tags) -> FreeIndex {
   FreeIndex { words, height, first_roots, roots, layout: proof_only(layout) }
 }
 
-internal fn index_too_large() -> never { panic("the arena's index wouldn't fit in memory") }
+pub fn index_too_large() -> never { panic("the arena's index wouldn't fit in memory") }
 
 // Returns the lowest height that gives the first rung few enough roots, and the leaves under each.
 fn choose_height(leaves: [Size]) -> (Size, Size) {
@@ -273,13 +273,13 @@ fn Shelf.new(
   }
 }
 
-internal fn FreeIndex.first_root_of(self, rung: Rung) -> Size {
+pub fn FreeIndex.first_root_of(self, rung: Rung) -> Size {
   proved require rung <= @layout.shelves.size
 
   @first_roots[rung]
 }
 
-internal fn FreeIndex.shelf_of(self, rung: Rung) -> Shelf {
+pub fn FreeIndex.shelf_of(self, rung: Rung) -> Shelf {
   proved require rung < @layout.shelves.size
   claim never panics
   claim result == @layout.shelves[rung]
@@ -287,7 +287,7 @@ internal fn FreeIndex.shelf_of(self, rung: Rung) -> Shelf {
   @roots[@first_roots[rung]].shelf
 }
 
-internal fn FreeIndex.highest_rung(self) -> Rung? {
+pub fn FreeIndex.highest_rung(self) -> Rung? {
   claim never panics
   claim if result is some(rung) {
     rung < @layout.shelves.size and any anchor: Anchor { anchor.rung == rung and @holds(anchor) }
@@ -312,7 +312,7 @@ internal fn FreeIndex.highest_rung(self) -> Rung? {
 }
 
 // Adds a block, and tags it as free.
-internal inline fn FreeIndex.add(
+pub inline fn FreeIndex.add(
   edit self,
   shape: Shape,
   edit tags: Tags,
@@ -372,7 +372,7 @@ inline fn FreeIndex.set_anchor(edit self, shape: Shape, shelf: Shelf, slot: Int)
 }
 
 // Removes the free block that starts in this slot, and leaves its tag to the caller.
-internal inline fn FreeIndex.remove(edit self, shape: Shape, shelf: Shelf, slot: Int) {
+pub inline fn FreeIndex.remove(edit self, shape: Shape, shelf: Shelf, slot: Int) {
   spec removed = Anchor { rung: shelf.rung, slot: shelf.anchor_of(slot) }
   proved require shape.height == @height, @layout.shelves.get(shelf.rung) == shelf
   proved require 0 <= slot, removed.slot < @layout.slot_count <= 1 << 56, @holds(removed)
@@ -406,7 +406,7 @@ internal inline fn FreeIndex.remove(edit self, shape: Shape, shelf: Shelf, slot:
 }
 
 // Removes the first free block under a root that has one, and returns the slot of its anchor.
-internal inline fn FreeIndex.take_first(edit self, shape: Shape, root: Size) -> Int {
+pub inline fn FreeIndex.take_first(edit self, shape: Shape, root: Size) -> Int {
   proved require shape.height == @height, root < 64 * @layout.first_root(), is_set(@words, root)
   claim never panics
   claim root < @roots.size and (old self).holds(Anchor { rung: @roots[root].rung, slot: result })
@@ -481,7 +481,7 @@ fn Shelf.anchor_slot(self, bit: Int) -> Int {
 }
 
 // Whether any of this rung's roots has its bit set.
-internal spec fn FreeIndex.has_stock(self, rung: Int) -> Bool {
+pub spec fn FreeIndex.has_stock(self, rung: Int) -> Bool {
   0 <= rung < @layout.shelves.size
     and any root in @first_roots[rung]..@first_roots[rung + 1] { is_set(@words, root) }
 }

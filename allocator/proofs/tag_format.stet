@@ -2,22 +2,22 @@
 // and masks, so that other proofs can speak of offsets, kinds and roles.
 
 // What one slot holds: the tag of the block that starts there, or else a signpost or a leftover.
-internal spec type Mark = start(Start) | blank(Int)
+pub spec type Mark = start(Start) | blank(Int)
 
-internal spec data Start { offset: Int, kind: Int, is_free: Bool }
+pub spec data Start { offset: Int, kind: Int, is_free: Bool }
 
 // How many slots earlier a free block starts, if this is its anchor.
-internal spec fn Mark.steps_back(self) -> Int {
+pub spec fn Mark.steps_back(self) -> Int {
   if self is :blank(number) { number } else { 0 }
 }
 
-internal spec fn Mark.as_start(self) -> Start {
+pub spec fn Mark.as_start(self) -> Start {
   if self is :start(start) { start } else { Start { offset: 0, kind: 0, is_free: false } }
 }
 
-internal type Shift = Int where 0 <= it <= 56
+pub type Shift = Int where 0 <= it <= 56
 
-internal spec data Format {
+pub spec data Format {
   is_narrow: Bool,
   kinds: Int,
   roles: Int,
@@ -29,7 +29,7 @@ internal spec data Format {
   tag_limit: Int,  // Every tag is below this.
 }
 
-internal spec fn Format.is_valid(self) -> Bool {
+pub spec fn Format.is_valid(self) -> Bool {
   1 <= @roles <= @kinds
     and @unit_shift <= @slot_shift
     and @state_shift == @phase_shift + @slot_shift - @unit_shift
@@ -40,14 +40,14 @@ internal spec fn Format.is_valid(self) -> Bool {
     and @state(2 * @kinds) <= @tag_limit <= if @is_narrow { 1 << 16 } else { 1 << 56 }
 }
 
-internal spec fn Format.slot(self, offset: Int) -> Int {
+pub spec fn Format.slot(self, offset: Int) -> Int {
   opaque
 
   offset >> @slot_shift
 }
 
 // Every size and every block's offset is a whole number of units.
-internal spec fn Format.is_aligned(self, offset: Int) -> Bool {
+pub spec fn Format.is_aligned(self, offset: Int) -> Bool {
   opaque
 
   claim if result { offset >= 0 }
@@ -56,52 +56,52 @@ internal spec fn Format.is_aligned(self, offset: Int) -> Bool {
 }
 
 // How far apart two places are, if they have the same role and are this far apart in the arena.
-internal spec fn Format.length(self, size: Int) -> Int {
+pub spec fn Format.length(self, size: Int) -> Int {
   opaque
 
   (size >> @unit_shift) << @phase_shift
 }
 
-internal spec fn Format.place(self, offset: Int, role: Int) -> Int {
+pub spec fn Format.place(self, offset: Int, role: Int) -> Int {
   @length(offset) + if @is_narrow { role } else { 0 }
 }
 
-internal spec fn Format.offset_of(self, place: Int) -> Int {
+pub spec fn Format.offset_of(self, place: Int) -> Int {
   opaque
 
   (place >> @phase_shift) << @unit_shift
 }
 
-internal spec fn Format.state(self, kind: Int) -> Int {
+pub spec fn Format.state(self, kind: Int) -> Int {
   opaque
 
   (@first_free + kind) << @state_shift
 }
 
-internal spec fn Format.kind_of(self, state: Int) -> Int {
+pub spec fn Format.kind_of(self, state: Int) -> Int {
   opaque
 
   (state >> @state_shift) - @first_free
 }
 
-internal spec fn Format.is_state(self, state: Int) -> Bool {
+pub spec fn Format.is_state(self, state: Int) -> Bool {
   0 <= @kind_of(state) < @kinds and state == @state(@kind_of(state))
 }
 
 // Each size is a whole number of units, and at least a slot.
-internal spec fn Format.suits(self, sizes: [Size]) -> Bool {
+pub spec fn Format.suits(self, sizes: [Size]) -> Bool {
   every size in sizes { @is_aligned(size) and @slot(size) >= 1 }
 }
 
 // The role and the phase of a tag or a place.
-internal spec fn Format.boundary(self, bits: Int) -> Int { bits & ((1 << @state_shift) - 1) }
+pub spec fn Format.boundary(self, bits: Int) -> Int { bits & ((1 << @state_shift) - 1) }
 
 // The kinds that are in use are counted after the free ones.
-internal spec fn Format.counted_kind(self, start: Start) -> Int {
+pub spec fn Format.counted_kind(self, start: Start) -> Int {
   if start.is_free { start.kind } else { @kinds + start.kind }
 }
 
-internal spec fn Format.encodes(self, tag: Int, slot: Int, mark: Mark, role: Int) -> Bool {
+pub spec fn Format.encodes(self, tag: Int, slot: Int, mark: Mark, role: Int) -> Bool {
   opaque
 
   match mark {
@@ -114,20 +114,20 @@ internal spec fn Format.encodes(self, tag: Int, slot: Int, mark: Mark, role: Int
   }
 }
 
-internal proof fn Format.sizes_add(self, a: Int, b: Int) {
+pub proof fn Format.sizes_add(self, a: Int, b: Int) {
   require @is_aligned(a), @is_aligned(b)
   claim @is_aligned(a + b) and @length(a + b) == @length(a) + @length(b)
 
   prove (a + b) >> @unit_shift == (a >> @unit_shift) + (b >> @unit_shift)
 }
 
-internal proof fn Format.slots_add(self, offset: Int, size: Int) {
+pub proof fn Format.slots_add(self, offset: Int, size: Int) {
   require offset >= 0, size >= 0
   claim @slot(offset) >= 0 and @slot(size) >= 0
   claim @slot(offset + size) >= @slot(offset) + @slot(size)
 }
 
-internal proof fn Format.place_has_parts(self, offset: Int, role: Int) {
+pub proof fn Format.place_has_parts(self, offset: Int, role: Int) {
   require @is_valid(), @is_aligned(offset), offset < 1 << 56, 0 <= role < @roles
 
   spec place = @place(offset, role)
@@ -148,13 +148,13 @@ internal proof fn Format.place_has_parts(self, offset: Int, role: Int) {
   shifts_add(offset, @unit_shift, @slot_shift - @unit_shift)
 }
 
-internal proof fn Format.places_are_in_order(self, a: Int, a_role: Int, b: Int, b_role: Int) {
+pub proof fn Format.places_are_in_order(self, a: Int, a_role: Int, b: Int, b_role: Int) {
   require @is_valid(), @is_aligned(a), @is_aligned(b), a != b, max(a, b) < 1 << 56
   require 0 <= a_role < @roles, 0 <= b_role < @roles
   claim (@place(a, a_role) < @place(b, b_role)) == (a < b)
 }
 
-internal proof fn Format.place_is_rebuilt(self, place: Int) {
+pub proof fn Format.place_is_rebuilt(self, place: Int) {
   require 0 <= place < 1 << 63
 
   spec high = (place >> @state_shift) * (1 << @state_shift)
@@ -162,7 +162,7 @@ internal proof fn Format.place_is_rebuilt(self, place: Int) {
   claim high | @boundary(place) == place and high == place & ~((1 << @state_shift) - 1)
 }
 
-internal proof fn Format.tag_has_parts(self, kind: Int, boundary: Int) {
+pub proof fn Format.tag_has_parts(self, kind: Int, boundary: Int) {
   require @is_valid(), 0 <= kind < 2 * @kinds, 0 <= boundary < 1 << @state_shift
 
   spec tag = @state(kind) + boundary
@@ -174,7 +174,7 @@ internal proof fn Format.tag_has_parts(self, kind: Int, boundary: Int) {
   fields_are_apart(@first_free + kind, boundary, @state_shift)
 }
 
-internal proof fn Format.tag_is_made(self, start: Start, role: Int) {
+pub proof fn Format.tag_is_made(self, start: Start, role: Int) {
   require @is_valid(), @is_aligned(start.offset), start.offset < 1 << 56
   require 0 <= role < @roles, 0 <= start.kind < @kinds
 
@@ -192,7 +192,7 @@ internal proof fn Format.tag_is_made(self, start: Start, role: Int) {
 }
 
 // The start of an offset's slot is a place that fits an Int.
-internal proof fn Format.slot_has_place(self, offset: Int) {
+pub proof fn Format.slot_has_place(self, offset: Int) {
   require @is_valid(), 0 <= offset < 1 << 56
   claim 0 <= @slot(offset) * (1 << @state_shift) < 1 << 63
 
@@ -204,7 +204,7 @@ internal proof fn Format.slot_has_place(self, offset: Int) {
 }
 
 // An exclusive or tests a tag's state, and leaves its boundary.
-internal proof fn Format.state_is_tested(self, tag: Int, kind: Int) {
+pub proof fn Format.state_is_tested(self, tag: Int, kind: Int) {
   require @is_valid(), 0 <= tag < 1 << 56, 0 <= kind < @kinds
 
   spec rest = tag ^ @state(kind)

@@ -2,7 +2,7 @@
 
 part of arena
 
-internal inline fn Arena.release(
+pub inline fn Arena.release(
   edit self,
   shape: Shape,
   kinds: List<Kind>,
@@ -65,18 +65,13 @@ internal inline fn Arena.release(
   never
 }
 
-internal simd fn Arena.release_in_any_shape(
-  edit self,
-  kinds: List<Kind>,
-  offset: Size,
-  freed: Piece,
-) {
+pub simd fn Arena.release_in_any_shape(edit self, kinds: List<Kind>, offset: Size, freed: Piece) {
   proved require @can_release(kinds, freed)
 
   @release(@shape(), kinds, offset, freed)
 }
 
-internal spec fn Arena.can_release(self, kinds: List<Kind>, piece: Piece) -> Bool {
+pub spec fn Arena.can_release(self, kinds: List<Kind>, piece: Piece) -> Bool {
   @forest.is_at_rest()
     and kinds == @tables.kinds
     and @is_piece(piece)

@@ -3,10 +3,10 @@
 part of arena
 
 // The block at the end of a route.
-internal data Carved { place: Place, size: Size, splits: u32 }
+pub data Carved { place: Place, size: Size, splits: u32 }
 
 // Takes the best free block, and follows its route. Each split frees one piece.
-internal inline fn Arena.carve(
+pub inline fn Arena.carve(
   edit self,
   shape: Shape,
   plan: Plan,
@@ -122,7 +122,7 @@ spec fn piece_of(forest: Forest, block: Span, side: Side) -> Span {
   if side is :left { forest.left(block) } else { forest.right(block) }
 }
 
-internal simd fn Arena.carve_in_any_shape(
+pub simd fn Arena.carve_in_any_shape(
   edit self,
   plan: Plan,
   kinds: List<Kind>,
@@ -133,28 +133,28 @@ internal simd fn Arena.carve_in_any_shape(
   @carve(@shape(), plan, kinds, ladder)
 }
 
-internal spec fn Arena.can_carve(self, plan: Plan, kinds: List<Kind>, ladder: Ladder) -> Bool {
+pub spec fn Arena.can_carve(self, plan: Plan, kinds: List<Kind>, ladder: Ladder) -> Bool {
   @forest.is_at_rest()
     and kinds == @tables.kinds
     and ladder == @tables.design.ladder
     and is_goal_for(@tables, plan.goal)
 }
 
-internal spec fn is_goal_for(tables: Tables, goal: Goal) -> Bool {
+pub spec fn is_goal_for(tables: Tables, goal: Goal) -> Bool {
   goal.need < tables.design.ladder.sizes.size
     and are_best(tables.design.ladder, goal.need, goal.routes)
     and goal.numbers == tables.design.numbers
     and goal.layout == tables.layout
 }
 
-internal spec fn Arena.has_nothing_for(self, goal: Goal) -> Bool {
+pub spec fn Arena.has_nothing_for(self, goal: Goal) -> Bool {
   every span: Span {
     if @forest.status(span) is :free { @tables.rung(@forest, span) < goal.need }
   }
 }
 
 // No free block that's large enough has a better route than this rung's.
-internal spec fn is_best_start(tables: Tables, forest: Forest, goal: Goal, rung: Int) -> Bool {
+pub spec fn is_best_start(tables: Tables, forest: Forest, goal: Goal, rung: Int) -> Bool {
   rung >= goal.need and every span: Span {
     if forest.status(span) is :free and tables.rung(forest, span) >= goal.need {
       goal.is_no_worse(rung, tables.rung(forest, span))
@@ -162,7 +162,7 @@ internal spec fn is_best_start(tables: Tables, forest: Forest, goal: Goal, rung:
   }
 }
 
-internal spec fn Arena.has_carved(self, before: Forest, goal: Goal, carved: Carved) -> Bool {
+pub spec fn Arena.has_carved(self, before: Forest, goal: Goal, carved: Carved) -> Bool {
   block = Span { offset: @tags.format.offset_of(carved.place), size: carved.size }
   carved.place >= 0
     and @forest.is_at_rest()
@@ -174,7 +174,7 @@ internal spec fn Arena.has_carved(self, before: Forest, goal: Goal, carved: Carv
 }
 
 // The block was made from the best free one, by that one's route.
-internal spec fn is_best_route(
+pub spec fn is_best_route(
   tables: Tables,
   forest: Forest,
   goal: Goal,

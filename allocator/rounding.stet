@@ -1,17 +1,17 @@
 // Rounds a request up to a rung. It looks a small one up in a table, and for any other it searches
 // only the sizes that have as many bits.
 
-import ./ladder { Rung }
+import ../ladder { Rung }
 
 const max_table_size = 2048
 
-internal type Rounding {
+pub type Rounding {
   small_rungs: List<u8>,  // The answer for each request from 0 up.
   // For each number of bits, the first rung whose size has that many or more.
   first_rungs: [Rung; 66],
 }
 
-internal fn Rounding.new(sizes: [Size]) -> Rounding {
+pub fn Rounding.new(sizes: [Size]) -> Rounding {
   proved require are_in_order(sizes)
   claim never panics
   claim result.is_for(sizes)
@@ -35,7 +35,7 @@ internal fn Rounding.new(sizes: [Size]) -> Rounding {
 }
 
 // Returns the lowest rung that holds the request. The sizes are those that `new` was given.
-internal inline fn Rounding.rung_for(self, sizes: [Size], request: Int) -> Rung? {
+pub inline fn Rounding.rung_for(self, sizes: [Size], request: Int) -> Rung? {
   proved require @is_for(sizes)
   claim never panics
   claim is_rounded(sizes, request, result)
@@ -57,18 +57,18 @@ fn Rounding.search(self, sizes: [Size], request: Int) -> Rung? {
 }
 
 // There's no answer only for a request that's negative, or that no size holds.
-internal spec fn is_rounded(sizes: [Size], request: Int, answer: Rung?) -> Bool {
+pub spec fn is_rounded(sizes: [Size], request: Int, answer: Rung?) -> Bool {
   rung = answer else return request < 0 or every size in sizes { size < request }
   request >= 0 and is_lowest_fit(sizes, request, rung)
 }
 
-internal spec fn is_lowest_fit(sizes: [Size], request: Int, rung: Int) -> Bool {
+pub spec fn is_lowest_fit(sizes: [Size], request: Int, rung: Int) -> Bool {
   0 <= rung < sizes.size
     and request <= sizes[rung]
     and every lower in 0..rung { sizes[lower] < request }
 }
 
-internal spec fn Rounding.is_for(self, sizes: [Size]) -> Bool {
+pub spec fn Rounding.is_for(self, sizes: [Size]) -> Bool {
   opaque
 
   are_in_order(sizes)

@@ -16,34 +16,34 @@
 
 part proofs/tags
 
-import ./ladder { is_rising }
+import ../ladder { is_rising }
 import ./packed_list { PackedList }
 import ./shape { Shape }
-import ./tag_format { Format, Mark, Shift, Start }
+import ./proofs/tag_format { Format, Mark, Shift, Start }
 
-internal const signpost_bits = 8
+pub const signpost_bits = 8
 const tags_per_cache_line = 32
 
 // Where a block starts. It's laid out as its tag is, but with the slot instead of the state. So one
 // number carries all that's known about a boundary, and a distance can be added to it.
-internal type Place = Int
+pub type Place = Int
 
 // The state field of a free block's tag, shifted into position.
-internal type State = Size
+pub type State = Size
 
 // No tag has this one.
-internal const no_state = 1 << 56
+pub const no_state = 1 << 56
 
-internal data Piece { place: Place, kind: Int }
+pub data Piece { place: Place, kind: Int }
 
-internal type Tags {
-  internal readonly is_narrow: Bool,
+pub type Tags {
+  pub readonly is_narrow: Bool,
   narrow: List<u16>,  // It's empty if the tags are wide, and otherwise the next two are.
   wide: PackedList,
   wide_roles: PackedList,
-  internal readonly slot_count: Size,
-  internal readonly slot_shift: Shift,  // A slot covers 2^slot_shift offsets.
-  unit: Size,                           // The largest power of two that divides every size.
+  pub readonly slot_count: Size,
+  pub readonly slot_shift: Shift,  // A slot covers 2^slot_shift offsets.
+  unit: Size,                      // The largest power of two that divides every size.
   phase_shift: Shift,
   state_shift: Shift,
   state_step: Size,  // 2^state_shift
@@ -52,9 +52,9 @@ internal type Tags {
   first_free: Size,
   first_used: Size,
   free_to_used: Size,  // What a tag gains when its block is handed out.
-  internal readonly format: ProofOnly<Format>,
-  internal readonly marks: ProofOnly<List<Mark>>,  // What each slot holds.
-  internal readonly roles: ProofOnly<List<Int>>,   // The role of the latest cut in each slot.
+  pub readonly format: ProofOnly<Format>,
+  pub readonly marks: ProofOnly<List<Mark>>,  // What each slot holds.
+  pub readonly roles: ProofOnly<List<Int>>,   // The role of the latest cut in each slot.
 }
   claim @format.is_valid() and @is_narrow == @format.is_narrow
   claim @slot_shift == @format.slot_shift and @unit == 1 << @format.unit_shift
@@ -83,7 +83,7 @@ internal type Tags {
   }
 
 // Returns the tags of an arena that has no blocks yet.
-internal fn Tags.new(sizes: [Size], capacity: Size, kinds: Size, roles: Size) -> Tags {
+pub fn Tags.new(sizes: [Size], capacity: Size, kinds: Size, roles: Size) -> Tags {
   proved require sizes.size > 0, is_rising(sizes), 1 <= roles <= kinds <= 1 << 32
   claim never panics
   claim result.format.kinds == kinds and result.format.roles == roles
@@ -178,7 +178,7 @@ fn tag_bits(kinds: Size, state_shift: Size) -> Size {
 }
 
 // Converts an offset or a size. Its role is 0.
-internal fn Tags.place_of(self, offset: Size) -> Place {
+pub fn Tags.place_of(self, offset: Size) -> Place {
   proved require @format.is_aligned(offset), offset < 1 << 56
   claim never panics
   claim result == @format.length(offset)
@@ -187,7 +187,7 @@ internal fn Tags.place_of(self, offset: Size) -> Place {
   (offset / @unit) << @phase_shift
 }
 
-internal fn Tags.offset_of(self, place: Place) -> Int {
+pub fn Tags.offset_of(self, place: Place) -> Int {
   proved require place >= 0, @format.offset_of(place) < 1 << 63
   claim never panics
   claim result == @format.offset_of(place)
@@ -195,7 +195,7 @@ internal fn Tags.offset_of(self, place: Place) -> Int {
   (place >> @phase_shift) * @unit
 }
 
-internal fn Tags.state_of(self, kind: Size) -> State {
+pub fn Tags.state_of(self, kind: Size) -> State {
   proved require kind < @format.kinds
   claim never panics
   claim result == @format.state(kind)
@@ -204,10 +204,10 @@ internal fn Tags.state_of(self, kind: Size) -> State {
   (@first_free + kind) << @state_shift
 }
 
-internal fn Tags.slot_of(self, place: Place) -> Int { place >> @state_shift }
+pub fn Tags.slot_of(self, place: Place) -> Int { place >> @state_shift }
 
 // Returns the block that starts exactly at this offset, if there's one and it's in use.
-internal inline fn Tags.used_at(self, offset: Int) -> Piece? {
+pub inline fn Tags.used_at(self, offset: Int) -> Piece? {
   proved require offset < 1 << 56
   claim never panics
   claim (result is not none) == (@start_at(offset) is some(start) and not start.is_free)
@@ -217,7 +217,7 @@ internal inline fn Tags.used_at(self, offset: Int) -> Piece? {
 }
 
 // Returns the block that starts exactly at this offset, given that `used_at` found none.
-internal fn Tags.free_at(self, offset: Int) -> Piece? {
+pub fn Tags.free_at(self, offset: Int) -> Piece? {
   proved require offset < 1 << 56, if @start_at(offset) is some(start) { start.is_free }
   claim never panics
   claim (result is none) == (@start_at(offset) is none)
@@ -247,13 +247,13 @@ inline fn Tags.piece_at(self, offset: Int, first: Size) -> Piece? {
 
 // Starts to fetch the tags where a block's buddies are likely to be, so that waiting for them
 // overlaps with waiting for its own. That's why it takes an offset: a place comes from the tag.
-internal inline fn Tags.prefetch_around(self, offset: Size) {
+pub inline fn Tags.prefetch_around(self, offset: Size) {
   slot = offset >> @slot_shift
   for line in [-1, 1, -2, 2, -3, 3, -4, 4] { @narrow.prefetch(slot + line * tags_per_cache_line) }
 }
 
 // If a free block with this state starts in the same slot as `near`, returns its place.
-internal inline fn Tags.find_free(self, shape: Shape, near: Place, state: State) -> Place? {
+pub inline fn Tags.find_free(self, shape: Shape, near: Place, state: State) -> Place? {
   spec slot = @slot_of(near)
   spec kind = @format.kind_of(state)
   proved require shape.is_narrow == @is_narrow, 0 <= slot < @marks.size
@@ -279,7 +279,7 @@ internal inline fn Tags.find_free(self, shape: Shape, near: Place, state: State)
 }
 
 // Returns the slot of the free block whose signpost is in this one.
-internal inline fn Tags.follow_signpost(self, shape: Shape, slot: Int) -> Int {
+pub inline fn Tags.follow_signpost(self, shape: Shape, slot: Int) -> Int {
   proved require shape.is_narrow == @is_narrow, 0 <= slot < @marks.size
   claim never panics
   claim result == slot - @marks[slot].steps_back()
@@ -289,7 +289,7 @@ internal inline fn Tags.follow_signpost(self, shape: Shape, slot: Int) -> Int {
 }
 
 // Tags the free block in this slot as in use, and returns it.
-internal inline fn Tags.occupy(edit self, shape: Shape, slot: Int) -> Piece {
+pub inline fn Tags.occupy(edit self, shape: Shape, slot: Int) -> Piece {
   proved require shape.is_narrow == @is_narrow, 0 <= slot < @marks.size
   proved require @marks[slot] is :start(start) and start.is_free
   claim never panics
@@ -308,13 +308,7 @@ internal inline fn Tags.occupy(edit self, shape: Shape, slot: Int) -> Piece {
 }
 
 // Tags a block as free, and puts a signpost this many slots into it. At 0, the tag serves as one.
-internal inline fn Tags.set_free(
-  edit self,
-  shape: Shape,
-  place: Place,
-  state: State,
-  signpost: u8,
-) {
+pub inline fn Tags.set_free(edit self, shape: Shape, place: Place, state: State, signpost: u8) {
   spec offset = (old @format).offset_of(place)
   spec start = Start { offset, kind: (old @format).kind_of(state), is_free: true }
   spec first = (old @format).slot(offset)
@@ -331,7 +325,7 @@ internal inline fn Tags.set_free(
   @store(shape, slot, state | (place & @boundary_mask), proof_only(:start(start)))
 }
 
-internal inline fn Tags.set_used(edit self, shape: Shape, place: Place, state: State) {
+pub inline fn Tags.set_used(edit self, shape: Shape, place: Place, state: State) {
   spec offset = (old @format).offset_of(place)
   spec start = Start { offset, kind: (old @format).kind_of(state), is_free: false }
   spec slot = (old @format).slot(offset)
@@ -350,7 +344,7 @@ internal inline fn Tags.set_used(edit self, shape: Shape, place: Place, state: S
 
 // Makes a boundary inside a block that has this role, and returns its place. The caller has to tag
 // both pieces.
-internal inline fn Tags.cut(edit self, shape: Shape, start: Place, after: Int, role: u32) -> Place {
+pub inline fn Tags.cut(edit self, shape: Shape, start: Place, after: Int, role: u32) -> Place {
   spec from = (old @format).offset_of(start)
   spec size = (old @format).offset_of(after)
   spec slot = (old @format).slot(from + size)
@@ -375,7 +369,7 @@ internal inline fn Tags.cut(edit self, shape: Shape, start: Place, after: Int, r
 }
 
 // Removes a boundary, and returns the role that `cut` was given.
-internal inline fn Tags.join(edit self, shape: Shape, boundary: Place) -> Size {
+pub inline fn Tags.join(edit self, shape: Shape, boundary: Place) -> Size {
   spec offset = (old @format).offset_of(boundary)
   spec at = (old @format).slot(offset)
   proved require shape.is_narrow == @is_narrow, @is_place(boundary, offset)
@@ -407,7 +401,7 @@ inline fn Tags.store(edit self, shape: Shape, slot: Int, tag: Int, mark: ProofOn
 }
 
 // The place of a boundary at this offset, with the role that it was cut with.
-internal spec fn Tags.is_place(self, place: Int, offset: Int) -> Bool {
+pub spec fn Tags.is_place(self, place: Int, offset: Int) -> Bool {
   role = @roles.get(@format.slot(offset)) else return false
   @format.is_aligned(offset)
     and offset < 1 << 56
@@ -416,7 +410,7 @@ internal spec fn Tags.is_place(self, place: Int, offset: Int) -> Bool {
 }
 
 // The tag of the block that starts exactly at this offset.
-internal spec fn Tags.start_at(self, offset: Int) -> Start? {
+pub spec fn Tags.start_at(self, offset: Int) -> Start? {
   if @marks.get(@format.slot(offset)) is some(:start(start)) and start.offset == offset {
     start
   } else {
@@ -424,6 +418,6 @@ internal spec fn Tags.start_at(self, offset: Int) -> Start? {
   }
 }
 
-internal spec fn Tags.is_tagged(self, piece: Piece, offset: Int) -> Bool {
+pub spec fn Tags.is_tagged(self, piece: Piece, offset: Int) -> Bool {
   @is_place(piece.place, offset) and @start_at(offset) is some(start) and start.kind == piece.kind
 }

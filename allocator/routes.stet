@@ -1,21 +1,21 @@
 // Finds the best way to split a block of each size, for a request that needs a given size.
 
-import ./ladder { Ladder, Rung, Way }
+import ../ladder { Ladder, Rung, Way }
 
-internal type Side = left | right
+pub type Side = left | right
 
 // One split on a route: its position in the ladder's ways, and the piece that the route goes on
 // with.
-internal data Step { way: Size, kept: Side }
+pub data Step { way: Size, kept: Side }
 
 // A route makes `splits` splits, and ends with a block of the rung `end`. After its first step, it
 // follows the route of the piece that it kept.
-internal data Route { end: Rung, splits: Size, first: Step? }
+pub data Route { end: Rung, splits: Size, first: Step? }
 
 // Returns a route from each rung. It ends at the lowest rung that it can without going below
 // `need`, by the fewest splits. Of equal routes, it's the one that leaves the largest piece free,
 // and then the first that the ladder lists.
-internal fn best_routes(ladder: Ladder, need: Rung) -> List<Route> {
+pub fn best_routes(ladder: Ladder, need: Rung) -> List<Route> {
   claim never panics
   claim are_best(ladder, need, result)
 
@@ -83,7 +83,7 @@ pub proof fn no_route_is_deeper(ladder: Ladder, from: Rung, steps: [Step]) {
 }
 
 // A route's first step leads to a smaller piece, whose own route is the rest.
-internal proof fn route_goes_on(ladder: Ladder, need: Rung, routes: [Route], rung: Rung) {
+pub proof fn route_goes_on(ladder: Ladder, need: Rung, routes: [Route], rung: Rung) {
   require are_best(ladder, need, routes), need <= rung < ladder.sizes.size
   decreases rung
 
@@ -98,7 +98,7 @@ internal proof fn route_goes_on(ladder: Ladder, need: Rung, routes: [Route], run
 }
 
 // Each rung's route can be followed, and neither stopping nor any one split would improve it.
-internal spec fn are_best(ladder: Ladder, need: Int, routes: [Route]) -> Bool {
+pub spec fn are_best(ladder: Ladder, need: Int, routes: [Route]) -> Bool {
   routes.size == ladder.sizes.size
     and (every rung in 0..routes.size { is_real(ladder.ways, need, routes, rung) })
     and (every rung, route in routes { is_as_good(route, rung, 0) })
@@ -107,25 +107,25 @@ internal spec fn are_best(ladder: Ladder, need: Int, routes: [Route]) -> Bool {
 
 // Returns the rung where the steps end, or none if one of them isn't a way to split the block in
 // hand.
-internal spec fn follow(ways: [Way], from: Int, steps: [Step]) -> Int? {
+pub spec fn follow(ways: [Way], from: Int, steps: [Step]) -> Int? {
   step = steps.first() else return from
   way = try ways.get(step.way)
   if way.whole == from { follow(ways, piece_of(way, step.kept), steps[1..]) } else { none }
 }
 
-internal spec fn piece_of(way: Way, side: Side) -> Rung {
+pub spec fn piece_of(way: Way, side: Side) -> Rung {
   match side {
     :left => way.left
     :right => way.right
   }
 }
 
-internal spec fn is_as_good(route: Route, end: Int, splits: Int) -> Bool {
+pub spec fn is_as_good(route: Route, end: Int, splits: Int) -> Bool {
   route.end < end or (route.end == end and route.splits <= splits)
 }
 
 // A rung's route can be followed, stays large enough, and has the end and the length that it says.
-internal spec fn is_real(ways: [Way], need: Int, routes: [Route], rung: Int) -> Bool {
+pub spec fn is_real(ways: [Way], need: Int, routes: [Route], rung: Int) -> Bool {
   route = routes.get(rung) else return false
   step = route.first else return route.end == rung and route.splits == 0
   way = ways.get(step.way) else return false

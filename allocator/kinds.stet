@@ -8,16 +8,16 @@
 part proofs/kinds
 
 import ./free_index { FreeIndex, Shelf }
-import ./ladder { Ladder, Way }
+import ../ladder { Ladder, Way }
 import ./routes { Step }
-import ./tag_format { Format }
+import ./proofs/tag_format { Format }
 import ./tags { State, Tags, no_state }
 
 // A split's left piece may be far larger than the arena, so its length as a place can take 63 bits.
 type Distance = Int where it > Int.min_value()
 
 // It repeats what its rung and its buddy know, so that a split or a merge reads only one record.
-internal data Kind {
+pub data Kind {
   rung: u32,
   size: Size,
   role: u32,
@@ -29,14 +29,14 @@ internal data Kind {
   first_parent: u32 = 0,  // The first kind of the rung that it was split from.
 }
 
-internal data KindNumbers {
+pub data KindNumbers {
   top_level: List<u32>,      // The first kind of each rung.
   pieces: List<(u32, u32)>,  // The left and right kinds of each way.
   count: Size,
   most_roles: Size,
 }
 
-internal fn KindNumbers.new(ladder: Ladder) -> KindNumbers {
+pub fn KindNumbers.new(ladder: Ladder) -> KindNumbers {
   claim never panics except [too_many_kinds]
   claim before too_many_kinds() { count_kinds(ladder) >= 1 << 32 }
   claim result.are_for(ladder) and result.count == count_kinds(ladder)
@@ -93,11 +93,11 @@ internal fn KindNumbers.new(ladder: Ladder) -> KindNumbers {
   KindNumbers { top_level, pieces, count, most_roles }
 }
 
-internal spec fn count_kinds(ladder: Ladder) -> Int { ladder.sizes.size + 2 * ladder.ways.size }
+pub spec fn count_kinds(ladder: Ladder) -> Int { ladder.sizes.size + 2 * ladder.ways.size }
 
-internal fn too_many_kinds() -> never { panic("a ladder's sizes and pieces have to fit a u32") }
+pub fn too_many_kinds() -> never { panic("a ladder's sizes and pieces have to fit a u32") }
 
-internal fn list_kinds(
+pub fn list_kinds(
   ladder: Ladder,
   numbers: KindNumbers,
   tags: Tags,
@@ -155,12 +155,12 @@ fn Kind.with_buddy(self, buddy: Kind, to_buddy: Distance, first_parent: u32) -> 
 }
 
 // The first kind of this rung, or the number of kinds if it's just past the last rung.
-internal fn KindNumbers.first_kind(self, rung: Int) -> Size {
+pub fn KindNumbers.first_kind(self, rung: Int) -> Size {
   if @top_level.get(rung) is some(first) { Int(first) } else { @count }
 }
 
 // Each rung has its own run of kinds, and each piece of each way has its own kind in the right run.
-internal spec fn KindNumbers.are_for(self, ladder: Ladder) -> Bool {
+pub spec fn KindNumbers.are_for(self, ladder: Ladder) -> Bool {
   @top_level.size == ladder.sizes.size
     and @pieces.size == ladder.ways.size
     and 1 <= @most_roles <= @count
@@ -178,20 +178,15 @@ internal spec fn KindNumbers.are_for(self, ladder: Ladder) -> Bool {
 }
 
 // The kind of the piece that a step keeps.
-internal spec fn KindNumbers.piece(self, step: Step) -> Int {
+pub spec fn KindNumbers.piece(self, step: Step) -> Int {
   (left, right) = @pieces.get(step.way) else return 0
   if step.kept is :left { Int(left) } else { Int(right) }
 }
 
 // All that the table of kinds is made from.
-internal spec data Design {
-  ladder: Ladder,
-  numbers: KindNumbers,
-  format: Format,
-  shelves: List<Shelf>,
-}
+pub spec data Design { ladder: Ladder, numbers: KindNumbers, format: Format, shelves: List<Shelf> }
 
-internal spec fn Design.has_kinds(self, kinds: [Kind]) -> Bool {
+pub spec fn Design.has_kinds(self, kinds: [Kind]) -> Bool {
   opaque
 
   @numbers.are_for(@ladder)
@@ -202,7 +197,7 @@ internal spec fn Design.has_kinds(self, kinds: [Kind]) -> Bool {
     and every at, pair in @numbers.pieces { @is_pair(at, kinds[pair.0], kinds[pair.1]) }
 }
 
-internal spec fn Design.is_kind(self, number: Int, kind: Kind) -> Bool {
+pub spec fn Design.is_kind(self, number: Int, kind: Kind) -> Bool {
   @ladder.sizes.get(kind.rung) == kind.size
     and @shelves.get(kind.rung) == kind.shelf
     and kind.state == @format.state(number)
@@ -210,10 +205,10 @@ internal spec fn Design.is_kind(self, number: Int, kind: Kind) -> Bool {
     and number < @numbers.first_kind(kind.rung + 1)
 }
 
-internal spec fn Kind.has_no_buddy(self) -> Bool { @to_buddy == 0 and @buddy_state == no_state }
+pub spec fn Kind.has_no_buddy(self) -> Bool { @to_buddy == 0 and @buddy_state == no_state }
 
 // These are the two pieces of the ladder's way at this position, and each leads to the other.
-internal spec fn Design.is_pair(self, at: Int, left: Kind, right: Kind) -> Bool {
+pub spec fn Design.is_pair(self, at: Int, left: Kind, right: Kind) -> Bool {
   way = @ladder.ways.get(at) else return false
   left.rung == way.left
     and right.rung == way.right

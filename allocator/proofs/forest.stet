@@ -18,7 +18,7 @@ pub spec fn Span.overlaps(self, other: Span) -> Bool {
 // A block is `held` while a call is working on it.
 pub type Status = absent | free | used | held | split
 
-internal spec data Node {
+pub spec data Node {
   status: Status,
   kind: Int,
   parent: Span,  // The block that it was split from. A top-level block is its own parent.
@@ -34,14 +34,14 @@ pub spec type Forest {
   writes: List<Write>,
 }
 
-internal spec fn Forest.empty() -> Forest {
+pub spec fn Forest.empty() -> Forest {
   claim result.is_sound() and result.capacity == 0 and result.top_level.is_empty()
   claim every span: Span { result.status(span) is :absent }
 
   Forest { top_level: [], capacity: 0, writes: [] }
 }
 
-internal spec fn Forest.node(self, span: Span) -> Node { latest(@writes, span) }
+pub spec fn Forest.node(self, span: Span) -> Node { latest(@writes, span) }
 
 spec fn latest(writes: [Write], span: Span) -> Node {
   opaque
@@ -67,7 +67,7 @@ pub spec fn Forest.has(self, span: Span) -> Bool { @status(span) is not :absent 
 // A block that hasn't been split.
 pub spec fn Forest.is_whole(self, span: Span) -> Bool { @status(span) is :free | :used | :held }
 
-internal spec fn Forest.holds_only(self, block: Span) -> Bool {
+pub spec fn Forest.holds_only(self, block: Span) -> Bool {
   every span: Span { (@status(span) is :held) == (span == block) }
 }
 
@@ -179,7 +179,7 @@ spec fn Forest.are_nested(self, outer: Span, inner: Span) -> Bool {
   }
 }
 
-internal proof fn Forest.links_of(self, span: Span) {
+pub proof fn Forest.links_of(self, span: Span) {
   require @is_sound()
   claim if @top_level.has(span) { @has(span) }
   claim if @has(span) {
@@ -201,7 +201,7 @@ internal proof fn Forest.links_of(self, span: Span) {
   }
 }
 
-internal proof fn Forest.nesting_of(self, outer: Span, inner: Span) {
+pub proof fn Forest.nesting_of(self, outer: Span, inner: Span) {
   require @is_sound()
   claim if @has(outer)
       and @has(inner)
@@ -213,7 +213,7 @@ internal proof fn Forest.nesting_of(self, outer: Span, inner: Span) {
 }
 
 // No block is larger than the top-level one that it was split from.
-internal proof fn Forest.fits_a_top_level_block(self, block: Span) {
+pub proof fn Forest.fits_a_top_level_block(self, block: Span) {
   require @is_sound(), @has(block)
   decreases @capacity - block.size
   claim any top in @top_level { block.size <= top.size }
@@ -229,12 +229,12 @@ pub proof fn Forest.stands_alone(self, block: Span, other: Span) {
   }
 }
 
-internal spec fn Forest.with_status(self, block: Span, status: Status) -> Forest {
+pub spec fn Forest.with_status(self, block: Span, status: Status) -> Forest {
   @with_node(block, Node { ..@node(block), status })
 }
 
 // A block is only left free if it has no free buddy.
-internal proof fn Forest.status_is_sound(self, block: Span, status: Status) {
+pub proof fn Forest.status_is_sound(self, block: Span, status: Status) {
   require @is_sound(), @is_whole(block), status is :free | :used | :held
   require if status is :free and @parent(block) != block { @status(@buddy(block)) is not :free }
   claim @with_status(block, status).is_sound()
@@ -245,7 +245,7 @@ internal proof fn Forest.status_is_sound(self, block: Span, status: Status) {
   prove every outer: Span, inner: Span { after.are_nested(outer, inner) }
 }
 
-internal spec fn Forest.with_split(
+pub spec fn Forest.with_split(
   self,
   block: Span,
   way: Int,
@@ -260,7 +260,7 @@ internal spec fn Forest.with_split(
     .with_node(right, Node { status: :held, kind: right_kind, parent: block })
 }
 
-internal proof fn Forest.split_is_sound(
+pub proof fn Forest.split_is_sound(
   self,
   block: Span,
   way: Int,
@@ -284,14 +284,14 @@ internal proof fn Forest.split_is_sound(
   }
 }
 
-internal spec fn Forest.with_merge(self, parent: Span) -> Forest {
+pub spec fn Forest.with_merge(self, parent: Span) -> Forest {
   (left, right) = (@left(parent), @right(parent))
   @with_node(parent, Node { ..@node(parent), status: :held })
     .with_node(left, Node { ..@node(left), status: :absent })
     .with_node(right, Node { ..@node(right), status: :absent })
 }
 
-internal proof fn Forest.merge_is_sound(self, parent: Span) {
+pub proof fn Forest.merge_is_sound(self, parent: Span) {
   require @is_sound(),
     @status(parent) is :split,
     @is_whole(@left(parent)),
@@ -312,19 +312,19 @@ internal proof fn Forest.merge_is_sound(self, parent: Span) {
 }
 
 // Adds a top-level block at the end.
-internal spec fn Forest.with_top_level(self, size: Int, kind: Int) -> Forest {
+pub spec fn Forest.with_top_level(self, size: Int, kind: Int) -> Forest {
   block = Span { offset: @capacity, size }
   writes = @with_node(block, Node { status: :held, kind, parent: block }).writes
   Forest { top_level: @top_level + [block], capacity: block.end(), writes }
 }
 
-internal proof fn Forest.top_level_is_sound(self, size: Int, kind: Int) {
+pub proof fn Forest.top_level_is_sound(self, size: Int, kind: Int) {
   require @is_sound(), size > 0
   claim @with_top_level(size, kind).is_sound()
 }
 
 // Returns the whole block, inside this one, that contains the offset.
-internal spec fn Forest.piece_around(self, span: Span, offset: Int) -> Span {
+pub spec fn Forest.piece_around(self, span: Span, offset: Int) -> Span {
   opaque
 
   decreases span.size
@@ -349,7 +349,7 @@ pub proof fn Forest.has_no_holes(self, offset: Int) {
 }
 
 // A whole block starts at 0, and at the end of each but the last.
-internal proof fn Forest.block_follows(self, last: Span?, offset: Int) {
+pub proof fn Forest.block_follows(self, last: Span?, offset: Int) {
   require @is_sound(), offset < @capacity
   require if last is some(block) { @is_whole(block) and block.end() == offset } else { offset == 0 }
   claim any next: Span { @is_whole(next) and next.offset == offset }

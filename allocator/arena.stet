@@ -3,46 +3,42 @@
 
 part carve, release
 
-import ./agreement { Contents, Tables }
-import ./forest { Forest, Span }
+import ./proofs/agreement { Contents, Tables }
+import ./proofs/forest { Forest, Span }
 import ./free_index { Anchor, FreeIndex, Shelf, is_set }
 import ./kinds { Kind }
-import ./ladder { Ladder }
+import ../ladder { Ladder }
 import ./plan { Goal, Plan }
 import ./routes { Side, Step, are_best, route_goes_on }
 import ./shape { Shape, small_shape }
-import ./tag_format { Start }
+import ./proofs/tag_format { Start }
 import ./tags { Piece, Place, State, Tags }
 
-internal type Arena {
-  internal readonly tags: Tags,
-  internal readonly free_index: FreeIndex,
-  internal readonly tables: ProofOnly<Tables>,
-  internal readonly forest: ProofOnly<Forest>,
+pub type Arena {
+  pub readonly tags: Tags,
+  pub readonly free_index: FreeIndex,
+  pub readonly tables: ProofOnly<Tables>,
+  pub readonly forest: ProofOnly<Forest>,
 }
   claim @tables.design.format == @tags.format and @tables.layout == @free_index.layout
   claim @free_index.layout.slot_count == @tags.slot_count
   claim @tables.frame(@contents()) and @tables.agree(@contents())
 
-internal spec fn Arena.contents(self) -> Contents {
+pub spec fn Arena.contents(self) -> Contents {
   Contents { forest: @forest, marks: @tags.marks, roles: @tags.roles, words: @free_index.words }
 }
 
-internal spec fn Arena.has_shape(self, shape: Shape) -> Bool {
+pub spec fn Arena.has_shape(self, shape: Shape) -> Bool {
   shape.is_narrow == @tags.is_narrow and shape.height == @free_index.height
 }
 
 // This block is held, and this is its place.
-internal spec fn Arena.is_held_at(self, block: Span, place: Place) -> Bool {
+pub spec fn Arena.is_held_at(self, block: Span, place: Place) -> Bool {
   @forest.status(block) is :held and @tags.is_place(place, block.offset)
 }
 
 // Returns an arena that has no blocks yet.
-internal fn Arena.new(
-  take tags: Tags,
-  take free_index: FreeIndex,
-  tables: ProofOnly<Tables>,
-) -> Arena {
+pub fn Arena.new(take tags: Tags, take free_index: FreeIndex, tables: ProofOnly<Tables>) -> Arena {
   proved require tables.are_valid(), tables.design.format == tags.format
   proved require tables.layout == free_index.layout, free_index.layout.slot_count == tags.slot_count
   proved require every mark in tags.marks { mark == :blank(0) }
@@ -60,12 +56,12 @@ internal fn Arena.new(
   Arena { tags, free_index, tables, forest: proof_only(Forest.empty()) }
 }
 
-internal fn Arena.shape(self) -> Shape {
+pub fn Arena.shape(self) -> Shape {
   Shape { is_narrow: @tags.is_narrow, height: @free_index.height }
 }
 
 // Adds a free top-level block at the end.
-internal fn Arena.grow(edit self, offset: Size, kind: Kind, number: ProofOnly<Size>) {
+pub fn Arena.grow(edit self, offset: Size, kind: Kind, number: ProofOnly<Size>) {
   spec block = Span { offset, size: kind.size }
   proved require offset == @forest.capacity, @tables.kinds.get(number) == kind, kind.role == 0
   proved require block.end() <= 1 << 56, @tables.slot(block.end()) <= @tags.slot_count
@@ -84,7 +80,7 @@ internal fn Arena.grow(edit self, offset: Size, kind: Kind, number: ProofOnly<Si
 }
 
 // Marks the first free block under a root that has one as in use, and returns it.
-internal inline fn Arena.take_first(edit self, shape: Shape, root: Size) -> Piece {
+pub inline fn Arena.take_first(edit self, shape: Shape, root: Size) -> Piece {
   proved require @has_shape(shape),
     root < 64 * @tables.layout.first_root(),
     is_set(@free_index.words, root)
@@ -110,7 +106,7 @@ internal inline fn Arena.take_first(edit self, shape: Shape, root: Size) -> Piec
   piece
 }
 
-internal spec fn Arena.span_of(self, piece: Piece) -> Span {
+pub spec fn Arena.span_of(self, piece: Piece) -> Span {
   @tables.span_of(Start {
     offset: @tags.format.offset_of(piece.place),
     kind: piece.kind,
@@ -119,7 +115,7 @@ internal spec fn Arena.span_of(self, piece: Piece) -> Span {
 }
 
 // The piece has the place and the kind of one of the forest's blocks.
-internal spec fn Arena.is_piece(self, piece: Piece) -> Bool {
+pub spec fn Arena.is_piece(self, piece: Piece) -> Bool {
   block = @span_of(piece)
   0 <= piece.kind < @tables.kinds.size
     and @forest.node(block).kind == piece.kind
@@ -127,7 +123,7 @@ internal spec fn Arena.is_piece(self, piece: Piece) -> Bool {
 }
 
 // Starts work on a block that's in use. Only the proofs have anything to do.
-internal inline fn Arena.hold(edit self, block: ProofOnly<Span>) {
+pub inline fn Arena.hold(edit self, block: ProofOnly<Span>) {
   proved require @forest.status(block) is :used
   claim @forest == (old @forest).with_status(block, :held)
 
@@ -138,7 +134,7 @@ internal inline fn Arena.hold(edit self, block: ProofOnly<Span>) {
 }
 
 // Marks a held block as in use.
-internal inline fn Arena.hand_out(
+pub inline fn Arena.hand_out(
   edit self,
   shape: Shape,
   place: Place,
@@ -160,7 +156,7 @@ internal inline fn Arena.hand_out(
 }
 
 // Marks a held block as free. It can't have a free buddy.
-internal inline fn Arena.shelve(
+pub inline fn Arena.shelve(
   edit self,
   shape: Shape,
   shelf: Shelf,
@@ -185,7 +181,7 @@ internal inline fn Arena.shelve(
 }
 
 // Starts work on a free block.
-internal inline fn Arena.unshelve(
+pub inline fn Arena.unshelve(
   edit self,
   shape: Shape,
   shelf: Shelf,
@@ -210,7 +206,7 @@ internal inline fn Arena.unshelve(
 
 // Splits a held block by one of the ladder's ways, and returns the place of the right piece. Both
 // pieces are then held.
-internal inline fn Arena.split(
+pub inline fn Arena.split(
   edit self,
   shape: Shape,
   place: Place,
@@ -250,7 +246,7 @@ internal inline fn Arena.split(
 
 // Returns the place of the one held block's buddy, if it has one that's free and whole. A buddy
 // that has been split has another kind at its place, so it isn't found.
-internal inline fn Arena.find_buddy(
+pub inline fn Arena.find_buddy(
   self,
   shape: Shape,
   place: Place,
@@ -291,7 +287,7 @@ internal inline fn Arena.find_buddy(
 }
 
 // Merges two held buddies, given the right one's place, and returns their parent's role.
-internal inline fn Arena.merge(
+pub inline fn Arena.merge(
   edit self,
   shape: Shape,
   boundary: Place,

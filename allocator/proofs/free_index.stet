@@ -107,7 +107,7 @@ spec fn Layout.is_at_level(self, bit: Int, level: Int) -> Bool {
   0 <= level <= @height and is_under(bit, level, @first_root(), @end_of_roots())
 }
 
-internal spec fn Layout.holds(self, words: [u64], anchor: Anchor) -> Bool {
+pub spec fn Layout.holds(self, words: [u64], anchor: Anchor) -> Bool {
   opaque
 
   shelf = @shelves.get(anchor.rung) else return false
@@ -416,7 +416,7 @@ proof fn Layout.reaches_an_anchor(self, words: [u64], rung: Int, bit: Int, level
   }
 }
 
-internal proof fn FreeIndex.anchor_is_stocked(self, anchor: Anchor) {
+pub proof fn FreeIndex.anchor_is_stocked(self, anchor: Anchor) {
   claim if @holds(anchor) { @has_stock(anchor.rung) }
 
   unfold @layout.holds(@words, anchor)
