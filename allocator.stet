@@ -3,18 +3,18 @@
 
 part allocator/proofs/allocator
 
-import ./allocator/proofs/agreement { Tables }
 import ./allocator/arena { Arena, Carved, is_best_route, is_goal_for }
-import ./allocator/proofs/forest { Forest, Span, Status }
 import ./allocator/free_index { Anchor, FreeIndex, index_too_large }
 import ./allocator/kinds { Design, Kind, KindNumbers, count_kinds, list_kinds, too_many_kinds }
-import ./ladder { Ladder, find_rung }
 import ./allocator/plan { Plan }
+import ./allocator/proofs/agreement { Tables }
+import ./allocator/proofs/forest { Forest, Span, Status }
 import ./allocator/rounding { Rounding, is_lowest_fit }
 import ./allocator/routes { Step, follow, no_route_is_better, route_goes_on }
 import ./allocator/shape { ShapeClass, large_shape, small_shape }
 import ./allocator/tags { Tags }
 import ./allocator/tally { Tally }
+import ./ladder { Ladder, find_rung }
 
 // The block that a request was given. `waste` is how much larger it is than the request, and
 // `splits` is how many splits it took to make.

@@ -1,6 +1,6 @@
 // A checked table of block sizes, and of the ways in which they split.
 
-part schemes
+part ladder/classic_ladders
 
 // A block of size `whole` may be cut into `left`, at the lower offset, and `right`.
 pub data Split { whole: Int, left: Int, right: Int }

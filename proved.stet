@@ -1,8 +1,8 @@
 // The rules in NOTES.md that span several calls, in a caller's own terms. Each function makes the
 // real calls, and is proved for every arena and every argument.
 
-import ./buddies { AllocateError, Allocator, Ladder }
 import ./allocator/proofs/forest { Span }
+import ./buddies { AllocateError, Allocator, Ladder }
 
 // No two blocks overlap, whether they're free or in use, and none leaves the arena.
 pub proof fn blocks_never_overlap(arena: Allocator, first: Int, second: Int) {

@@ -1,16 +1,16 @@
 // A checked record of a device's traffic.
 
-part playing, sizing, designing, margin, proofs/recording
+part recording/playing, recording/sizing, recording/designing, recording/margin, recording/proofs
 
 import ./allocator { Allocator, ArenaError }
-import ./demand { list_demands }
-import ./allocator/proofs/forest { Span }
 import ./allocator/free_index { index_too_large }
 import ./allocator/kinds { too_many_kinds }
-import ./ladder { Ladder }
-import ./proposals { propose }
-import ./sparse_arena { SparseArena, SparseBlock }
+import ./allocator/proofs/forest { Span }
 import ./allocator/tally { Tally }
+import ./ladder { Ladder }
+import ./recording/demand { list_demands }
+import ./recording/proposals { propose }
+import ./recording/sparse_arena { SparseArena, SparseBlock }
 
 // A message of this size arrives, or the message with this number leaves. Messages are numbered
 // from 0 as they arrive.

@@ -3,15 +3,15 @@
 
 part carve, release
 
-import ./proofs/agreement { Contents, Tables }
-import ./proofs/forest { Forest, Span }
+import ../ladder { Ladder }
 import ./free_index { Anchor, FreeIndex, Shelf, is_set }
 import ./kinds { Kind }
-import ../ladder { Ladder }
 import ./plan { Goal, Plan }
+import ./proofs/agreement { Contents, Tables }
+import ./proofs/forest { Forest, Span }
+import ./proofs/tag_format { Start }
 import ./routes { Side, Step, are_best, route_goes_on }
 import ./shape { Shape, small_shape }
-import ./proofs/tag_format { Start }
 import ./tags { Piece, Place, State, Tags }
 
 pub type Arena {

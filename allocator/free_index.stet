@@ -15,8 +15,8 @@
 part proofs/free_index
 
 import ../ladder { Rung, is_rising }
-import ./shape { Shape }
 import ./proofs/tag_format { Start }
+import ./shape { Shape }
 import ./tags { Place, State, Tags, signpost_bits }
 
 // More would spare some arenas a level, but push the common rungs' roots out of the first word.

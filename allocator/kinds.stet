@@ -7,10 +7,10 @@
 
 part proofs/kinds
 
-import ./free_index { FreeIndex, Shelf }
 import ../ladder { Ladder, Way }
-import ./routes { Step }
+import ./free_index { FreeIndex, Shelf }
 import ./proofs/tag_format { Format }
+import ./routes { Step }
 import ./tags { State, Tags, no_state }
 
 // A split's left piece may be far larger than the arena, so its length as a place can take 63 bits.

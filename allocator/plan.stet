@@ -3,9 +3,9 @@
 
 part proofs/plan
 
+import ../ladder { Ladder, Rung }
 import ./free_index { FreeIndex, Layout, is_set }
 import ./kinds { KindNumbers }
-import ../ladder { Ladder, Rung }
 import ./routes { Route, are_best, best_routes, is_as_good }
 
 // Some of the free index's roots, whose bits are in one word. Any of them is a better start than

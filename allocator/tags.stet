@@ -18,8 +18,8 @@ part proofs/tags
 
 import ../ladder { is_rising }
 import ./packed_list { PackedList }
-import ./shape { Shape }
 import ./proofs/tag_format { Format, Mark, Shift, Start }
+import ./shape { Shape }
 
 pub const signpost_bits = 8
 const tags_per_cache_line = 32

@@ -1,9 +1,9 @@
 // When the tags and the free index describe a forest, for proofs only. Each step that the allocator
 // takes has a lemma here, which says that they still do afterward.
 
-import ./forest { Forest, Span, Status }
 import ../free_index { Anchor, Layout }
 import ../kinds { Design, Kind }
+import ./forest { Forest, Span, Status }
 import ./tag_format { Mark, Start }
 
 // The parts of an arena that never change.

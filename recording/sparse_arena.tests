@@ -1,6 +1,6 @@
 import random
-import ./allocator { Allocation, Allocator }
-import ./tests/samples { random_ladder }
+import ../allocator { Allocation, Allocator }
+import ../tests/samples { random_ladder }
 
 test "it chooses the same blocks as an Allocator, on any ladder" (seed: u32) {
   var rng = random.new(seed)

@@ -1,11 +1,11 @@
 // Stands in for an Allocator whose tags would be vast, and chooses the same blocks. It keeps a
 // record for each split and each free block, so its memory doesn't depend on how large they are.
 
-import ./ladder { Ladder, Rung }
-import ./allocator/routes { Route, are_best, best_routes }
+import ../allocator/routes { Route, are_best, best_routes }
+import ../ladder { Ladder, Rung }
 
 // `cut` is the position of the Cut that made the block, unless it's a top-level one.
-internal data SparseBlock { rung: Rung, offset: Size, cut: Size? }
+pub data SparseBlock { rung: Rung, offset: Size, cut: Size? }
 
 // A block that has been split by one of the ladder's ways.
 data Cut { whole: SparseBlock, way: Size }
@@ -16,7 +16,7 @@ data Routing { routes: List<Route>, starts: List<Int> }
 // The free blocks of one rung. `offsets` may also have some that are no longer free.
 data FreeBlocks { by_offset: Map<Size, SparseBlock> = Map(), offsets: Heap<Size> = Heap() }
 
-internal type SparseArena {
+pub type SparseArena {
   ladder: Ladder,
   routings: List<Routing>,  // This and the next have an item for each rung.
   free_blocks: List<FreeBlocks>,
@@ -36,7 +36,7 @@ internal type SparseArena {
   claim every method { @ladder == old @ladder and @cuts.size >= old @cuts.size }
 
 // It has the top-level blocks that `Allocator.fitting` would.
-internal fn SparseArena.new(take ladder: Ladder, room: Size) -> SparseArena {
+pub fn SparseArena.new(take ladder: Ladder, room: Size) -> SparseArena {
   claim never panics
 
   routings = List.filled_by(ladder.sizes.size, need => Routing(ladder, need))
@@ -67,7 +67,7 @@ fn Routing.new(ladder: Ladder, need: Rung) -> Routing {
 }
 
 // Returns none if no free block is large enough. The request can't be negative.
-internal fn SparseArena.allocate(edit self, request: Int) -> SparseBlock? {
+pub fn SparseArena.allocate(edit self, request: Int) -> SparseBlock? {
   claim never panics
   claim if result is some(block) { @is_in_range(block) }
 
@@ -100,7 +100,7 @@ fn SparseArena.take_best_start(edit self, need: Rung) -> SparseBlock? {
 }
 
 // The block has to be in use.
-internal fn SparseArena.free(edit self, freed: SparseBlock) {
+pub fn SparseArena.free(edit self, freed: SparseBlock) {
   proved require @is_in_range(freed)
   claim never panics
 
@@ -167,7 +167,7 @@ fn FreeBlocks.take_first(edit self) -> SparseBlock? {
 
 fn is_lower(offset: Size, other: Size) -> Bool { offset < other }
 
-internal spec fn SparseArena.is_in_range(self, block: SparseBlock) -> Bool {
+pub spec fn SparseArena.is_in_range(self, block: SparseBlock) -> Bool {
   block.is_in_range(@ladder, @cuts.size)
 }
 

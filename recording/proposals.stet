@@ -7,8 +7,8 @@
 // finer grid, or more wanted sizes, wastes less but may strand more, so there's a proposal for each
 // mix.
 
+import ../ladder { Ladder, Split }
 import ./demand { Demand, round_demands, thin_demands }
-import ./ladder { Ladder, Split }
 
 // How many of a grid's steps hold the largest message.
 const grid_lengths: List<Size> = [4, 5, 6, 8, 10, 12, 16, 20, 24, 32, 64, 128, 256]
@@ -24,12 +24,7 @@ const max_proposals = 64
 
 // Returns the least wasteful ladders that it finds, with the best first. The demands have to be
 // rising.
-internal fn propose(
-  demands: [Demand],
-  alignment: Size,
-  least: Size,
-  max_splits: Int,
-) -> List<Ladder> {
+pub fn propose(demands: [Demand], alignment: Size, least: Size, max_splits: Int) -> List<Ladder> {
   proved require alignment > 0, least > 0
 
   var ladders = List<Ladder>()

@@ -1,16 +1,16 @@
 // Sums up a recording as a few sizes that its messages could be rounded up to.
 
-import ./recording { Recording, count_arrivals }
+import ../recording { Recording, count_arrivals }
 
 // Some messages, none of which is larger than `size`. `weight` is the total number of steps for
 // which they're held, since a message that stays longer is likelier to be there when room is short.
-internal data Demand { size: Size, weight: F64 }
+pub data Demand { size: Size, weight: F64 }
 
 // Sizes that differ by less than this fraction are counted as one.
 const resolution = 128
 
 // Returns the demands by rising size.
-internal fn list_demands(recording: Recording) -> List<Demand> {
+pub fn list_demands(recording: Recording) -> List<Demand> {
   proved require every size in recording.sizes { size <= 1 << 56 }
 
   var messages = recording.sizes.map(size => Demand { size, weight: 0.0 }), arrived = 0
@@ -40,7 +40,7 @@ internal fn list_demands(recording: Recording) -> List<Demand> {
 
 // Rounds each size up to a multiple of the step that's at least `least`. Returns none if that takes
 // one past 2^56.
-internal fn round_demands(demands: [Demand], step: Size, least: Size) -> List<Demand>? {
+pub fn round_demands(demands: [Demand], step: Size, least: Size) -> List<Demand>? {
   proved require step > 0
   claim if result is some(rounded) {
     every demand in rounded { demand.size >= least }
@@ -62,7 +62,7 @@ fn add(edit demands: List<Demand>, demand: Demand, joins_last: Bool) {
 }
 
 // Until only `count` are left, joins a demand to the next larger one, where that wastes least.
-internal fn thin_demands(edit demands: List<Demand>, count: Size) {
+pub fn thin_demands(edit demands: List<Demand>, count: Size) {
   proved require count > 0
   claim every demand in demands {
     any other in old demands { other.size == demand.size }
@@ -76,4 +76,4 @@ internal fn thin_demands(edit demands: List<Demand>, count: Size) {
   }
 }
 
-internal fn Demand.waste_in(self, size: Size) -> F64 { @weight * F64(size - @size) }
+pub fn Demand.waste_in(self, size: Size) -> F64 { @weight * F64(size - @size) }
