@@ -204,7 +204,7 @@ internal proof fn Ladder.pieces_are_shallower(self, at: Int) {
   }
 }
 
-// A rung's depth is no more than it has to be.
+// A rung's depth is no more than it has to be. It's a step toward a promise in proved.stet.
 pub proof fn Ladder.depth_is_reached(self, rung: Int) {
   claim @depth_of(rung) == 0 or any way in @ways {
     way.whole == rung and @depth_of(rung) == 1 + max(@depth_of(way.left), @depth_of(way.right))

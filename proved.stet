@@ -1,8 +1,10 @@
-// The rules in NOTES.md that span several calls, in a caller's own terms. Each function makes the
-// real calls, and is proved for every arena and every argument.
+// The package's promises that span several calls, or that no one function's claims state. Each is
+// about the real calls, and is proved for every arena and every argument. Nothing has to use them.
 
 import ./allocator/proofs/forest { Span }
+import ./allocator/routes { Side, Step, follow, piece_of }
 import ./buddies { AllocateError, Allocator, Ladder }
+import ./ladder { Rung }
 
 // No two blocks overlap, whether they're free or in use, and none leaves the arena.
 pub proof fn blocks_never_overlap(arena: Allocator, first: Int, second: Int) {
@@ -147,6 +149,43 @@ pub proof fn ladder_is_rebuilt(ladder: Ladder) {
 // Comparing two ladders is the same as comparing what they give back.
 pub proof fn ladders_are_equal_by_their_tables(ladder: Ladder, other: Ladder) {
   claim (ladder == other) == (ladder.sizes == other.sizes and ladder.splits() == other.splits())
+}
+
+// A ladder's depth is its longest chain of splits. This says that no chain is longer than the depth
+// of the rung that it starts from, and the next says that one is as long.
+pub proof fn no_route_is_deeper(ladder: Ladder, from: Rung, steps: [Step]) {
+  require from < ladder.sizes.size
+  claim if follow(ladder.ways, from, steps) is not none { steps.size <= ladder.depth_of(from) }
+
+  if steps.first() is some(step) and ladder.ways.get(step.way) is some(way) {
+    ladder.pieces_are_shallower(step.way)
+    no_route_is_deeper(ladder, piece_of(way, step.kept), steps[1..])
+  }
+}
+
+pub proof fn some_route_is_as_deep(ladder: Ladder, from: Rung) {
+  require from < ladder.sizes.size
+  decreases from
+
+  spec steps = deepest_route(ladder, from)
+  claim follow(ladder.ways, from, steps) is not none and steps.size == ladder.depth_of(from)
+
+  ladder.depth_is_reached(from)
+  if steps.first() is some(step) {
+    some_route_is_as_deep(ladder, piece_of(ladder.ways[step.way], step.kept))
+  }
+}
+
+spec fn deepest_route(ladder: Ladder, from: Rung) -> [Step] {
+  decreases from
+
+  rest = ladder.depth_of(from) - 1
+  at = ladder.ways.find_where(
+    way => way.whole == from and rest == max(ladder.depth_of(way.left), ladder.depth_of(way.right))
+  ) else return []
+
+  kept: Side = if ladder.depth_of(ladder.ways[at].left) == rest { :left } else { :right }
+  [Step { way: at, kept }] + deepest_route(ladder, piece_of(ladder.ways[at], kept))
 }
 
 // Each split that's in the arena is one of the ladder's, and its pieces are never both free.

@@ -71,17 +71,6 @@ pub proof fn no_route_is_better(
   }
 }
 
-// No list of steps is longer than the ladder is deep.
-pub proof fn no_route_is_deeper(ladder: Ladder, from: Rung, steps: [Step]) {
-  require from < ladder.sizes.size
-  claim if follow(ladder.ways, from, steps) is not none { steps.size <= ladder.depth_of(from) }
-
-  if steps.first() is some(step) and ladder.ways.get(step.way) is some(way) {
-    ladder.pieces_are_shallower(step.way)
-    no_route_is_deeper(ladder, piece_of(way, step.kept), steps[1..])
-  }
-}
-
 // A route's first step leads to a smaller piece, whose own route is the rest.
 pub proof fn route_goes_on(ladder: Ladder, need: Rung, routes: [Route], rung: Rung) {
   require are_best(ladder, need, routes), need <= rung < ladder.sizes.size
