@@ -1,5 +1,9 @@
 // Hands out an arena's blocks and takes them back. Its claims are the package's promises about a
 // single call.
+//
+// Sizing plays a large room through recording/sparse_arena.stet instead, which has to choose the
+// same blocks. So a change to which block is taken, or to how one splits or merges, belongs there
+// too, unless it's in routes.stet or top_level.stet, which both use.
 
 part allocator/proofs/allocator
 
@@ -14,6 +18,7 @@ import ./allocator/routes { Step, follow, no_route_is_better, route_goes_on }
 import ./allocator/shape { ShapeClass, large_shape, small_shape }
 import ./allocator/tags { Tags }
 import ./allocator/tally { Tally }
+import ./allocator/top_level { end_of, fit_top_level }
 import ./ladder { Ladder, find_rung }
 
 // The block that a request was given. `waste` is how much larger it is than the request, and
@@ -209,14 +214,13 @@ pub fn Allocator.fitting(take ladder: Ladder, room: Int) -> Allocator fails Aren
     result.total_requested.total() == 0 and result.total_waste.total() == 0
   }
 
-  var top_level = List<Int>(), remaining = Size.of(room) else fail :capacity_out_of_range
-  for done, size in reverse ladder.sizes {
-    invariant top_level.sum() + remaining == room
-      and every other in top_level { ladder.has_size(other) }
-    invariant done == ladder.sizes.size or remaining < ladder.sizes[done]
+  runs = fit_top_level(ladder, Size.of(room) else fail :capacity_out_of_range)
+  var top_level = List<Int>()
+  for done, run in runs {
+    invariant top_level.sum() == end_of(runs[..done])
+      and every size in top_level { ladder.has_size(size) }
 
-    top_level.grow_by(remaining / size, size)
-    remaining %= size
+    top_level.grow_by(run.count, run.size)
   }
 
   Allocator(ladder, top_level)

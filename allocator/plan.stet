@@ -6,7 +6,7 @@ part proofs/plan
 import ../ladder { Ladder, Rung }
 import ./free_index { FreeIndex, Layout, is_set }
 import ./kinds { KindNumbers }
-import ./routes { Route, are_best, best_routes, is_as_good }
+import ./routes { Route, are_best, best_routes, is_as_good, rank_starts }
 
 // Some of the free index's roots, whose bits are in one word. Any of them is a better start than
 // those of a later Choice, and the lowest is the best.
@@ -67,7 +67,7 @@ fn rank_roots(best: [Route], need: Rung, index: FreeIndex, goal: ProofOnly<Goal>
   claim never panics
   claim result.size > 0 and goal.is_ranked(result)
 
-  starts = rank_rungs(best, need, goal)
+  starts = rank_starts(best, need)
 
   // Each rising run shares a mask, so that one test covers it.
   var choices = List<Choice>(), previous = index.roots.size
@@ -98,22 +98,6 @@ fn rank_roots(best: [Route], need: Rung, index: FreeIndex, goal: ProofOnly<Goal>
 
   prove is_listed(choices, index.roots.size - 1)
   choices
-}
-
-// The sort is stable, so the smallest block comes first of those with equal routes.
-fn rank_rungs(best: [Route], need: Rung, goal: ProofOnly<Goal>) -> List<Int> {
-  proved require goal.routes == best, need < best.size
-  claim never panics
-  claim every rung in result { need <= rung < best.size }
-  claim every rung in need..best.size { result.has(rung) }
-  claim every j in 0..result.size {
-    every i in 0..j { goal.is_no_worse(result[i], result[j]) }
-  }
-
-  var starts = List.filled_by(best.size - need, above => need + above)
-  prove every rung in need..best.size { starts[rung - need] == rung }
-  starts.sort_by(rung => (best[rung].end, best[rung].splits))
-  starts
 }
 
 fn add_root(edit choices: List<Choice>, root: Size, previous: Size) {

@@ -1,4 +1,5 @@
-// Finds the best way to split a block of each size, for a request that needs a given size.
+// Finds the best way to split a block of each size, for a request that needs a given size. An
+// Allocator and a SparseArena both choose by these routes.
 
 import ../ladder { Ladder, Rung, Way }
 
@@ -50,6 +51,25 @@ fn cost(ladder: Ladder, route: Route) -> (Int, Int, Int) {
   way = ladder.ways[step.way]
   spare = if step.kept is :left { way.right } else { way.left }
   (route.end, route.splits, -spare)
+}
+
+// Returns the rungs that are large enough, in the order in which an arena looks to them for a free
+// block. The sort is stable, so the smallest block comes first of those with equal routes.
+pub fn rank_starts(routes: [Route], need: Rung) -> List<Int> {
+  proved require need < routes.size
+  claim never panics
+  claim every rung in result { need <= rung < routes.size }
+  claim every rung in need..routes.size { result.has(rung) }
+  claim every j in 0..result.size {
+    every i in 0..j {
+      is_as_good(routes[result[i]], routes[result[j]].end, routes[result[j]].splits)
+    }
+  }
+
+  var starts = List.filled_by(routes.size - need, above => need + above)
+  prove every rung in need..routes.size { starts[rung - need] == rung }
+  starts.sort_by(rung => (routes[rung].end, routes[rung].splits))
+  starts
 }
 
 // No list of steps ends nearer to the needed rung than the best route does, or as near in fewer

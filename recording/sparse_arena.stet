@@ -1,7 +1,12 @@
 // Stands in for an Allocator whose tags would be vast, and chooses the same blocks. It keeps a
 // record for each split and each free block, so its memory doesn't depend on how large they are.
+//
+// The two share the top-level blocks, the routes and the order of the rungs to start from. Each has
+// its own way to take a rung's lowest free block, to split it and to merge, and sparse_arena.tests
+// checks that they agree.
 
-import ../allocator/routes { Route, are_best, best_routes }
+import ../allocator/routes { Route, are_best, best_routes, rank_starts }
+import ../allocator/top_level { fit_top_level }
 import ../ladder { Ladder, Rung }
 
 // `cut` is the position of the Cut that made the block, unless it's a top-level one.
@@ -39,30 +44,26 @@ pub type SparseArena {
 pub fn SparseArena.new(take ladder: Ladder, room: Size) -> SparseArena {
   claim never panics
 
+  runs = fit_top_level(ladder, room)
   routings = List.filled_by(ladder.sizes.size, need => Routing(ladder, need))
   free_blocks = ladder.sizes.map(_ => FreeBlocks {})
-  var arena = SparseArena { ladder, routings, free_blocks }, offset: Size = 0
-  for rung, size in reverse ladder.sizes {
-    count = (room - offset) / size
-    for n in 0..count {
-      arena.shelve(SparseBlock { rung, offset: offset + n * size, cut: none })
+  var arena = SparseArena { ladder, routings, free_blocks }
+  for run in runs {
+    for n in 0..run.count {
+      arena.shelve(SparseBlock { rung: run.rung, offset: run.start + n * run.size, cut: none })
     }
-
-    offset += count * size
   }
 
   arena
 }
 
-// The sort is stable, so the smallest block comes first of those with equal routes.
 fn Routing.new(ladder: Ladder, need: Rung) -> Routing {
   proved require need < ladder.sizes.size
   claim never panics
   claim result.is_for(ladder, need)
 
   routes = best_routes(ladder, need)
-  rungs = List.filled_by(routes.size - need, above => need + above)
-  starts = rungs.sorted_by(rung => (routes[rung].end, routes[rung].splits))
+  starts = rank_starts(routes, need)
   Routing { routes, starts }
 }
 
