@@ -147,6 +147,24 @@ internal spec fn Ladder.has_size(self, size: Int) -> Bool {
 
 internal fn Ladder.largest(self) -> Size { @sizes[@sizes.size - 1] }
 
+// The lowest rung that holds the request, if any does. An Allocator gets the same answer faster
+// from its Rounding.
+internal fn Ladder.rung_for(self, request: Int) -> Rung? {
+  claim never panics
+  claim result == @sizes.find_where(size => size >= request)
+
+  rung = @sizes.partition_point(size => size < request)
+  if rung < @sizes.size { rung } else { none }
+}
+
+// The smallest size that holds the request, if any does.
+internal fn Ladder.size_for(self, request: Int) -> Size? {
+  claim never panics
+  claim result == @sizes.first_where(size => size >= request)
+
+  @sizes[try @rung_for(request)]
+}
+
 // The splits, by rising whole size, and otherwise as they were given, repeats included.
 pub fn Ladder.splits(self) -> List<Split> {
   claim never panics

@@ -70,6 +70,11 @@ test "the depth is the longest chain of splits" {
   expect Ladder([1, 2, 3, 4], splits).depth() == 3
 }
 
+test "a request is rounded up to the smallest size that holds it" {
+  ladder = Ladder([8, 13, 21], [])
+  expect [0, 8, 9, 21, 22].map(request => ladder.size_for(request)) == [8, 8, 13, 21, none]
+}
+
 test "a binary ladder halves" {
   ladder = Ladder.binary(24, up_to: 100)
   expect ladder.sizes == [24, 48, 96]

@@ -219,7 +219,7 @@ fn Classic.ladder(self, unit: Size, largest: Int, alignment: Size, max_splits: I
   least = (try Size.of(largest)).ceil_div(try @reach(max_splits))
   start = try Size.of(max(unit, least).round_up(alignment))
   full = try @up_to(start, Size.largest())
-  @up_to(start, try full.sizes.first_where(size => size >= largest))
+  @up_to(start, try full.size_for(largest))
 }
 
 // How many times its start the ladder's largest size can be, with at most this many splits.

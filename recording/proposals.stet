@@ -123,9 +123,7 @@ fn other_splits(sizes: [Size], splits: [Split], wanted: [Size]) -> List<Split> {
 fn waste_on(ladder: Ladder, demands: [Demand]) -> F64 {
   var waste = 0.0
   for demand in demands {
-    waste += demand.waste_in(
-      ladder.sizes.first_where(size => size >= demand.size) else return F64.infinity()
-    )
+    waste += demand.waste_in(ladder.size_for(demand.size) else return F64.infinity())
   }
 
   waste

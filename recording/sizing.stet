@@ -108,8 +108,7 @@ fn Recording.peak_on(self, ladder: Ladder) -> i128 {
   claim never panics
   claim is_peak(@steps, @needs_on(ladder), result) and result >= 0
 
-  rungs = ladder.sizes
-  needs = @sizes.map(size => Int(rungs.get(rungs.partition_point(other => other < size)) else 0))
+  needs = @sizes.map(size => Int(ladder.size_for(size) else 0))
   peak_of(@steps, needs)
 }
 

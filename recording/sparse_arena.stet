@@ -72,8 +72,7 @@ pub fn SparseArena.allocate(edit self, request: Int) -> SparseBlock? {
   claim never panics
   claim if result is some(block) { @is_in_range(block) }
 
-  need = @ladder.sizes.partition_point(size => size < request)
-  if need == @ladder.sizes.size { return none }
+  need = try @ladder.rung_for(request)
   var block = try @take_best_start(need)
 
   // Each split goes down a rung, so this limit is never reached.
