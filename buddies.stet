@@ -12,6 +12,7 @@ must terminate
 import ./allocator
 import ./ladder
 import ./recording
+import ./recording/design_error
 
 pub type Ladder = ladder.Ladder
 pub type LadderError = ladder.LadderError
@@ -25,7 +26,7 @@ pub type Block = allocator.Block
 pub type NotAllocated = allocator.NotAllocated
 pub type Usage = allocator.Usage
 
-pub type DesignError = recording.DesignError
+pub type DesignError = design_error.DesignError
 pub type LadderDesign = recording.LadderDesign
 pub type MarginOutOfRange = recording.MarginOutOfRange
 pub type RecordedStep = recording.RecordedStep

@@ -8,7 +8,10 @@ import ./allocator/kinds { too_many_kinds }
 import ./allocator/proofs/forest { Span }
 import ./allocator/tally { Tally }
 import ./ladder { Ladder }
+import ./recording/classics { Classic, classic_ladders }
 import ./recording/demand { list_demands }
+import ./recording/design_error { DesignError }
+import ./recording/limits { Limits }
 import ./recording/proposals { propose }
 import ./recording/sparse_arena { SparseArena, SparseBlock }
 

@@ -6,26 +6,6 @@ part of recording
 // promised for the same recording.
 pub data LadderDesign { ladder: Ladder, room: Size }
 
-// The cases that name a limit hold the value that was given.
-pub type DesignError =
-  | no_arrivals
-  | alignment_out_of_range(Int)
-  | least_size_out_of_range(Int)
-  | negative_max_splits(Int)
-  | design_too_large
-
-DesignError is Shown {
-  fn text(self) -> Text {
-    match self {
-      :no_arrivals => "a design needs a recording in which a message arrives"
-      :alignment_out_of_range(alignment) => "the alignment {alignment} isn't between 1 and 2^56"
-      :least_size_out_of_range(size) => "the least size {size} isn't between 1 and 2^56"
-      :negative_max_splits(count) => "the limit of {count} splits is negative"
-      :design_too_large => "no design was found whose sizes and room stay within 2^56"
-    }
-  }
-}
-
 // An arena has a tag for each smallest block that it could hold. So that its owner can make the one
 // that's designed, the peak comes to at most this many.
 const max_units = 1 << 24
@@ -55,11 +35,12 @@ pub fn Recording.design(self, alignment: Int, least_size: Int, max_splits: Int) 
 
   // None of the three classic ladders needs less.
   claim if succeeds and @sizes.max() is some(largest) {
-    u = unit_for(Size(@peak), least_size.round_up(alignment), 1 << 24)
-    every scheme: Classic {
-      if scheme.ladder(u, largest, alignment, max_splits) is some(classic)
-          and keeps_limits(classic, alignment, least_size, max_splits)
-          and @room_if_any(classic) is some(room) {
+    given = Limits { alignment, smallest: least_size.round_up(alignment), max_splits }
+    u = unit_for(Size(@peak), given.smallest, 1 << 24)
+    every classic: Classic {
+      if classic.ladder(given, u, largest) is some(ladder)
+          and keeps_limits(ladder, alignment, least_size, max_splits)
+          and @room_if_any(ladder) is some(room) {
         result.room <= room
       }
     }
@@ -100,11 +81,7 @@ fn Recording.best_from(self, unit: Size, largest: Size, limits: Limits) -> Ladde
   proved require @sizes.max() == largest, unit > 0
   claim never panics except [too_many_kinds, index_too_large, Tally.total]
   claim @is_sound(result, limits)
-  claim every scheme: Classic {
-    if scheme.ladder(unit, largest, limits.alignment, limits.max_splits) is some(classic) {
-      @is_no_worse(result, classic, limits)
-    }
-  }
+  claim @is_no_worse_than_all(result, classic_ladders(limits, unit, largest), limits)
 
   // The proposals come first, since a good one saves sizing the others.
   var best = if limits.max_splits == 0 { none } else { @best_proposal(unit, limits) }
@@ -112,17 +89,11 @@ fn Recording.best_from(self, unit: Size, largest: Size, limits: Limits) -> Ladde
     @keep_better(edit best, Ladder.of_one_size(single), limits)
   }
 
-  for done, scheme in Classic.all {
-    invariant @is_sound(best, limits)
-    invariant every earlier in Classic.all[..done] {
-      if earlier.ladder(unit, largest, limits.alignment, limits.max_splits) is some(classic) {
-        @is_no_worse(best, classic, limits)
-      }
-    }
+  classics = classic_ladders(limits, unit, largest)
+  for done, ladder in classics {
+    invariant @is_sound(best, limits) and @is_no_worse_than_all(best, classics[..done], limits)
 
-    if scheme.ladder(unit, largest, limits.alignment, limits.max_splits) is some(ladder) {
-      @keep_better(edit best, ladder, limits)
-    }
+    @keep_better(edit best, ladder, limits)
   }
 
   best
@@ -208,59 +179,11 @@ spec fn Recording.is_no_worse(self, best: LadderDesign?, ladder: Ladder, limits:
   not limits.allow(ladder) or (best is some(design) and design.room <= room)
 }
 
-type Classic = binary | weighted | fibonacci
-
-// The ladder that ends at its first size that holds `largest`, if that's within 2^56. It starts
-// from the smallest multiple of the alignment, `unit` or more, with which it keeps the limit on
-// splits.
-fn Classic.ladder(self, unit: Size, largest: Int, alignment: Size, max_splits: Int) -> Ladder? {
-  require alignment > 0
-
-  least = (try Size.of(largest)).ceil_div(try @reach(max_splits))
-  start = try Size.of(max(unit, least).round_up(alignment))
-  full = try @up_to(start, Size.largest())
-  @up_to(start, try full.size_for(largest))
-}
-
-// How many times its start the ladder's largest size can be, with at most this many splits.
-fn Classic.reach(self, max_splits: Int) -> Size? {
-  claim result != 0
-
-  full = try @up_to(1, Size.largest())
-  first_too_many = full.ways.get(max_splits) else return full.largest()
-  full.sizes[first_too_many.whole - 1]
-}
-
-fn Classic.up_to(self, smallest: Size, limit: Size) -> Ladder? {
-  match self {
-    :binary => Ladder.binary(smallest, limit)
-    :weighted => Ladder.weighted(smallest, limit)
-    :fibonacci => Ladder.fibonacci(smallest, 2 * smallest, limit)
-  } catch _ {
-    none
-  }
-}
-
-// `smallest` is the smallest size that the alignment and the least size allow.
-data Limits { alignment: Size, smallest: Size, max_splits: Int }
-  where alignment > 0 and smallest > 0
-
-fn Limits.new(alignment: Int, least_size: Int, max_splits: Int) -> Limits fails DesignError {
-  if not 1 <= alignment <= Size.largest() { fail :alignment_out_of_range(alignment) }
-  if not 1 <= least_size <= Size.largest() { fail :least_size_out_of_range(least_size) }
-  if max_splits < 0 { fail :negative_max_splits(max_splits) }
-  smallest = Size.of(least_size.round_up(alignment)) else fail :design_too_large
-  Limits { alignment, smallest, max_splits }
-}
-
-// The smallest allowed size that holds the message, if that's within 2^56.
-fn Limits.size_for(self, message: Int) -> Size? {
-  claim if result is some(size) { size >= max(message, @smallest) }
-
-  Size.of(max(try Size.of(message), @smallest).round_up(@alignment))
-}
-
-fn Limits.allow(self, ladder: Ladder) -> Bool {
-  ladder.ways.size <= @max_splits
-    and ladder.sizes.all(size => size % @alignment == 0 and size >= @smallest)
+spec fn Recording.is_no_worse_than_all(
+  self,
+  best: LadderDesign?,
+  ladders: [Ladder],
+  limits: Limits,
+) -> Bool {
+  every ladder in ladders { @is_no_worse(best, ladder, limits) }
 }
