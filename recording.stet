@@ -1,6 +1,7 @@
 // A checked record of a device's traffic.
 
-part recording/playing, recording/sizing, recording/designing, recording/margin, recording/proofs
+part recording/playing, recording/sizing, recording/designing, recording/choosing, recording/margin
+part recording/proofs
 
 import ./allocator { Allocator, ArenaError }
 import ./allocator/free_index { index_too_large }
@@ -14,6 +15,7 @@ import ./recording/design_error { DesignError }
 import ./recording/limits { Limits }
 import ./recording/proposals { propose }
 import ./recording/sparse_arena { SparseArena, SparseBlock }
+import ./recording/units { unit_for, units_to_try }
 
 // A message of this size arrives, or the message with this number leaves. Messages are numbered
 // from 0 as they arrive.

@@ -37,6 +37,10 @@ pub fn Recording.room_on(self, ladder: Ladder) -> Size fails SizingError {
   @search_from(ladder, least, first_stride: 1 + least / ladder.largest() / 16)
 }
 
+fn Recording.room_if_any(self, ladder: Ladder) -> Size? {
+  @room_on(ladder) catch _ { none }
+}
+
 // Returns `start` if nothing is refused in it, and otherwise a larger room that's just enough. The
 // search takes longer and longer strides, which are counted in blocks, so that it needs few plays
 // and never makes an arena of more than twice the room that it returns.
