@@ -32,9 +32,9 @@ fn Recording.best_proposal(self, unit: Size, limits: Limits) -> LadderDesign? {
   claim never panics except [too_many_kinds, index_too_large, Tally.total]
   claim @is_sound(result, limits)
 
-  least = max(unit, try @least_useful_size())
+  min_size = max(unit, try @least_useful_size())
   var best: LadderDesign? = none
-  for ladder in take propose(list_demands(self), limits.alignment, least, limits.max_splits) {
+  for ladder in take propose(list_demands(self), limits.alignment, min_size, limits.max_splits) {
     if @is_promising(ladder, best) { @keep_better(edit best, ladder, limits) }
   }
 
@@ -42,7 +42,7 @@ fn Recording.best_proposal(self, unit: Size, limits: Limits) -> LadderDesign? {
 }
 
 // Rounding every message up to this adds at most 1/256 to the peak. A smaller size would save
-// little, and could make the arena's tags vast.
+// little, and its owner's arena would need more tags.
 fn Recording.least_useful_size(self) -> Size? {
   proved require not @sizes.is_empty()
 
@@ -53,12 +53,12 @@ fn Recording.least_useful_size(self) -> Size? {
 }
 
 // Shows by one play at most whether a proposal is worth sizing, which takes many. One that strands
-// three quarters of its arena never is, and sizing it could take a vast one.
+// three quarters of its arena never is, and nor is one that fails in less room than the best.
 fn Recording.is_promising(self, ladder: Ladder, best: LadderDesign?) -> Bool {
-  least = @least_room_on(ladder) catch _ { return false }
+  least_room = @least_room_on(ladder) catch _ { return false }
   top = ladder.largest()
   to_beat = if best is some(rival) { rival.room - 1 } else { Size.largest() }
-  least <= to_beat and @fits(ladder, min(4 * least, to_beat) / top * top)
+  least_room <= to_beat and @fits(ladder, min(4 * least_room, to_beat) / top * top)
 }
 
 // Replaces the best design with this ladder, if it keeps the limits, and needs less room or as much
@@ -72,9 +72,9 @@ fn Recording.keep_better(self, edit best: LadderDesign?, take ladder: Ladder, li
 
   if not limits.allow(ladder) { return }
 
-  // This saves time, and spares a hopeless ladder of tiny sizes its vast arena.
-  least = @least_room_on(ladder) catch _ { return }
-  if best is some(rival) and not rival.loses_to(ladder, least) { return }
+  // Sizing takes many plays, so it's skipped if the ladder would lose even with nothing stranded.
+  least_room = @least_room_on(ladder) catch _ { return }
+  if best is some(rival) and not rival.loses_to(ladder, least_room) { return }
 
   room = @room_if_any(ladder) else return
   if best is some(rival) and not rival.loses_to(ladder, room) { return }

@@ -38,17 +38,17 @@ pub fn list_demands(recording: Recording) -> List<Demand> {
   demands
 }
 
-// Rounds each size up to a multiple of the step that's at least `least`. Returns none if that takes
-// one past 2^56.
-pub fn round_demands(demands: [Demand], step: Size, least: Size) -> List<Demand>? {
+// Rounds each size up to a multiple of the step that's at least `min_size`. Returns none if that
+// takes one past 2^56.
+pub fn round_demands(demands: [Demand], step: Size, min_size: Size) -> List<Demand>? {
   proved require step > 0
   claim if result is some(rounded) {
-    every demand in rounded { demand.size >= least }
+    every demand in rounded { demand.size >= min_size }
   }
 
   var rounded = List<Demand>()
   for demand in demands {
-    size = try Size.of(max(demand.size, least).round_up(step))
+    size = try Size.of(max(demand.size, min_size).round_up(step))
     joins_last = rounded.last()?.size == size
     add(edit rounded, Demand { size, weight: demand.weight }, joins_last)
   }

@@ -12,8 +12,8 @@ test "sizes that are nearly the same are counted as the largest of them" {
 
 test "demands that round to the same size are joined" {
   demands = [demand(0, 1.0), demand(20, 2.0), demand(33, 4.0), demand(1 << 56, 8.0)]
-  expect round_demands(demands[..3], step: 8, least: 17) == [demand(24, 3.0), demand(40, 4.0)]
-  expect round_demands(demands, step: 3, least: 1) is none
+  expect round_demands(demands[..3], step: 8, min_size: 17) == [demand(24, 3.0), demand(40, 4.0)]
+  expect round_demands(demands, step: 3, min_size: 1) is none
 }
 
 test "thinning gives up the size that saves least, and never the largest" {

@@ -24,12 +24,17 @@ const max_proposals = 64
 
 // Returns the least wasteful ladders that it finds, with the best first. The demands have to be
 // rising.
-pub fn propose(demands: [Demand], alignment: Size, least: Size, max_splits: Int) -> List<Ladder> {
-  proved require alignment > 0, least > 0
+pub fn propose(
+  demands: [Demand],
+  alignment: Size,
+  min_size: Size,
+  max_splits: Int,
+) -> List<Ladder> {
+  proved require alignment > 0, min_size > 0
 
   var ladders = List<Ladder>()
   for step in grid_steps(demands, alignment) {
-    var rounded = round_demands(demands, step, least) else continue
+    var rounded = round_demands(demands, step, min_size) else continue
     for count in wanted_counts {
       thin_demands(edit rounded, count)
       wanted = rounded.map(demand => demand.size)

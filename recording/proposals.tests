@@ -20,7 +20,7 @@ test "spare splits go first to those that give wanted sizes" {
 
 test "there are only so many proposals, however many splits are allowed" {
   demands = List.filled_by(200, n => Demand { size: 40 + 7 * n, weight: 1.0 })
-  ladders = propose(demands, alignment: 1, least: 1, max_splits: Int.max_value())
+  ladders = propose(demands, alignment: 1, min_size: 1, max_splits: Int.max_value())
   expect ladders.size == max_proposals
   expect ladders.all(ladder => ladder.sizes.size <= max_sizes and ladder.largest() >= 1433)
 }

@@ -23,7 +23,9 @@ pub fn Recording.room_on(self, ladder: Ladder) -> Size fails SizingError {
   claim never panics except [too_many_kinds, index_too_large, Tally.total]
   claim if succeeds { result % block == 0 and @fits(ladder, result) }
   claim if succeeds { result == 0 or not @fits(ladder, result - block) }
-  claim if succeeds { @least_room_on(ladder) returns least and least <= result }
+  claim if succeeds {
+    @least_room_on(ladder) returns least_room and least_room <= result
+  }
 
   // It's refused only for the first message that's too large, or if the largest arena won't do.
   claim (fails :message_too_large_at(_)) == any step in @steps { is_above(step, block) }
@@ -33,8 +35,8 @@ pub fn Recording.room_on(self, ladder: Ladder) -> Size fails SizingError {
 
   claim if fails :room_too_large { not @fits(ladder, Size.largest() / block * block) }
 
-  least = @least_room_on(ladder)
-  @search_from(ladder, least, first_stride: 1 + least / ladder.largest() / 16)
+  least_room = @least_room_on(ladder)
+  @search_from(ladder, least_room, first_stride: 1 + least_room / ladder.largest() / 16)
 }
 
 fn Recording.room_if_any(self, ladder: Ladder) -> Size? {

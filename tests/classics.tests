@@ -8,10 +8,10 @@ type Scheme = binary | weighted | fibonacci
 pub fn classic_ladders(
   recording: Recording,
   alignment: Int,
-  least: Int,
+  least_size: Int,
   max_splits: Int,
 ) -> List<Ladder> {
-  var u = least.round_up(alignment)
+  var u = least_size.round_up(alignment)
   while recording.peak > i128(u) * (1 << 24) { u *= 2 }
 
   largest = largest_message(recording)
@@ -36,10 +36,10 @@ pub fn classic_ladders(
 pub fn classic_rooms(
   recording: Recording,
   alignment: Int,
-  least: Int,
+  least_size: Int,
   max_splits: Int,
 ) -> List<Size> {
-  classic_ladders(recording, alignment, least, max_splits)
+  classic_ladders(recording, alignment, least_size, max_splits)
     .filter_map(ladder => recording.room_on(ladder) catch :room_too_large { none })
 }
 

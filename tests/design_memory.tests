@@ -10,19 +10,19 @@ import ./samples { random_recording }
 fn design_in_bounded_memory(
   recording: Recording,
   alignment: Int,
-  least: Int,
+  least_size: Int,
   max_splits: Int,
   margin: Int = 0,
 ) -> LadderDesign {
   tasks.isolated(
     limits: tasks.Limits { memory: 768 << 20 },
-    () => recording.design_with_margin(alignment, least, max_splits, margin),
+    () => recording.design_with_margin(alignment, least_size, max_splits, margin),
   )
 }
 
-fn checked_room(recording: Recording, alignment: Int, least: Int, max_splits: Int) -> Size {
-  design = design_in_bounded_memory(recording, alignment, least, max_splits)
-  expect design == checked_design(recording, alignment, least, max_splits)
+fn checked_room(recording: Recording, alignment: Int, least_size: Int, max_splits: Int) -> Size {
+  design = design_in_bounded_memory(recording, alignment, least_size, max_splits)
+  expect design == checked_design(recording, alignment, least_size, max_splits)
   design.room
 }
 
@@ -52,8 +52,8 @@ fn scattering(ratio: Int, levels: Int, early: Int, late: Int) -> Recording {
 }
 
 test "a few huge messages get a design" {
-  (bits, alignment, least, max_splits) = each((36, 8, 16, 64), (32, 1, 1, 33), (53, 1, 1, 64))
-  expect checked_room(Recording(gaps(4, 1 << bits)), alignment, least, max_splits) <= 6 << bits
+  (bits, alignment, least_size, max_splits) = each((36, 8, 16, 64), (32, 1, 1, 33), (53, 1, 1, 64))
+  expect checked_room(Recording(gaps(4, 1 << bits)), alignment, least_size, max_splits) <= 6 << bits
 }
 
 test "a tiny message among huge ones gets a design" {
@@ -89,15 +89,15 @@ test "a margin's room may grow far without using up the memory" {
 
 test "a design's memory is bounded, whatever the sizes and the limits" (seed: u32) {
   var rng = random.new(seed)
-  (alignment, least) = (1 + rng.below(8), 1 + rng.below(16))
+  (alignment, least_size) = (1 + rng.below(8), 1 + rng.below(16))
   max_splits = [rng.below(8), rng.below(120), Int.max_value()][rng.below(3)]
 
   // Sizes that suit a classic ladder make it worth sizing.
-  large = least.round_up(alignment) << rng.below(44)
+  large = least_size.round_up(alignment) << rng.below(44)
   choices = [large, 2 * large, 3 * large, 4 * large, rng.below(4 * large), rng.below(100)]
   recording = random_recording(edit rng, rng.sample(choices, 1 + rng.below(6)), 1 + rng.below(30))
 
-  bare = checked_room(recording, alignment, least, max_splits)
-  doubled = design_in_bounded_memory(recording, alignment, least, max_splits, margin: 100)
+  bare = checked_room(recording, alignment, least_size, max_splits)
+  doubled = design_in_bounded_memory(recording, alignment, least_size, max_splits, margin: 100)
   expect doubled.room >= 2 * bare
 }

@@ -8,16 +8,17 @@ import ./samples { arrivals, is_just_enough, largest_message, random_recording, 
 pub fn checked_design(
   recording: Recording,
   alignment: Int,
-  least: Int,
+  least_size: Int,
   max_splits: Int,
 ) -> LadderDesign {
-  design = recording.design(alignment, least, max_splits)
+  design = recording.design(alignment, least_size, max_splits)
   ladder = design.ladder
-  expect ladder.sizes.all(size => size % alignment == 0 and size >= least)
+  expect ladder.sizes.all(size => size % alignment == 0 and size >= least_size)
   expect ladder.splits().size <= max_splits
   expect design.room == recording.room_on(ladder)
   expect is_just_enough(recording, Ladder(ladder.sizes, ladder.splits()), design.room)
-  expect classic_rooms(recording, alignment, least, max_splits).all(room => design.room <= room)
+  expect classic_rooms(recording, alignment, least_size, max_splits)
+    .all(room => design.room <= room)
   design
 }
 
@@ -182,12 +183,12 @@ test "a design keeps its promises, whatever the traffic and the limits" (seed: u
   unit = [1, 1, 7, 1 << 30][rng.below(4)]
   sizes = List.filled_by(1 + rng.below(20), _ => rng.below(unit << rng.below(12)))
   recording = random_recording(edit rng, sizes, 1 + rng.below(80))
-  (alignment, least) = (unit * (1 + rng.below(12)), 1 + rng.below(40 * unit))
+  (alignment, least_size) = (unit * (1 + rng.below(12)), 1 + rng.below(40 * unit))
   max_splits = [0, 1, 2, rng.below(20), 64, Int.max_value()][rng.below(6)]
 
-  design = checked_design(recording, alignment, least, max_splits)
-  expect recording.design(alignment, least, max_splits) == design
+  design = checked_design(recording, alignment, least_size, max_splits)
+  expect recording.design(alignment, least_size, max_splits) == design
   if max_splits == 0 {
-    expect design.ladder.sizes == [max(largest_message(recording), least).round_up(alignment)]
+    expect design.ladder.sizes == [max(largest_message(recording), least_size).round_up(alignment)]
   }
 }

@@ -170,10 +170,10 @@ test "a margin changes only a design's room, whatever the traffic and the limits
   var rng = random.new(seed)
   sizes = List.filled_by(1 + rng.below(8), _ => rng.below(4 << rng.below(8)))
   recording = random_recording(edit rng, sizes, 1 + rng.below(80))
-  (alignment, least, max_splits) = (1 + rng.below(8), 1 + rng.below(16), rng.below(20))
+  (alignment, least_size, max_splits) = (1 + rng.below(8), 1 + rng.below(16), rng.below(20))
   margin = rng.below(101)
 
-  ladder = recording.design(alignment, least, max_splits).ladder
-  expect recording.design_with_margin(alignment, least, max_splits, margin)
+  ladder = recording.design(alignment, least_size, max_splits).ladder
+  expect recording.design_with_margin(alignment, least_size, max_splits, margin)
     == LadderDesign { ladder, room: checked_room(recording, ladder, margin) }
 }
