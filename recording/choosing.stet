@@ -8,7 +8,7 @@ fn Recording.best_from(self, unit: Size, largest: Size, limits: Limits) -> Ladde
   proved require @sizes.max() == largest, unit > 0
   claim never panics except [too_many_kinds, index_too_large, Tally.total]
   claim @is_sound(result, limits)
-  claim @is_no_worse_than_all(result, classic_ladders(limits, unit, largest), limits)
+  claim @is_no_worse_than_classics(result, limits, unit, largest)
 
   // The proposals come first, since a good one saves sizing the others.
   var best = if limits.max_splits == 0 { none } else { @best_proposal(unit, limits) }
@@ -18,7 +18,8 @@ fn Recording.best_from(self, unit: Size, largest: Size, limits: Limits) -> Ladde
 
   classics = classic_ladders(limits, unit, largest)
   for done, ladder in classics {
-    invariant @is_sound(best, limits) and @is_no_worse_than_all(best, classics[..done], limits)
+    invariant @is_sound(best, limits)
+    invariant every earlier in classics[..done] { @is_no_worse(best, earlier, limits) }
 
     @keep_better(edit best, ladder, limits)
   }
@@ -53,7 +54,7 @@ fn Recording.least_useful_size(self) -> Size? {
 }
 
 // Shows by one play at most whether a proposal is worth sizing, which takes many. One that strands
-// three quarters of its arena never is, and nor is one that fails in less room than the best.
+// three quarters of its arena never is, and nor is one that fails just below the best room.
 fn Recording.is_promising(self, ladder: Ladder, best: LadderDesign?) -> Bool {
   least_room = @least_room_on(ladder) catch _ { return false }
   top = ladder.largest()
@@ -96,11 +97,14 @@ spec fn Recording.is_no_worse(self, best: LadderDesign?, ladder: Ladder, limits:
   not limits.allow(ladder) or (best is some(design) and design.room <= room)
 }
 
-spec fn Recording.is_no_worse_than_all(
+spec fn Recording.is_no_worse_than_classics(
   self,
   best: LadderDesign?,
-  ladders: [Ladder],
   limits: Limits,
+  unit: Size,
+  largest: Int,
 ) -> Bool {
-  every ladder in ladders { @is_no_worse(best, ladder, limits) }
+  every classic: Classic {
+    if classic.ladder(limits, unit, largest) is some(ladder) { @is_no_worse(best, ladder, limits) }
+  }
 }

@@ -50,8 +50,7 @@ pub fn Recording.design(self, alignment: Int, least_size: Int, max_splits: Int) 
   units = units_to_try(peak, limits.smallest)
   for tries, unit in units {
     // A finer unit is only tried if no classic ladder from u will do.
-    invariant tries == 0
-      or @is_no_worse_than_all(none, classic_ladders(limits, units[0], largest), limits)
+    invariant tries == 0 or @is_no_worse_than_classics(none, limits, units[0], largest)
 
     if @best_from(unit, largest, limits) is some(design) { return design }
   }
