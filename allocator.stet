@@ -9,7 +9,7 @@ part allocator/proofs/allocator
 
 import ./allocator/arena { Arena, Carved, is_best_route, is_goal_for }
 import ./allocator/free_index { Anchor, FreeIndex, index_too_large }
-import ./allocator/kinds { Design, Kind, KindNumbers, count_kinds, list_kinds, too_many_kinds }
+import ./allocator/kinds { KindInputs, Kind, KindNumbers, count_kinds, list_kinds, too_many_kinds }
 import ./allocator/plan { Plan }
 import ./allocator/proofs/agreement { Tables }
 import ./allocator/proofs/forest { Forest, Span, Status }
@@ -95,7 +95,7 @@ pub type Allocator {
   claim @arena.forest.is_at_rest() and lists_used(@in_use, @arena.forest) and @used == @in_use.sum()
   claim @arena.forest.capacity == @capacity and lie_end_to_end(@arena.forest.top_level, @capacity)
   claim @largest_top_level == @arena.forest.top_level.map(top => top.size).max()
-  claim @arena.tables.design.ladder == @ladder and @arena.tables.kinds == @kinds
+  claim @arena.tables.inputs.ladder == @ladder and @arena.tables.kinds == @kinds
   claim @rounding.is_for(@ladder.sizes) and @shape_class == @arena.shape().class()
   claim @plans.size == @ladder.sizes.size
   claim every need, plan in @plans {
@@ -131,8 +131,14 @@ pub fn Allocator.new(take ladder: Ladder, top_level: [Int]) -> Allocator fails A
   tags = Tags(ladder.sizes, capacity, kinds: numbers.count, roles: numbers.most_roles)
   free_index = FreeIndex(ladder.sizes, tags)
   kinds = list_kinds(ladder, numbers, tags, free_index)
-  spec design = Design { ladder, numbers, format: tags.format, shelves: free_index.layout.shelves }
-  spec tables = Tables { design, kinds, layout: free_index.layout }
+  spec inputs = KindInputs {
+    ladder,
+    numbers,
+    format: tags.format,
+    shelves: free_index.layout.shelves,
+  }
+
+  spec tables = Tables { inputs, kinds, layout: free_index.layout }
   prove tables.are_valid()
 
   var plans = List<Plan>()
@@ -156,7 +162,7 @@ pub fn Allocator.new(take ladder: Ladder, top_level: [Int]) -> Allocator fails A
     rung = find_rung(ladder.sizes, size) else never
     proof tables.first_kind_is_top_level(rung)
     prove offset + size <= capacity
-    proof tables.design.format.slots_add(offset + size, capacity - offset - size)
+    proof tables.inputs.format.slots_add(offset + size, capacity - offset - size)
     arena.grow(offset, kinds[numbers.top_level[rung]], proof_only(Int(numbers.top_level[rung])))
     offset += size
   }

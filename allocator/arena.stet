@@ -20,7 +20,7 @@ pub type Arena {
   pub readonly tables: ProofOnly<Tables>,
   pub readonly forest: ProofOnly<Forest>,
 }
-  claim @tables.design.format == @tags.format and @tables.layout == @free_index.layout
+  claim @tables.inputs.format == @tags.format and @tables.layout == @free_index.layout
   claim @free_index.layout.slot_count == @tags.slot_count
   claim @tables.frame(@contents()) and @tables.agree(@contents())
 
@@ -39,7 +39,7 @@ pub spec fn Arena.is_held_at(self, block: Span, place: Place) -> Bool {
 
 // Returns an arena that has no blocks yet.
 pub fn Arena.new(take tags: Tags, take free_index: FreeIndex, tables: ProofOnly<Tables>) -> Arena {
-  proved require tables.are_valid(), tables.design.format == tags.format
+  proved require tables.are_valid(), tables.inputs.format == tags.format
   proved require tables.layout == free_index.layout, free_index.layout.slot_count == tags.slot_count
   proved require every mark in tags.marks { mark == :blank(0) }
   proved require every anchor: Anchor { not free_index.holds(anchor) }
@@ -216,12 +216,12 @@ pub inline fn Arena.split(
   way: ProofOnly<Size>,
 ) -> Place {
   spec kinds = old @tables.kinds
-  spec pair = (old @tables).design.numbers.pieces[way]
+  spec pair = (old @tables).inputs.numbers.pieces[way]
   proved require @has_shape(shape),
     @is_held_at(block, place),
     @tables.kind(@forest, block)?.role == role
-  proved require @tables.design.ladder.ways.get(way)?.whole == @tables.rung(@forest, block)
-  proved require way < @tables.design.numbers.pieces.size,
+  proved require @tables.inputs.ladder.ways.get(way)?.whole == @tables.rung(@forest, block)
+  proved require way < @tables.inputs.numbers.pieces.size,
     pair.0 < kinds.size,
     after == kinds[pair.0].to_buddy
   claim never panics

@@ -93,10 +93,10 @@ inline fn Arena.split_off(
   block: ProofOnly<Span>,
   step: ProofOnly<Step>,
 ) -> Place {
-  spec number = (old @tables).design.numbers.piece(step)
+  spec number = (old @tables).inputs.numbers.piece(step)
   proved require @has_shape(shape), @is_held_at(block, place), @forest.holds_only(block)
   proved require @tables.kind(@forest, block)?.role == role, @tables.kinds.get(number) == kept
-  proved require @tables.design.ladder.ways.get(step.way)?.whole == @tables.rung(@forest, block)
+  proved require @tables.inputs.ladder.ways.get(step.way)?.whole == @tables.rung(@forest, block)
   claim never panics
   claim @is_held_at(piece_of(@forest, block, step.kept), result)
     and @forest.holds_only(piece_of(@forest, block, step.kept))
@@ -136,14 +136,14 @@ pub simd fn Arena.carve_in_any_shape(
 pub spec fn Arena.can_carve(self, plan: Plan, kinds: List<Kind>, ladder: Ladder) -> Bool {
   @forest.is_at_rest()
     and kinds == @tables.kinds
-    and ladder == @tables.design.ladder
+    and ladder == @tables.inputs.ladder
     and is_goal_for(@tables, plan.goal)
 }
 
 pub spec fn is_goal_for(tables: Tables, goal: Goal) -> Bool {
-  goal.need < tables.design.ladder.sizes.size
-    and are_best(tables.design.ladder, goal.need, goal.routes)
-    and goal.numbers == tables.design.numbers
+  goal.need < tables.inputs.ladder.sizes.size
+    and are_best(tables.inputs.ladder, goal.need, goal.routes)
+    and goal.numbers == tables.inputs.numbers
     and goal.layout == tables.layout
 }
 
@@ -185,14 +185,14 @@ pub spec fn is_best_route(
 
   route = goal.routes.get(tables.rung(forest, origin)) else return false
   is_best_start(tables, forest, goal, tables.rung(forest, origin))
-    and tables.design.ladder.sizes.get(route.end) == carved.size
+    and tables.inputs.ladder.sizes.get(route.end) == carved.size
     and route.splits == carved.splits
 }
 
 // Each free block that's large enough has a root whose bit is set.
 proof fn Arena.free_blocks_are_stocked(self, goal: Goal) {
   require is_goal_for(@tables, goal)
-  claim @tables.layout.shelves.size == @tables.design.ladder.sizes.size < 1 << 32
+  claim @tables.layout.shelves.size == @tables.inputs.ladder.sizes.size < 1 << 32
   claim every span: Span {
     if @forest.status(span) is :free and @tables.rung(@forest, span) >= goal.need {
       any root in 0..@tables.layout.end_of_roots() {

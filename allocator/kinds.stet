@@ -106,15 +106,15 @@ pub fn list_kinds(
   proved require numbers.are_for(ladder), index.layout.shelves.size == ladder.sizes.size
   proved require tags.format.kinds == numbers.count, tags.format.roles == numbers.most_roles
   proved require tags.format.suits(ladder.sizes)
-  spec design = Design { ladder, numbers, format: tags.format, shelves: index.layout.shelves }
+  spec inputs = KindInputs { ladder, numbers, format: tags.format, shelves: index.layout.shelves }
   claim never panics
-  claim design.has_kinds(result)
+  claim inputs.has_kinds(result)
 
   var kinds = List<Kind>()
   kinds.reserve(numbers.count)
   for rung, first in numbers.top_level {
     invariant kinds.size == numbers.first_kind(rung)
-    invariant every at, kind in kinds { design.is_kind(at, kind) and kind.has_no_buddy() }
+    invariant every at, kind in kinds { inputs.is_kind(at, kind) and kind.has_no_buddy() }
 
     shelf = index.shelf_of(rung)
     for kind in Int(first)..numbers.first_kind(rung + 1) {
@@ -132,15 +132,15 @@ pub fn list_kinds(
   for at, way in ladder.ways {
     // Only pieces are given buddies, which is why top-level blocks never merge.
     invariant every number, kind in kinds {
-      design.is_kind(number, kind) and (kind.role > 0 or kind.has_no_buddy())
+      inputs.is_kind(number, kind) and (kind.role > 0 or kind.has_no_buddy())
     }
 
     invariant every done in 0..at {
-      design.is_pair(done, kinds[numbers.pieces[done].0], kinds[numbers.pieces[done].1])
+      inputs.is_pair(done, kinds[numbers.pieces[done].0], kinds[numbers.pieces[done].1])
     }
 
     (left, right) = numbers.pieces[at]
-    proof design.pieces_have_rungs(at, kinds[left], kinds[right])
+    proof inputs.pieces_have_rungs(at, kinds[left], kinds[right])
     distance = tags.place_of(ladder.sizes[way.left])
     first_parent = numbers.top_level[way.whole]
     kinds[left] = kinds[left].with_buddy(kinds[right], distance, first_parent)
@@ -184,9 +184,14 @@ pub spec fn KindNumbers.piece(self, step: Step) -> Int {
 }
 
 // All that the table of kinds is made from.
-pub spec data Design { ladder: Ladder, numbers: KindNumbers, format: Format, shelves: List<Shelf> }
+pub spec data KindInputs {
+  ladder: Ladder,
+  numbers: KindNumbers,
+  format: Format,
+  shelves: List<Shelf>,
+}
 
-pub spec fn Design.has_kinds(self, kinds: [Kind]) -> Bool {
+pub spec fn KindInputs.has_kinds(self, kinds: [Kind]) -> Bool {
   opaque
 
   @numbers.are_for(@ladder)
@@ -197,7 +202,7 @@ pub spec fn Design.has_kinds(self, kinds: [Kind]) -> Bool {
     and every at, pair in @numbers.pieces { @is_pair(at, kinds[pair.0], kinds[pair.1]) }
 }
 
-pub spec fn Design.is_kind(self, number: Int, kind: Kind) -> Bool {
+pub spec fn KindInputs.is_kind(self, number: Int, kind: Kind) -> Bool {
   @ladder.sizes.get(kind.rung) == kind.size
     and @shelves.get(kind.rung) == kind.shelf
     and kind.state == @format.state(number)
@@ -208,7 +213,7 @@ pub spec fn Design.is_kind(self, number: Int, kind: Kind) -> Bool {
 pub spec fn Kind.has_no_buddy(self) -> Bool { @to_buddy == 0 and @buddy_state == no_state }
 
 // These are the two pieces of the ladder's way at this position, and each leads to the other.
-pub spec fn Design.is_pair(self, at: Int, left: Kind, right: Kind) -> Bool {
+pub spec fn KindInputs.is_pair(self, at: Int, left: Kind, right: Kind) -> Bool {
   way = @ladder.ways.get(at) else return false
   left.rung == way.left
     and right.rung == way.right

@@ -13,12 +13,12 @@ pub inline fn Arena.release(
   claim never panics
   claim terminates
   claim @forest.is_at_rest() and @forest.has_released(old @forest, (old self).span_of(freed))
-  claim Arena.merge.calls.size <= @tables.design.ladder.depth()
+  claim Arena.merge.calls.size <= @tables.inputs.ladder.depth()
 
   // A small arena's tags stay in the cache.
   if shape.height > small_shape.height { @tags.prefetch_around(offset) }
 
-  spec (before, first, ladder) = (@forest, @span_of(freed), @tables.design.ladder)
+  spec (before, first, ladder) = (@forest, @span_of(freed), @tables.inputs.ladder)
   spec var block = first
   var piece = freed
   @hold(proof_only(block))

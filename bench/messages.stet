@@ -4,7 +4,7 @@
 //   messages LADDER KIB   Runs one load, and prints a digest of its answers. It records no calls, so
 //                         this is the one whose memory to measure.
 import buddies { Allocator }
-import ./traffic { Call, Scheme }
+import ./traffic { Call, TimedLadder }
 
 const messages = 10_000_000
 
@@ -13,10 +13,10 @@ fn main() -> u8 {
   if args.is_empty() {
     print_times()
   } else if args is [name, size]
-      and Scheme.from_name(name.utf8_lossy()) is some(scheme)
+      and TimedLadder.from_name(name.utf8_lossy()) is some(timed)
       and size.to_int() is some(kib)
       and 4 <= kib <= 1 << 20 {
-    print_digest(scheme, kib * 1024)
+    print_digest(timed, kib * 1024)
   } else {
     Log.line("usage: messages [binary|fibonacci|weighted|custom KIB], with KIB from 4 to 2^20")
     return 2
@@ -25,8 +25,8 @@ fn main() -> u8 {
   0
 }
 
-fn print_digest(scheme: Scheme, room: Size) {
-  var arena = Allocator.fitting(scheme.ladder(room), room), digest: u64 = 0
+fn print_digest(timed: TimedLadder, room: Size) {
+  var arena = Allocator.fitting(timed.ladder(room), room), digest: u64 = 0
   traffic.run(edit arena, messages, call => {
     if call is :free(offset) { digest = (digest *% 1_000_003) +% u64(offset) }
   })
@@ -37,12 +37,12 @@ fn print_digest(scheme: Scheme, room: Size) {
 fn print_times() {
   Console.print("ns per message       KiB  with caller  calls alone")
   for kib in [256, 65_536] {
-    for scheme in Scheme.all {
-      var arena = Allocator.fitting(scheme.ladder(kib * 1024), kib * 1024), calls = List<Call>()
+    for timed in TimedLadder.all {
+      var arena = Allocator.fitting(timed.ladder(kib * 1024), kib * 1024), calls = List<Call>()
       traffic.run(edit arena, messages, call => calls.push(call))
       with_caller = best_time(() => traffic.run(edit arena, messages, _ => {}))
       alone = best_time(() => replay(edit arena, calls))
-      Console.print("{scheme.name.pad_end(14)}{"{kib}".pad_start(10)}{with_caller}{alone}")
+      Console.print("{timed.name.pad_end(14)}{"{kib}".pad_start(10)}{with_caller}{alone}")
     }
   }
 }

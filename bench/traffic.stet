@@ -2,9 +2,9 @@
 import buddies { Allocator, Ladder, Split }
 import random { Rng }
 
-pub type Scheme = binary | fibonacci | weighted | custom
+pub type TimedLadder = binary | fibonacci | weighted | custom
 
-pub fn Scheme.ladder(self, room: Size) -> Ladder {
+pub fn TimedLadder.ladder(self, room: Size) -> Ladder {
   match self {
     :binary => Ladder.binary(16, up_to: room)
     :fibonacci => Ladder.fibonacci(16, 24, up_to: room)

@@ -4,7 +4,8 @@ import random { Rng }
 import ../bench/traffic
 import ./model { Model }
 
-type Trial {
+// An arena and the model, which are given the same calls.
+type SideBySide {
   arena: Allocator,
   model: Model,
   held: List<Allocation> = [],
@@ -15,7 +16,7 @@ test "small ladders with many ways to split" (seed: u32) {
   var rng = random.new(seed)
   unit = [1, 1, 8, 1500, (1 << 40) + 1][rng.below(5)]
   sizes = rng.sample(List.filled_by(24, n => (n + 1) * unit), 1 + rng.below(16))
-  run_trial(edit rng, sizes, every_split(sizes).filter(_ => rng.chance(0.4)), calls: 100)
+  run_on_ladder(edit rng, sizes, every_split(sizes).filter(_ => rng.chance(0.4)), calls: 100)
 }
 
 test "arenas that may lack the ladder's largest sizes, or have no blocks" (seed: u32) {
@@ -34,7 +35,7 @@ test "ladders with more than 64 sizes" (seed: u32) {
     splits.push(Split(whole, left, whole - left))
   }
 
-  run_trial(edit rng, List.filled_by(70, n => n + 1), splits, calls: 60)
+  run_on_ladder(edit rng, List.filled_by(70, n => n + 1), splits, calls: 60)
 }
 
 test "long runs on the classic ladders" {
@@ -43,7 +44,7 @@ test "long runs on the classic ladders" {
 
   var rng = random.new(1)
   sizes = ladder.sizes.map(size => Int(size))
-  run_trial(edit rng, sizes, every_split(sizes), calls: 1500)
+  run_on_ladder(edit rng, sizes, every_split(sizes), calls: 1500)
 }
 
 test "large arenas, whose free index is taller" {
@@ -53,14 +54,14 @@ test "large arenas, whose free index is taller" {
 
   var rng = random.new(2)
   sizes = ladder.sizes.map(size => Int(size))
-  run_trial(edit rng, sizes, every_split(sizes), calls: 200)
+  run_on_ladder(edit rng, sizes, every_split(sizes), calls: 200)
 }
 
 test "huge sizes, of which one is a piece of hundreds of splits" {
   unit = (1 << 45) + 1
   sizes = List.filled_by(300, n => (n + 1) * unit)
   var rng = random.new(1)
-  run_trial(edit rng, sizes, sizes[1..].map(size => Split(size, size - unit, unit)), calls: 15)
+  run_on_ladder(edit rng, sizes, sizes[1..].map(size => Split(size, size - unit, unit)), calls: 15)
 }
 
 test "small arenas, on ladders that reach the largest size" {
@@ -74,20 +75,21 @@ test "small arenas, on ladders that reach the largest size" {
 }
 
 test "a message buffer's traffic" {
-  ladder = each(traffic.Scheme.all).ladder(room: 16_384)
+  ladder = each(traffic.TimedLadder.all).ladder(room: 16_384)
   sizes = ladder.sizes.map(size => Int(size))
   splits = every_split(sizes).filter(split => split.left >= split.right)
   var arena = Allocator.fitting(Ladder(sizes, splits), 16_384)
   top_level = arena.blocks().map(block => Int(block.size))
-  var trial = Trial { arena, model: Model(sizes, splits, top_level) }, calls = List<traffic.Call>()
+  var both = SideBySide { arena, model: Model(sizes, splits, top_level) }
+  var calls = List<traffic.Call>()
   traffic.run(edit arena, messages: 700, call => calls.push(call))
   for call in calls {
     match call {
-      :allocate(request) => trial.allocate(request)
-      :free(offset) => trial.free(offset)
+      :allocate(request) => both.allocate(request)
+      :free(offset) => both.free(offset)
     }
 
-    trial.compare()
+    both.compare()
   }
 }
 
@@ -96,7 +98,7 @@ fn every_split(sizes: [Int]) -> List<Split> {
   sums.filter(split => sizes.has(split.whole))
 }
 
-fn run_trial(edit rng: Rng, sizes: [Int], splits: [Split], calls: Int) {
+fn run_on_ladder(edit rng: Rng, sizes: [Int], splits: [Split], calls: Int) {
   var top_level = List.filled_by(rng.below(6), _ => sizes[rng.below(sizes.size)])
   top_level.insert(rng.below(top_level.size + 1), sizes.sorted()[sizes.size - 1])
   run_in_arena(edit rng, sizes, splits, top_level, calls)
@@ -104,42 +106,42 @@ fn run_trial(edit rng: Rng, sizes: [Int], splits: [Split], calls: Int) {
 
 fn run_in_arena(edit rng: Rng, sizes: [Int], splits: [Split], top_level: [Int], calls: Int) {
   rising = sizes.sorted()
-  var trial = Trial {
+  var both = SideBySide {
     arena: Allocator(Ladder(sizes, splits), top_level),
     model: Model(sizes, splits, top_level),
   }
 
-  expect trial.arena.ladder.depth() == trial.model.depth()
-  original = trial.model.blocks()
+  expect both.arena.ladder.depth() == both.model.depth()
+  original = both.model.blocks()
   for _ in 0..calls {
     match rng.below(11) {
-      0 => trial.free(rng.below(top_level.sum() + 2) - 1)
-      1..=3 => if rng.choice(trial.held) is some(block) { trial.free(block.offset) }
-      4 => trial.allocate(sizes[rng.below(sizes.size)])
-      5 => trial.allocate(if rng.chance(0.2) { -1 } else { sizes[rng.below(sizes.size)] + 1 })
-      else => trial.allocate(rng.below(rising[rng.below(rising.size.ceil_div(2))] + 1))
+      0 => both.free(rng.below(top_level.sum() + 2) - 1)
+      1..=3 => if rng.choice(both.held) is some(block) { both.free(block.offset) }
+      4 => both.allocate(sizes[rng.below(sizes.size)])
+      5 => both.allocate(if rng.chance(0.2) { -1 } else { sizes[rng.below(sizes.size)] + 1 })
+      else => both.allocate(rng.below(rising[rng.below(rising.size.ceil_div(2))] + 1))
     }
 
-    trial.compare()
+    both.compare()
   }
 
-  var offsets = trial.held.map(block => block.offset)
+  var offsets = both.held.map(block => block.offset)
   rng.shuffle(edit offsets)
-  for offset in offsets { trial.free(offset) }
-  trial.compare()
-  expect trial.arena.blocks() == original
-  trial.retry_refusals()
+  for offset in offsets { both.free(offset) }
+  both.compare()
+  expect both.arena.blocks() == original
+  both.retry_refusals()
 
   // The restored blocks can be used, and nothing else is left in the arena.
-  for size in top_level { expect trial.arena.allocate(size).splits == 0 }
+  for size in top_level { expect both.arena.allocate(size).splits == 0 }
   if top_level.is_empty() {
-    expect trial.arena.allocate(0) fails :out_of_range(0)
+    expect both.arena.allocate(0) fails :out_of_range(0)
   } else {
-    expect trial.arena.allocate(0) fails :no_room(0)
+    expect both.arena.allocate(0) fails :no_room(0)
   }
 }
 
-fn Trial.compare(self) {
+fn SideBySide.compare(self) {
   blocks = @model.blocks()
   expect @arena.blocks() == blocks
 
@@ -149,7 +151,7 @@ fn Trial.compare(self) {
   expect usage.free == free_sizes.sum() and usage.largest_free == (free_sizes.max() else 0)
 }
 
-fn Trial.allocate(edit self, request: Int) {
+fn SideBySide.allocate(edit self, request: Int) {
   expected = @model.allocate(request) catch refusal {
     match refusal {
       :no_room(_) => expect @arena.allocate(request) fails :no_room(request)
@@ -173,7 +175,7 @@ fn Trial.allocate(edit self, request: Int) {
 }
 
 // With everything freed, a request succeeds if it had no room, and not if it was out of range.
-fn Trial.retry_refusals(edit self) {
+fn SideBySide.retry_refusals(edit self) {
   for refusal in @refusals {
     match refusal {
       :no_room(request) => @arena.free(@arena.allocate(request).offset)
@@ -182,7 +184,7 @@ fn Trial.retry_refusals(edit self) {
   }
 }
 
-fn Trial.free(edit self, offset: Int) {
+fn SideBySide.free(edit self, offset: Int) {
   blocks_before = @arena.blocks().size
   if @model.free(offset) is some(size) { expect @arena.free(offset) == size }
   expect @arena.free(offset) fails NotAllocated { .. }

@@ -2,7 +2,7 @@
 import buddies { Ladder, Recording }
 import ./samples { largest_message }
 
-type Scheme = binary | weighted | fibonacci
+type Classic = binary | weighted | fibonacci
 
 // The binary, weighted and Fibonacci ladders, without any whose sizes pass 2^56.
 pub fn classic_ladders(
@@ -15,18 +15,18 @@ pub fn classic_ladders(
   while recording.peak > i128(u) * (1 << 24) { u *= 2 }
 
   largest = largest_message(recording)
-  Scheme.all.filter_map(scheme => {
+  Classic.all.filter_map(classic => {
     // A higher start never has more splits, so this halves the range of multiples.
     var low = u / alignment, high = max(u, largest).ceil_div(alignment)
     while low < high {
       middle = (low + high) / 2
-      (_, splits) = scheme.climb(middle * alignment, largest)
+      (_, splits) = classic.climb(middle * alignment, largest)
       if splits <= max_splits { high = middle } else { low = middle + 1 }
     }
 
     start = low * alignment
-    (top, splits) = scheme.climb(start, largest)
-    ladder = try scheme.ladder(start, top)
+    (top, splits) = classic.climb(start, largest)
+    ladder = try classic.ladder(start, top)
     expect ladder.sizes.last() == top and ladder.splits().size == splits
     ladder
   })
@@ -44,7 +44,7 @@ pub fn classic_rooms(
 }
 
 // Returns the first size that holds the message, and how many splits the ladder has up to there.
-fn Scheme.climb(self, start: Int, message: Int) -> (Int, Int) {
+fn Classic.climb(self, start: Int, message: Int) -> (Int, Int) {
   var sizes: List<Int> = [start], splits = 0
   while sizes[sizes.size - 1] < message {
     n = sizes.size
@@ -65,7 +65,7 @@ fn Scheme.climb(self, start: Int, message: Int) -> (Int, Int) {
   (sizes[sizes.size - 1], splits)
 }
 
-fn Scheme.ladder(self, start: Int, top: Int) -> Ladder? {
+fn Classic.ladder(self, start: Int, top: Int) -> Ladder? {
   match self {
     :binary => Ladder.binary(start, top)
     :weighted => Ladder.weighted(start, top)

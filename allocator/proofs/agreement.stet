@@ -2,12 +2,12 @@
 // takes has a lemma here, which says that they still do afterward.
 
 import ../free_index { Anchor, Layout }
-import ../kinds { Design, Kind }
+import ../kinds { KindInputs, Kind }
 import ./forest { Forest, Span, Status }
 import ./tag_format { Mark, Start }
 
 // The parts of an arena that never change.
-pub spec data Tables { design: Design, kinds: List<Kind>, layout: Layout }
+pub spec data Tables { inputs: KindInputs, kinds: List<Kind>, layout: Layout }
 
 // The parts that do: the forest, the tags' marks and roles, and the free index's words.
 pub spec data Contents { forest: Forest, marks: List<Mark>, roles: List<Int>, words: List<u64> }
@@ -15,8 +15,8 @@ pub spec data Contents { forest: Forest, marks: List<Mark>, roles: List<Int>, wo
 pub spec fn Tables.are_valid(self) -> Bool {
   opaque
 
-  Design { ladder, numbers, format, shelves } = @design
-  @design.has_kinds(@kinds)
+  KindInputs { ladder, numbers, format, shelves } = @inputs
+  @inputs.has_kinds(@kinds)
     and format.is_valid()
     and format.suits(ladder.sizes)
     and format.kinds == numbers.count
@@ -28,7 +28,7 @@ pub spec fn Tables.are_valid(self) -> Bool {
     }
 }
 
-pub spec fn Tables.slot(self, offset: Int) -> Int { @design.format.slot(offset) }
+pub spec fn Tables.slot(self, offset: Int) -> Int { @inputs.format.slot(offset) }
 
 pub spec fn Tables.kind(self, forest: Forest, span: Span) -> Kind? {
   @kinds.get(forest.node(span).kind)
@@ -55,7 +55,7 @@ pub spec fn Tables.agree(self, now: Contents) -> Bool {
 pub spec fn Tables.frame(self, now: Contents) -> Bool {
   @are_valid()
     and now.forest.is_sound()
-    and @design.format.is_aligned(now.forest.capacity)
+    and @inputs.format.is_aligned(now.forest.capacity)
     and now.forest.capacity <= 1 << 56
     and @slot(now.forest.capacity) <= now.marks.size
     and now.marks.size == now.roles.size
@@ -73,7 +73,7 @@ pub spec fn Tables.has_records(self, now: Contents, span: Span) -> Bool {
   forest = now.forest
   kind = @kind(forest, span) else return false
   kind.size == span.size
-    and @design.format.is_aligned(span.offset)
+    and @inputs.format.is_aligned(span.offset)
     and (forest.parent(span) != span or kind.role == 0)
     and (forest.status(span) is not :split or @has_cut(now, span, kind))
     and @is_marked(now, span)
@@ -82,8 +82,8 @@ pub spec fn Tables.has_records(self, now: Contents, span: Span) -> Bool {
 
 pub spec fn Tables.has_cut(self, now: Contents, span: Span, kind: Kind) -> Bool {
   forest = now.forest
-  way = @design.ladder.ways.get(forest.node(span).way) else return false
-  (left, right) = @design.numbers.pieces.get(forest.node(span).way) else return false
+  way = @inputs.ladder.ways.get(forest.node(span).way) else return false
+  (left, right) = @inputs.numbers.pieces.get(forest.node(span).way) else return false
   way.whole == kind.rung
     and forest.node(forest.left(span)).kind == left
     and forest.node(forest.right(span)).kind == right
@@ -127,8 +127,8 @@ pub proof fn Tables.facts_of_kind(self, number: Int) {
   require @are_valid(), 0 <= number < @kinds.size
 
   spec kind = @kinds[number]
-  spec format = @design.format
-  claim @design.is_kind(number, kind)
+  spec format = @inputs.format
+  claim @inputs.is_kind(number, kind)
     and kind.role < format.roles
     and (kind.role > 0 or kind.has_no_buddy())
   claim kind.rung < @kinds.size
@@ -142,30 +142,30 @@ pub proof fn Tables.facts_of_kind(self, number: Int) {
 }
 
 pub proof fn Tables.first_kind_is_top_level(self, rung: Int) {
-  require @are_valid(), 0 <= rung < @design.ladder.sizes.size
-  claim @kinds.get(@design.numbers.first_kind(rung)) is some(kind)
+  require @are_valid(), 0 <= rung < @inputs.ladder.sizes.size
+  claim @kinds.get(@inputs.numbers.first_kind(rung)) is some(kind)
     and kind.role == 0
-    and kind.size == @design.ladder.sizes[rung]
+    and kind.size == @inputs.ladder.sizes[rung]
 
   unfold @are_valid()
 }
 
 pub proof fn Tables.facts_of_way(self, at: Int) {
-  require @are_valid(), 0 <= at < @design.ladder.ways.size
+  require @are_valid(), 0 <= at < @inputs.ladder.ways.size
 
-  spec pair = @design.numbers.pieces[at]
-  claim at < @design.numbers.pieces.size
+  spec pair = @inputs.numbers.pieces[at]
+  claim at < @inputs.numbers.pieces.size
   claim pair.0 < @kinds.size
     and pair.1 < @kinds.size
-    and @design.is_pair(at, @kinds[pair.0], @kinds[pair.1])
+    and @inputs.is_pair(at, @kinds[pair.0], @kinds[pair.1])
   claim 0 < @kinds[pair.0].to_buddy and @kinds[pair.0].size < 1 << 56
-  claim @design.format.offset_of(@kinds[pair.0].to_buddy) == @kinds[pair.0].size
+  claim @inputs.format.offset_of(@kinds[pair.0].to_buddy) == @kinds[pair.0].size
   claim @kinds[pair.0].size > 0 and @kinds[pair.1].size > 0
   claim @kinds[pair.0].size + @kinds[pair.1].size
-    == @design.ladder.sizes[@design.ladder.ways[at].whole]
+    == @inputs.ladder.sizes[@inputs.ladder.ways[at].whole]
 
-  unfold @design.has_kinds(@kinds)
-  @design.format.place_has_parts(@kinds[pair.0].size, 0)
+  unfold @inputs.has_kinds(@kinds)
+  @inputs.format.place_has_parts(@kinds[pair.0].size, 0)
 }
 
 pub proof fn Tables.facts_of(self, now: Contents, span: Span) {
@@ -185,7 +185,7 @@ pub proof fn Tables.facts_of(self, now: Contents, span: Span) {
   unfold @is_described(now, span)
   if now.forest.has(span) {
     now.forest.links_of(span)
-    @design.format.slots_add(span.offset, span.size)
+    @inputs.format.slots_add(span.offset, span.size)
   }
 }
 
@@ -239,7 +239,7 @@ pub proof fn Tables.agree_after_growing(self, now: Contents, number: Int) {
   spec after = Contents { ..now, forest: now.forest.with_top_level(size, number) }
   claim @agree(after)
 
-  @design.format.sizes_add(now.forest.capacity, size)
+  @inputs.format.sizes_add(now.forest.capacity, size)
   now.forest.top_level_is_sound(size, number)
   now.forest.links_of(Span { offset: now.forest.capacity, size })
   prove every span: Span { @is_described(after, span) } by {
@@ -319,7 +319,7 @@ pub proof fn Tables.anchor_is_own(self, now: Contents, block: Span) {
 
 // Splitting a held block by the ladder's way at this position.
 pub spec fn Tables.after_split(self, now: Contents, block: Span, at: Int) -> Contents {
-  (left, right) = @design.numbers.pieces.get(at) else return now
+  (left, right) = @inputs.numbers.pieces.get(at) else return now
   cut = @kinds.get(left)?.size else return now
   role = @kind(now.forest, block)?.role else return now
   slot = @slot(block.offset + cut)
@@ -333,8 +333,8 @@ pub spec fn Tables.after_split(self, now: Contents, block: Span, at: Int) -> Con
 
 pub proof fn Tables.agree_after_split(self, now: Contents, block: Span, at: Int) {
   require @agree(now), now.forest.status(block) is :held
-  require 0 <= at < @design.ladder.ways.size,
-    @design.ladder.ways[at].whole == @rung(now.forest, block)
+  require 0 <= at < @inputs.ladder.ways.size,
+    @inputs.ladder.ways[at].whole == @rung(now.forest, block)
 
   spec after = @after_split(now, block, at)
   spec (left, right) = (after.forest.left(block), after.forest.right(block))
@@ -346,14 +346,14 @@ pub proof fn Tables.agree_after_split(self, now: Contents, block: Span, at: Int)
   @frame_of(now)
   @facts_of(now, block)
   @facts_of_way(at)
-  (left_kind, right_kind) = @design.numbers.pieces[at]
+  (left_kind, right_kind) = @inputs.numbers.pieces[at]
   @facts_of_kind(now.forest.node(block).kind)
   @facts_of_kind(left_kind)
   @facts_of_kind(right_kind)
   cut = Int(@kinds[left_kind].size)
-  @design.format.sizes_add(block.offset, cut)
-  @design.format.slots_add(block.offset, cut)
-  @design.format.slots_add(block.offset + cut, block.size - cut)
+  @inputs.format.sizes_add(block.offset, cut)
+  @inputs.format.slots_add(block.offset, cut)
+  @inputs.format.slots_add(block.offset + cut, block.size - cut)
   slot = @slot(block.offset + cut)
   prove @slot(block.offset) < slot < @slot(block.end())
   now.forest.split_is_sound(block, at, cut, left_kind, right_kind)
@@ -469,13 +469,13 @@ pub proof fn Tables.kind_leads_to_buddy(self, now: Contents, block: Span) {
     and @kind(forest, buddy) is some(other)
     and kind.buddy_state == other.state
     and kind.buddy_shelf == other.shelf
-    and @design.format.length(block.offset) + kind.to_buddy == @design.format.length(buddy.offset)
+    and @inputs.format.length(block.offset) + kind.to_buddy == @inputs.format.length(buddy.offset)
     and (kind.to_buddy > 0) == (block == forest.left(parent))
     and kind.to_buddy != 0
     and now.roles.get(@slot(forest.right(parent).offset))
       == forest.node(parent).kind - kind.first_parent
-  claim @design.ladder.depth_of(@rung(forest, block))
-    < @design.ladder.depth_of(@rung(forest, parent))
+  claim @inputs.ladder.depth_of(@rung(forest, block))
+    < @inputs.ladder.depth_of(@rung(forest, parent))
 
   forest.links_of(block)
   forest.links_of(parent)
@@ -485,8 +485,8 @@ pub proof fn Tables.kind_leads_to_buddy(self, now: Contents, block: Span) {
   @facts_of_kind(forest.node(parent).kind)
   @facts_of_kind(forest.node(forest.left(parent)).kind)
   @facts_of_way(forest.node(parent).way)
-  @design.ladder.pieces_are_shallower(forest.node(parent).way)
-  @design.format.sizes_add(parent.offset, forest.node(parent).cut)
+  @inputs.ladder.pieces_are_shallower(forest.node(parent).way)
+  @inputs.format.sizes_add(parent.offset, forest.node(parent).cut)
 }
 
 // Unless something in it is held, a block is free exactly when its slot has its kind's free tag.

@@ -25,7 +25,7 @@ spec fn are_distinct(pieces: [(u32, u32)]) -> Bool {
   }
 }
 
-proof fn Design.pieces_have_rungs(self, at: Int, left: Kind, right: Kind) {
+proof fn KindInputs.pieces_have_rungs(self, at: Int, left: Kind, right: Kind) {
   require @numbers.are_for(@ladder), 0 <= at < @ladder.ways.size
   require @is_kind(@numbers.pieces[at].0, left), @is_kind(@numbers.pieces[at].1, right)
   claim left.rung == @ladder.ways[at].left and right.rung == @ladder.ways[at].right
