@@ -1,4 +1,5 @@
 import ./ladder { Split }
+import ./tests/samples { readme_ladder }
 
 // Shows the blocks' sizes in order, with brackets around those in use.
 fn Allocator.picture(self) -> Text {
@@ -12,11 +13,6 @@ fn fibonacci_arena(top_level: [Int]) -> Allocator {
 // Its largest block is 54,120, though the ladder goes on above that.
 fn fitted_arena() -> Allocator {
   Allocator.fitting(Ladder.fibonacci(16, 24, up_to: 1_000_000), 65_536)
-}
-
-fn readme_ladder() -> Ladder {
-  splits = [Split(100, 60, 40), Split(100, 80, 20), Split(60, 40, 20), Split(40, 20, 20)]
-  Ladder([20, 40, 60, 80, 100], splits)
 }
 
 test "a request gets the next size up, and the rest stays free" {

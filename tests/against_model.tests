@@ -3,6 +3,7 @@ import buddies { AllocateError, Allocation, Allocator, Block, Ladder, NotAllocat
 import random { Rng }
 import ../bench/traffic
 import ./model { Model }
+import ./samples { every_split, random_table }
 
 // An arena and the model, which are given the same calls.
 type SideBySide {
@@ -15,15 +16,14 @@ type SideBySide {
 test "small ladders with many ways to split" (seed: u32) {
   var rng = random.new(seed)
   unit = [1, 1, 8, 1500, (1 << 40) + 1][rng.below(5)]
-  sizes = rng.sample(List.filled_by(24, n => (n + 1) * unit), 1 + rng.below(16))
-  run_on_ladder(edit rng, sizes, every_split(sizes).filter(_ => rng.chance(0.4)), calls: 100)
+  (sizes, splits) = random_table(edit rng, unit)
+  run_on_ladder(edit rng, sizes, splits, calls: 100)
 }
 
 test "arenas that may lack the ladder's largest sizes, or have no blocks" (seed: u32) {
   var rng = random.new(seed)
   unit = [1, 8, 1500][rng.below(3)]
-  sizes = rng.sample(List.filled_by(24, n => (n + 1) * unit), 1 + rng.below(16))
-  splits = every_split(sizes).filter(_ => rng.chance(0.4))
+  (sizes, splits) = random_table(edit rng, unit)
   top_level = List.filled_by(rng.below(4), _ => sizes[rng.below(sizes.size)])
   run_in_arena(edit rng, sizes, splits, top_level, calls: 50)
 }
@@ -91,11 +91,6 @@ test "a message buffer's traffic" {
 
     both.compare()
   }
-}
-
-fn every_split(sizes: [Int]) -> List<Split> {
-  sums = sizes.flat_map(left => sizes.map(right => Split(left + right, left, right)))
-  sums.filter(split => sizes.has(split.whole))
 }
 
 fn run_on_ladder(edit rng: Rng, sizes: [Int], splits: [Split], calls: Int) {

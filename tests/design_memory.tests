@@ -3,7 +3,7 @@ import buddies { LadderDesign, RecordedStep, Recording }
 import random
 import tasks
 import ../bench/streams { stream }
-import ./designing { checked_design }
+import ./checks { checked_design }
 import ./samples { random_recording }
 
 // Designs, and fails if that takes more than 768 MiB.
@@ -20,7 +20,8 @@ fn design_in_bounded_memory(
   )
 }
 
-fn checked_room(recording: Recording, alignment: Int, least_size: Int, max_splits: Int) -> Size {
+// Designs in bounded memory, checks all that's promised of the design, and returns its room.
+fn designed_room(recording: Recording, alignment: Int, least_size: Int, max_splits: Int) -> Size {
   design = design_in_bounded_memory(recording, alignment, least_size, max_splits)
   expect design == checked_design(recording, alignment, least_size, max_splits)
   design.room
@@ -53,31 +54,32 @@ fn scattering(ratio: Int, levels: Int, early: Int, late: Int) -> Recording {
 
 test "a few huge messages get a design" {
   (bits, alignment, least_size, max_splits) = each((36, 8, 16, 64), (32, 1, 1, 33), (53, 1, 1, 64))
-  expect checked_room(Recording(gaps(4, 1 << bits)), alignment, least_size, max_splits) <= 6 << bits
+  expect designed_room(Recording(gaps(4, 1 << bits)), alignment, least_size, max_splits)
+    <= 6 << bits
 }
 
 test "a tiny message among huge ones gets a design" {
   recording = Recording(arriving(1, 1) + gaps(4, 1 << 36, first_message: 1))
-  expect checked_room(recording, 1, 1, 1000) <= 1 << 39
+  expect designed_room(recording, 1, 1, 1000) <= 1 << 39
 }
 
 test "many messages of a MiB get a design" {
-  expect checked_room(Recording(gaps(50_000, 1 << 20)), 1, 1, 64) <= 50_002 << 20
+  expect designed_room(Recording(gaps(50_000, 1 << 20)), 1, 1, 64) <= 50_002 << 20
 }
 
 test "streams of large buffers get a design" {
   buffers = stream(List.filled_by(9, n => 1 << (20 + n)))
   expect buffers.peak == 35_368_468_480
-  expect checked_room(buffers, 1, 1, 64) <= 36_238_786_560
+  expect designed_room(buffers, 1, 1, 64) <= 36_238_786_560
 
   extents = stream(List.filled_by(5, n => 1 << (30 + n)))
   expect extents.peak == 3_825_742_118_912
-  expect checked_room(extents, 8, 16, 64) <= 3_934_190_043_136
+  expect designed_room(extents, 8, 16, 64) <= 3_934_190_043_136
 }
 
 test "a proposal that needs hundreds of times the peak doesn't use up the memory" {
   recording = scattering(ratio: 16, levels: 3, early: 10_000, late: 69)
-  expect checked_room(recording, 1, 1, 64) <= 4 << 30
+  expect designed_room(recording, 1, 1, 64) <= 4 << 30
 }
 
 test "a margin's room may grow far without using up the memory" {
@@ -97,7 +99,7 @@ test "a design's memory is bounded, whatever the sizes and the limits" (seed: u3
   choices = [large, 2 * large, 3 * large, 4 * large, rng.below(4 * large), rng.below(100)]
   recording = random_recording(edit rng, rng.sample(choices, 1 + rng.below(6)), 1 + rng.below(30))
 
-  bare = checked_room(recording, alignment, least_size, max_splits)
+  bare = designed_room(recording, alignment, least_size, max_splits)
   doubled = design_in_bounded_memory(recording, alignment, least_size, max_splits, margin: 100)
   expect doubled.room >= 2 * bare
 }

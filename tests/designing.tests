@@ -1,26 +1,9 @@
 import buddies { DesignError, Ladder, LadderDesign, RecordedStep, Recording }
 import random
 import ../bench/streams { packets, radio, spread, stream }
+import ./checks { checked_design, is_just_enough }
 import ./classics { classic_ladders, classic_rooms }
-import ./samples { arrivals, is_just_enough, largest_message, random_recording, short_recording }
-
-// Designs, and checks all that's promised of any design.
-pub fn checked_design(
-  recording: Recording,
-  alignment: Int,
-  least_size: Int,
-  max_splits: Int,
-) -> LadderDesign {
-  design = recording.design(alignment, least_size, max_splits)
-  ladder = design.ladder
-  expect ladder.sizes.all(size => size % alignment == 0 and size >= least_size)
-  expect ladder.splits().size <= max_splits
-  expect design.room == recording.room_on(ladder)
-  expect is_just_enough(recording, Ladder(ladder.sizes, ladder.splits()), design.room)
-  expect classic_rooms(recording, alignment, least_size, max_splits)
-    .all(room => design.room <= room)
-  design
-}
+import ./samples { arrivals, largest_message, random_recording, short_recording }
 
 test "with no splits, a design has the smallest allowed size that holds every message" {
   expect short_recording().design(alignment: 8, least_size: 16, max_splits: 0)

@@ -1,14 +1,15 @@
 import buddies { Ladder, LadderDesign, MarginOutOfRange, Recording }
 import random
 import ../bench/streams { packets, stream }
+import ./checks { is_just_enough, refuses_nothing }
 import ./samples {
-  arrivals, is_just_enough, random_ladder, random_recording, readme_ladder, refuses_nothing,
+  arrivals, largest_size, random_recording, random_recording_and_ladder, readme_ladder,
   short_recording, worse_with_more_room,
 }
 
 // Sizes with a margin, and checks the room against one that's counted out a block at a time.
-fn checked_room(recording: Recording, ladder: Ladder, margin: Int) -> Size {
-  (bare, top) = (recording.room_on(ladder), ladder.sizes[ladder.sizes.size - 1])
+fn checked_room_with_margin(recording: Recording, ladder: Ladder, margin: Int) -> Size {
+  (bare, top) = (recording.room_on(ladder), largest_size(ladder))
   var wanted = 0
   while 100 * i128(wanted) < (100 + margin) * i128(bare) { wanted += top }
 
@@ -69,7 +70,7 @@ test "a margin may take the room to 2^56, and no further" {
 test "a margin never gives a room that refuses the recording" {
   (recording, ladder) = worse_with_more_room()
   (margin, room) = each((0, 48), (1, 72), (25, 72), (26, 72), (50, 72), (51, 84))
-  expect checked_room(recording, ladder, margin) == room
+  expect checked_room_with_margin(recording, ladder, margin) == room
 }
 
 test "a margin is refused if its room won't do, and the next is past 2^56" {
@@ -84,12 +85,8 @@ test "a margin error's message says what was wrong" {
 
 test "a margin keeps its promises, on any ladder" (seed: u32) {
   var rng = random.new(seed)
-  unit = [1, 8, 1500, (1 << 40) + 1][rng.below(4)]
-  ladder = random_ladder(edit rng, unit)
-  top = ladder.sizes[ladder.sizes.size - 1]
-  sizes = List.filled_by(6, _ => rng.below(top + 1))
-  recording = random_recording(edit rng, sizes, rng.below(300))
-  _ = checked_room(recording, ladder, rng.below(101))
+  (recording, ladder) = random_recording_and_ladder(edit rng)
+  _ = checked_room_with_margin(recording, ladder, rng.below(101))
 }
 
 test "a design's room gets the margin" {
@@ -162,7 +159,7 @@ test "a margin never gives a design that refuses the recording" {
   expect [72, 90, 108].all(larger => not refuses_nothing(recording, ladder, larger))
 
   design = recording.design_with_margin(1, 1, 6, margin: 10)
-  expect design == LadderDesign { ladder, room: checked_room(recording, ladder, 10) }
+  expect design == LadderDesign { ladder, room: checked_room_with_margin(recording, ladder, 10) }
   expect design.room == 126
 }
 
@@ -175,5 +172,5 @@ test "a margin changes only a design's room, whatever the traffic and the limits
 
   ladder = recording.design(alignment, least_size, max_splits).ladder
   expect recording.design_with_margin(alignment, least_size, max_splits, margin)
-    == LadderDesign { ladder, room: checked_room(recording, ladder, margin) }
+    == LadderDesign { ladder, room: checked_room_with_margin(recording, ladder, margin) }
 }

@@ -1,5 +1,5 @@
 // Recordings and ladders that several tests use.
-import buddies { Allocator, Ladder, RecordedStep, Recording, Split }
+import buddies { Ladder, RecordedStep, Recording, Split }
 import random { Rng }
 
 pub fn readme_ladder() -> Ladder {
@@ -40,6 +40,8 @@ pub fn arrivals(sizes: [Int]) -> Recording {
   Recording(sizes.map(size => RecordedStep.arrive(size)))
 }
 
+pub fn largest_size(ladder: Ladder) -> Size { ladder.sizes[ladder.sizes.size - 1] }
+
 pub fn largest_message(recording: Recording) -> Int {
   sizes = recording.steps.filter_map(step => if step is :arrive(size) { size } else { none })
   sizes.max() else panic("a message arrives")
@@ -60,30 +62,28 @@ pub fn random_recording(edit rng: Rng, sizes: [Int], length: Int) -> Recording {
   Recording(steps)
 }
 
-// Some multiples of the unit, up to 24 times it, with some of the splits that add up.
-pub fn random_ladder(edit rng: Rng, unit: Int) -> Ladder {
-  sizes = rng.sample(List.filled_by(24, n => (n + 1) * unit), 1 + rng.below(16))
+// Every split of these sizes that adds up.
+pub fn every_split(sizes: [Int]) -> List<Split> {
   sums = sizes.flat_map(left => sizes.map(right => Split(left + right, left, right)))
-  Ladder(sizes, sums.filter(split => sizes.has(split.whole) and rng.chance(0.4)))
+  sums.filter(split => sizes.has(split.whole))
 }
 
-// Plays the recording as its owner would, with none of the package's code for recordings.
-pub fn refuses_nothing(recording: Recording, ladder: Ladder, room: Int) -> Bool {
-  var arena = Allocator.fitting(ladder, room), offsets = List<Int>()
-  for step in recording.steps {
-    match step {
-      :arrive(size) => offsets.push(arena.allocate(size).offset catch _ { return false })
-      :leave(message) => arena.free(offsets[message])
-    }
-  }
-
-  true
+// Some multiples of the unit, up to 24 times it and in any order, with some of their splits.
+pub fn random_table(edit rng: Rng, unit: Int) -> (List<Int>, List<Split>) {
+  sizes = rng.sample(List.filled_by(24, n => (n + 1) * unit), 1 + rng.below(16))
+  splits = every_split(sizes).filter(_ => rng.chance(0.4))
+  (sizes, splits)
 }
 
-// The room is a whole number of the largest size, and is enough, though one block fewer isn't.
-pub fn is_just_enough(recording: Recording, ladder: Ladder, room: Int) -> Bool {
-  top = ladder.sizes[ladder.sizes.size - 1]
-  room % top == 0
-    and refuses_nothing(recording, ladder, room)
-    and (room == 0 or not refuses_nothing(recording, ladder, room - top))
+pub fn random_ladder(edit rng: Rng, unit: Int) -> Ladder {
+  (sizes, splits) = random_table(edit rng, unit)
+  Ladder(sizes, splits)
+}
+
+// A ladder, and a recording of messages that it can hold.
+pub fn random_recording_and_ladder(edit rng: Rng) -> (Recording, Ladder) {
+  unit = [1, 8, 1500, (1 << 40) + 1][rng.below(4)]
+  ladder = random_ladder(edit rng, unit)
+  sizes = List.filled_by(6, _ => rng.below(largest_size(ladder) + 1))
+  (random_recording(edit rng, sizes, rng.below(300)), ladder)
 }

@@ -1,9 +1,9 @@
 import buddies { Ladder, RecordedStep, Recording, SizingError }
 import random
 import ../bench/streams { packets, stream }
+import ./checks { is_just_enough }
 import ./samples {
-  arrivals, is_just_enough, random_ladder, random_recording, readme_ladder, short_recording,
-  worse_with_more_room,
+  arrivals, random_recording_and_ladder, readme_ladder, short_recording, worse_with_more_room,
 }
 
 test "the room is a whole number of the largest size" {
@@ -67,10 +67,6 @@ test "a sizing error's message says what was wrong" {
 
 test "the room is just enough, on any ladder" (seed: u32) {
   var rng = random.new(seed)
-  unit = [1, 8, 1500, (1 << 40) + 1][rng.below(4)]
-  ladder = random_ladder(edit rng, unit)
-  top = ladder.sizes[ladder.sizes.size - 1]
-  sizes = List.filled_by(6, _ => rng.below(top + 1))
-  recording = random_recording(edit rng, sizes, rng.below(300))
+  (recording, ladder) = random_recording_and_ladder(edit rng)
   expect is_just_enough(recording, ladder, recording.room_on(ladder))
 }
