@@ -53,6 +53,9 @@ pub inline fn Arena.carve(
     invariant route.end == goal.routes[rung].end
       and splits - 1 + route.splits == goal.routes[rung].splits
     invariant Arena.split.calls.size == splits - 1
+
+    // Only claims show that the route gets shorter, and an importer's `must terminate` has to see
+    // that the loop ends without them. `splits` rises on each pass, and can't pass a u32's limit.
     decreases u32.max_value() - splits
 
     spec step = route.first else Step { way: 0, kept: :left }

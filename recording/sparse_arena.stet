@@ -75,7 +75,8 @@ pub fn SparseArena.allocate(edit self, request: Int) -> SparseBlock? {
   need = try @ladder.rung_for(request)
   var block = try @take_best_start(need)
 
-  // Each split goes down a rung, so this limit is never reached.
+  // Each split goes down a rung, so this limit is never reached. It lets an importer with
+  // `must terminate` see that the loop ends without proving the claims.
   for _ in 0..@ladder.sizes.size {
     step = @routings[need].routes[block.rung].first else break
     (left, right) = @pieces(@record(Cut { whole: block, way: step.way }))
@@ -104,7 +105,7 @@ pub fn SparseArena.free(edit self, freed: SparseBlock) {
   proved require @is_in_range(freed)
   claim never panics
 
-  // Each merge climbs a rung, so this limit is never reached.
+  // Each merge climbs a rung, so this limit is never reached. It's for `must terminate` too.
   var block = freed
   for _ in 0..@ladder.sizes.size {
     at = block.cut else break
@@ -158,6 +159,7 @@ fn FreeBlocks.add(edit self, block: SparseBlock) {
 fn FreeBlocks.remove(edit self, offset: Size) -> Bool { @by_offset.swap_remove(offset) is not none }
 
 fn FreeBlocks.take_first(edit self) -> SparseBlock? {
+  // Each pass takes an offset from the heap. Counting them is for `must terminate` too.
   for _ in 0..@offsets.size {
     if @by_offset.swap_remove(try @offsets.pop(is_lower)) is some(block) { return block }
   }

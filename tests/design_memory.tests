@@ -38,6 +38,11 @@ fn gaps(count: Int, size: Int, first_message: Int = 0) -> List<RecordedStep> {
 // The first messages lead to a proposal whose largest size is only a few splits from the small
 // ones. On that ladder they spread over the arena, however large it is, and seldom leave a block
 // whole for the last message.
+//
+// - A large message is 2^30, and a small one is that divided by `ratio`, `levels` times over. The
+//   first messages, which leave at once, have the size of what each of those divisions leaves over.
+// - `early` small messages arrive while a large one is held, so they can't land in its block.
+// - `late` more arrive after it has left, and can land in the block that the last message needs.
 fn scattering(ratio: Int, levels: Int, early: Int, late: Int) -> Recording {
   large = 1 << 30
   var passing: List<Int> = [1024], small = large

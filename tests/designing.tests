@@ -93,14 +93,14 @@ test "a design error's message says what was wrong" {
     == "no design was found whose sizes and room stay within 2^56"
 }
 
-test "the classic ladders need what the owner measured" {
+test "the model's classic ladders need known rooms for the three streams" {
   expect classic_rooms(stream(packets), 8, 16, 64).min() == 274_944
   expect classic_rooms(stream(radio), 8, 16, 64).min() == 72_240
   expect classic_rooms(stream(spread), 8, 16, 64).min() == 519_168
   expect classic_rooms(stream(spread), 8, 16, 7)[..2] == [634_880, 525_312]
 }
 
-test "the classic ladders start where the owner says" {
+test "the model's classic ladders start at u, or higher to keep the limit on splits" {
   expect classic_ladders(stream(packets), 8, 16, 1)[0].sizes == [752, 1504]
   expect classic_ladders(stream(spread), 8, 16, 7)[1].sizes[0] == 256
   expect classic_ladders(short_recording(), 8, 16, 1)[2].sizes == [24, 48, 72]

@@ -31,7 +31,7 @@ test "the peak agrees with adding up what's held after each step" (seed: u32) {
   expect totals.max() is some(most) and recording.peak == most
 }
 
-test "the streams are those of the owner's cases" {
+test "the streams keep the steps and peaks that other tests' figures depend on" {
   steps = stream(packets).steps
   expect steps.size == 39_500 and steps[500] == :leave(212)
   expect steps[..4] == [:arrive(40), :arrive(576), :arrive(40), :arrive(188)]
