@@ -5,6 +5,7 @@ import ../ladder { Ladder, Rung }
 
 // Some top-level blocks of one size, which lie end to end from `start`.
 pub data Run { rung: Rung, size: Size, start: Size, count: Size }
+  where start + count * size <= Size.largest()
 
 // Each block is the largest that still fits, so what's left over is less than the smallest size.
 pub fn fit_top_level(ladder: Ladder, room: Size) -> List<Run> {
