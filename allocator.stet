@@ -5,6 +5,12 @@
 // same blocks. So a change to which block is taken, or to how one splits or merges, belongs there
 // too, unless it's in routes.stet or top_level.stet, which both use.
 
+// Importers get these types from buddies.stet. But they can only pass one on to Python if the
+// module that declares it is public.
+pub module
+
+must only panic explicitly
+
 part allocator/proofs/allocator
 
 import ./allocator/arena { Arena, Carved, is_best_route, is_goal_for }
@@ -19,7 +25,12 @@ import ./allocator/shape { ShapeClass, large_shape, small_shape }
 import ./allocator/tags { Tags }
 import ./allocator/tally { Tally }
 import ./allocator/top_level { end_of, fit_top_level }
-import ./ladder { Ladder, find_rung }
+import ./ladder { find_rung }
+
+// A public module has to name the types that its signatures lead to.
+pub type Ladder = ladder.Ladder
+pub type LadderError = ladder.LadderError
+pub type Split = ladder.Split
 
 // The block that a request was given. `waste` is how much larger it is than the request, and
 // `splits` is how many splits it took to make.

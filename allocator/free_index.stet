@@ -12,9 +12,6 @@
 // A change rewrites every level. That's faster than stopping early, at a branch that can't be
 // predicted.
 
-// buddies.stet asks for this too, but without it here `stet add` reports two guards as unproved.
-must only panic explicitly
-
 part proofs/free_index
 
 import ../ladder { Rung, is_rising }

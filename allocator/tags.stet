@@ -14,9 +14,6 @@
 // Most ladders' tags are narrow, and fit in 16 bits. Wide ones keep their roles in a second array,
 // since a Place might not have room for them.
 
-// buddies.stet asks for this too, but without it here `stet add` reports two guards as unproved.
-must only panic explicitly
-
 part proofs/tags
 
 import ../ladder { is_rising }

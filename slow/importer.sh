@@ -1,6 +1,7 @@
 #!/bin/sh
-# Adds the package to another project, which compares ladders and designs. The package's own tests
-# can do that even if an importer can't. Run it from the project's top. It takes a few minutes.
+# Adds the package to another project, which compares ladders and designs, and exports an arena to
+# Python. The package's own tests can't show that an importer may do either. Run it from the
+# project's top. It takes a few minutes.
 set -eu
 package=$(pwd)
 folder=$(mktemp -d)
@@ -44,3 +45,21 @@ repeated false
 margin 0 true
 margin 15 false
 END
+
+cat > pool.stet <<'END'
+import local/buddies { AllocateError, Allocation, Allocator, ArenaError, Ladder, NotAllocated }
+
+pub type Pool { arena: Allocator }
+
+export fn Pool.new(room: Int) -> Pool fails ArenaError {
+  Pool { arena: Allocator.fitting(Ladder([8], []) catch _ { panic("8 is a size") }, room) }
+}
+
+export fn Pool.allocate(edit self, request: Int) -> Allocation fails AllocateError {
+  @arena.allocate(request)
+}
+
+export fn Pool.free(edit self, offset: Int) -> Int fails NotAllocated { @arena.free(offset) }
+END
+
+stet build pool.stet --dev --lib python -o python
