@@ -8,7 +8,7 @@ pub data LadderDesign { ladder: Ladder, room: Size }
 
 // Returns a ladder whose sizes are multiples of `alignment` and at least `least_size`, and whose
 // table has at most `max_splits` splits. It needs no more room than the three classic ladders
-// that README.md gives for those limits, though it may not be the best possible.
+// that NOTES.md gives for those limits, though it may not be the best possible.
 pub fn Recording.design(self, alignment: Int, least_size: Int, max_splits: Int) -> LadderDesign
     fails DesignError {
   spec are_in_range = 1 <= alignment <= 1 << 56 and 1 <= least_size <= 1 << 56 and max_splits >= 0

@@ -1,4 +1,4 @@
-// The classic ladders that a design is compared with, worked out from README.md's words.
+// The classic ladders that a design is compared with, worked out from NOTES.md's words.
 import buddies { Ladder, Recording }
 import ./samples { largest_message }
 

@@ -111,7 +111,7 @@ test "the model's classic ladders start at u, or higher to keep the limit on spl
   expect classic_ladders(arrivals(huge + [1]), 1, 1, 1000)[0].sizes[0] == 32_768
 }
 
-test "the README's table of designs" {
+test "the three streams' designs need known rooms" {
   expect stream(packets).design(8, 16, 64).room == 240_640
   expect stream(radio).design(2, 16, 64).room == 54_432
   expect stream(radio).design(8, 16, 64).room == 57_024
