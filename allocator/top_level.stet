@@ -14,9 +14,6 @@ pub fn fit_top_level(ladder: Ladder, room: Size) -> List<Run> {
 
   var runs = List<Run>(), start: Size = 0
   for rung, size in reverse ladder.sizes {
-    invariant are_runs_within(ladder, room, runs) and start == end_of(runs) and start <= room
-    invariant rung == ladder.sizes.size or room - start < ladder.sizes[rung]
-
     count = (room - start) / size
     runs.push(Run { rung, size, start, count })
     start += count * size

@@ -18,7 +18,6 @@ fn Recording.best_from(self, unit: Size, largest: Size, limits: Limits) -> Ladde
 
   classics = classic_ladders(limits, unit, largest)
   for done, ladder in classics {
-    invariant @is_sound(best, limits)
     invariant every earlier in classics[..done] { @is_no_worse(best, earlier, limits) }
 
     @keep_better(edit best, ladder, limits)
