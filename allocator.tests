@@ -227,6 +227,20 @@ test "a failure's message says what was wrong" {
   expect "{NotAllocated { offset: 34 }}" == "no block that's in use starts at 34"
 }
 
+test "an arena on the README's ladder gives its share of waste, and words each refusal" {
+  var arena = Allocator(readme_ladder(), [100])
+  expect arena.usage().waste_share() == 0.0
+  expect arena.allocate(33).offset == 60
+  expect arena.usage().waste_share() == 0.175
+
+  expect ("{arena.allocate(100).offset}" catch e { "{e}" }) == "no free block can hold 100"
+  expect ("{arena.allocate(101).offset}" catch e { "{e}" })
+    == "a request for 101 is negative, or larger than every top-level block"
+  expect ("{arena.free(5)}" catch e { "{e}" }) == "no block that's in use starts at 5"
+  expect ("{Allocator(readme_ladder(), [50]).capacity}" catch ArenaError(e) { "{e}" })
+    == "a top-level block has the size 50, which isn't on the ladder"
+}
+
 test "a block at the very end of the arena is found, whatever the arena's size" {
   // At 259, the last block's anchor is the first of a new leaf.
   for first in 240..270 {
