@@ -14,6 +14,7 @@
 11. A designed ladder keeps all three of my limits: the alignment, the least size and the most splits.
 12. Before any margin, a design never needs more room than sizing gives for any of the three classic ladders (binary, weighted, and Fibonacci from its start and twice that) that stays within 2^56. Each ends at its first size that holds my largest message, and starts from the smallest multiple of the alignment, u or more, with which it keeps my limit on splits. u is my smallest allowed size, doubled while the peak is more than 2^24 times u.
 13. Large messages, or a small least size, never make a design run out of memory.
+14. Every call that I can make is proved to end, including the wording of each error, whether or not the package uses that call itself.
 
 ## Other rules
 

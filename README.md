@@ -144,6 +144,8 @@ The tests compare the allocator with a slow, plain model on random ladders, and 
 | allocator.stet, allocator/ | The allocator and its claims. allocator/proofs/ has what only its proofs use, starting with forest.stet. |
 | recording.stet, recording/ | Recordings, sizing, designing and the stand-in. |
 | proved.stet | The promises that span several calls. |
-| tests/, test/ | The tests that use the package as an importer would, and scripts that run its largest loads. |
+| tests/, test/ | The tests that use the package as an importer would, and scripts that run its largest loads and check that the proof rejects a loop that may not end. |
+
+Each public module needs its own `must terminate`, which also covers the calls that are added to it later.
 
 Before a change lands, run `stet prove --thorough` and `stet test --thorough --scripts`. Run slow/importer.sh too, which tries the package from another project.

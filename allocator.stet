@@ -10,6 +10,7 @@
 pub module
 
 must only panic explicitly
+must terminate  // The same line in buddies.stet doesn't cover another public module's calls.
 
 part allocator/proofs/allocator
 
