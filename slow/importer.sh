@@ -1,7 +1,7 @@
 #!/bin/sh
-# Adds the package to another project, which compares ladders and designs, and exports an arena to
-# Python. The package's own tests can't show that an importer may do either. Run it from the
-# project's top. It takes a few minutes.
+# Adds the package to another project, which looks up the README's reference pages, compares ladders
+# and designs, and exports an arena to Python. The package's own tests can't show that an importer
+# may do those. Run it from the project's top. It takes a few minutes.
 set -eu
 package=$(pwd)
 folder=$(mktemp -d)
@@ -33,6 +33,29 @@ fn main() {
 END
 
 stet add "$package" local/buddies
+
+for page in $(grep -o 'stet doc local/buddies[a-z_/]*' "$package/README.md" | cut -d' ' -f3); do
+  stet doc "$page"
+done > pages
+
+while read -r declaration; do
+  grep -qF "$declaration" pages || { echo "the README's pages don't show $declaration"; exit 1; }
+done <<END
+fn Allocator.new(
+fn Allocator.fitting(
+fn Allocator.allocate(
+fn Allocator.free(
+data Allocation { offset: Size,
+type ArenaError = not_on_ladder(Int) | capacity_out_of_range
+type AllocateError = no_room(Int) | out_of_range(Int)
+data NotAllocated { offset: Int }
+type LadderError = | no_sizes |
+type RecordingError = negative_size_at(Size) |
+type SizingError = message_too_large_at(Size) |
+type DesignError = | no_arrivals |
+data MarginOutOfRange { margin: Int }
+END
+
 stet prove main.stet  # This fails if `must terminate` rejects one of the package's loops.
 stet build main.stet -o main
 ./main > answers
