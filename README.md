@@ -36,8 +36,8 @@ fn main() {
 | `Ladder.fibonacci(16, 24, up_to: n)` | Makes the classic ladder 16, 24, 40, 64, … |
 | `Ladder.weighted(16, up_to: n)` | Makes the classic ladder 16, 32, 48, 64, 96, … |
 | `ladder.sizes`, `ladder.splits()`, `ladder.depth()` | Give back the table, and its longest chain of splits. |
-| `Allocator(ladder, top_level)` | Makes an arena from blocks of these sizes, laid end to end. They never merge with each other. |
-| `Allocator.fitting(ladder, room)` | Makes one from the largest blocks that fit. `arena.capacity` is their total. |
+| `Allocator(ladder, top_level)` | Makes an arena from blocks of these sizes, laid end to end. They never merge with each other. It fails with `:not_on_ladder` if a size isn't on the ladder, or with `:capacity_out_of_range` if they total more than 2^56. |
+| `Allocator.fitting(ladder, room)` | Makes one from the largest blocks that fit. `arena.capacity` is their total. It fails with `:capacity_out_of_range` if the room isn't from 0 to 2^56. |
 | `arena.allocate(request)` | Returns a block's `offset`, `size`, `waste` and `splits`. It fails with `:no_room` if the arena is full for now, or with `:out_of_range` if the request is negative or larger than every top-level block. |
 | `arena.free(offset)` | Frees a block and returns its size, or fails with `NotAllocated`. |
 | `arena.usage()` | Gives `used`, `free` and `largest_free` now, and `total_requested`, `total_waste` and `waste_share()` since the start. |
@@ -76,7 +76,16 @@ To use the ladder in another program, copy its `sizes` and `splits()` into a cal
 | `recording.design(alignment, least_size, max_splits)` | Returns a `ladder` within those three limits, and its `room`. |
 | `room_with_margin`, `design_with_margin` | Do the same, and add a `margin` of 0 to 100 percent to the room. |
 
-A design may not be the best possible, but it needs no more room than the three classic ladders do within your limits. For packets of 40, 188, 576 and 1,500 bytes with a peak of 230,848, it needs 240,640, where the best classic ladder needs 274,944. NOTES.md has the exact rules, and `stet doc local/buddies` lists the errors.
+A design may not be the best possible, but it needs no more room than the three classic ladders do within your limits. For packets of 40, 188, 576 and 1,500 bytes with a peak of 230,848, it needs 240,640, where the best classic ladder needs 274,944. NOTES.md has the exact rules.
+
+## Reference pages
+
+In a project that has added the package, two pages show its calls, their results and their errors. You import the names on both from `local/buddies`.
+
+| Page | What's there |
+|-|-|
+| `stet doc local/buddies/allocator` | The arena's calls, and its three errors: `ArenaError`, `AllocateError` and `NotAllocated`. |
+| `stet doc local/buddies` | The rest: ladders, recordings, sizing, designs and margins, with their errors. |
 
 ## What to watch for
 
@@ -144,8 +153,8 @@ The tests compare the allocator with a slow, plain model on random ladders, and 
 | allocator.stet, allocator/ | The allocator and its claims. allocator/proofs/ has what only its proofs use, starting with forest.stet. |
 | recording.stet, recording/ | Recordings, sizing, designing and the stand-in. |
 | proved.stet | The promises that span several calls. |
-| tests/, test/ | The tests that use the package as an importer would, and scripts that run its largest loads and check that the proof rejects a loop that may not end. |
+| tests/, test/ | The tests that use the package as an importer would, and scripts that run its largest loads and check the two rules below. |
 
-Each public module needs its own `must terminate`, which also covers the calls that are added to it later.
+Each public module needs its own `must terminate`, which also covers the calls that are added to it later. It also gets its own reference page, which this README has to name.
 
 Before a change lands, run `stet prove --thorough` and `stet test --thorough --scripts`. Run slow/importer.sh too, which tries the package from another project.
